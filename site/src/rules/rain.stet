@@ -1,0 +1,88 @@
+// How much rain fell on a village, going by a patchy network of gauges.
+//
+// Two of the brief's rules start here: a silent gauge is never read as no rain, and a figure that's
+// borrowed from neighbours says so.
+import ./district { Village }
+
+// A gauge that's more than 10 km away says too little about a village's rain.
+pub const reach_km = 10
+const most_lenders = 3
+
+// What's assumed when no gauge within reach reports: an ordinary monsoon day, and a wet one.
+pub const usual_mm = 5
+const wet_day_mm = 25
+
+// A day's readings hold only the gauges that reported and are trusted. A silent gauge has no entry,
+// so there's no number for any code to mistake for a dry day.
+pub data Reading { gauge: Village, mm: Size }
+
+// Where a figure came from, which travels with it to wherever it's shown.
+pub type Source = own_gauge | borrowed(lenders: List<Reading>) | assumed
+
+// `mm` is the best guess, and the truth is likely to lie from `low` to `high`.
+pub data Rain { mm: Int, low: Int, high: Int, source: Source }
+
+pub fn is_neighbour(village: Village, other: Village) -> Bool {
+  other != village and village.squared_distance(other) <= (reach_km * 10) * (reach_km * 10)
+}
+
+pub fn estimate(village: Village, readings: [Reading]) -> Rain {
+  spec has_own = readings.any(reading => reading.gauge == village)
+  spec has_neighbour = readings.any(reading => is_neighbour(village, reading.gauge))
+
+  // The label tells the truth about where the figure came from.
+  claim match result.source {
+    :own_gauge => any reading in readings { reading.gauge == village and reading.mm == result.mm }
+    :borrowed(_) => not has_own and result == borrow(village, readings)
+    :assumed => not has_own and not has_neighbour and result.mm == usual_mm
+  }
+
+  // However many gauges are silent, a day counts as dry only if a gauge in or near the village
+  // really said 0 mm.
+  claim result.mm > 0 or any reading in readings {
+    reading.mm == 0 and (reading.gauge == village or is_neighbour(village, reading.gauge))
+  }
+
+  if readings.first_where(reading => reading.gauge == village) is some(own) {
+    // A gauge stands in one spot, and the fields round it get a little more or less.
+    doubt = own.mm / 6
+    return Rain { mm: own.mm, low: own.mm - doubt, high: own.mm + doubt, source: :own_gauge }
+  }
+
+  borrow(village, readings) else Rain { mm: usual_mm, low: 0, high: wet_day_mm, source: :assumed }
+}
+
+// What the nearest neighbours' gauges suggest, leaving out the village's own.
+pub fn borrow(village: Village, readings: [Reading]) -> Rain? {
+  claim (result is none) == not readings.any(reading => is_neighbour(village, reading.gauge))
+  claim if result is some(rain) {
+    rain.source is :borrowed(lenders)
+      and (every lender in lenders { readings.has(lender) and is_neighbour(village, lender.gauge) })
+      and (any lender in lenders { lender.mm <= rain.mm })
+      and (any lender in lenders { lender.mm >= rain.mm })
+  }
+
+  var lenders = readings.filter(reading => is_neighbour(village, reading.gauge))
+  lenders.sort_by(lender => village.squared_distance(lender.gauge))
+  lenders.truncate(most_lenders)
+  low = (try lenders.min_by(lender => lender.mm)).mm
+  high = (try lenders.max_by(lender => lender.mm)).mm
+  Rain { mm: weighted_mean(village, lenders, low, high), low, high, source: :borrowed(lenders) }
+}
+
+// A gauge at half the distance counts four times as much.
+fn weighted_mean(village: Village, lenders: [Reading], low: Int, high: Int) -> Int {
+  require not lenders.is_empty() and every lender in lenders { low <= lender.mm <= high }
+  claim low <= result <= high
+
+  var total = 0, weights = 0
+  for done, lender in lenders {
+    invariant weights >= done and low * weights <= total <= high * weights
+
+    weight = max(1, 1_000_000 / village.squared_distance(lender.gauge))
+    total += weight * lender.mm
+    weights += weight
+  }
+
+  (total + weights / 2) / weights
+}
