@@ -1,0 +1,49 @@
+// The rota by which the four feeders share out the power for pumps.
+import ./calendar { Day, Hour }
+import ./district { Feeder, Village }
+
+// From the start of one hour up to the start of another.
+pub data Hours { from: Hour, to: Hour } where from < to
+
+pub fn Hours.length(self) -> Int { @to - @from }
+
+pub fn Hours.label(self) -> Text { "{calendar.clock(@from)}–{calendar.clock(@to)}" }
+
+pub table Shift | label: Str  | from: Hour | to: Hour {
+  morning       | "Morning"   | 7          | 13
+  afternoon     | "Afternoon" | 13         | 19
+  night         | "Night"     | 22         | 28
+}
+
+pub fn Shift.hours(self) -> Hours { Hours { from: @from, to: @to } }
+
+// Each feeder is shut down for one day a week. Monday is 0.
+table shutdown_weekday(feeder: Feeder) -> Int {
+  :hill   => 1
+  :temple => 3
+  :market => 4
+  :river  => 6
+}
+
+// Every Monday, each feeder moves on to the next shift.
+pub fn shift(feeder: Feeder, day: Size) -> Shift? {
+  if day % 7 == shutdown_weekday(feeder) { return none }
+  Shift.all[(Int(feeder) + day / 7) % Shift.all.size]
+}
+
+pub fn is_on(village: Village, day: Size, hour: Int) -> Bool {
+  shift(village.feeder, day) is some(today) and today.from <= hour < today.to
+}
+
+// What's left of the day's power at `now`.
+pub fn hours_left(village: Village, day: Day, now: Hour) -> Hours? {
+  claim every hour in now..calendar.dawn + 24 {
+    is_on(village, day, hour) == (result is some(left) and left.from <= hour < left.to)
+  }
+
+  claim if result is some(left) { left.from >= now }
+
+  today = try shift(village.feeder, day)
+  if now >= today.to { return none }
+  Hours { from: max(now, today.from), to: today.to }
+}
