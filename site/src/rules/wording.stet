@@ -1,0 +1,32 @@
+// The text that arrives on a farmer's phone. The outbox's rules are no use if the words leave out
+// what they guarantee, so the claims go on to here.
+import ./district
+import ./outbox { Advice, Message, Reason }
+
+pub fn sms(message: Message) -> Text {
+  claim if message.is_correction { result.starts_with("CORRECTION") }
+  claim if message.draft.advice is :irrigate(hours) { result.contains(hours.label()) }
+  claim if message.draft.is_borrowed { result.ends_with("(Estimate uses neighbours' gauges.)") }
+
+  draft = message.draft
+  mark = if message.is_correction { "CORRECTION to today's last message. " } else { "" }
+  label = if draft.is_borrowed { " (Estimate uses neighbours' gauges.)" } else { "" }
+  farmer = district.all_fields[draft.field].farmer
+  "{mark}{farmer}: {instruction(draft.advice)} {explanation(draft.reason)}{label}"
+}
+
+fn instruction(advice: Advice) -> Text {
+  match advice {
+    :irrigate(hours) => "irrigate today, {hours.label()}, while the power is on."
+    :wait => "wait, don't irrigate today."
+  }
+}
+
+table explanation(reason: Reason) -> Str {
+  :running_dry     => "Your field is running dry."
+  :before_shutdown => "There's no power tomorrow."
+  :rain_coming     => "Good rain is forecast."
+  :no_power        => "Your field is running dry, but there's no power until tomorrow."
+  :enough_water    => "Your soil has enough water for now."
+  :advisers_call   => "Your adviser has looked at your field's figures."
+}
