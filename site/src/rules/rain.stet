@@ -20,7 +20,7 @@ pub data Reading { gauge: Village, mm: Size }
 pub type Source = own_gauge | borrowed(lenders: List<Reading>) | assumed
 
 // `mm` is the best guess, and the truth is likely to lie from `low` to `high`.
-pub data Rain { mm: Int, low: Int, high: Int, source: Source }
+pub data Rain { mm: Int, low: Int, high: Int, source: Source } where low <= mm <= high
 
 pub fn is_neighbour(village: Village, other: Village) -> Bool {
   other != village and village.squared_distance(other) <= (reach_km * 10) * (reach_km * 10)

@@ -1,0 +1,84 @@
+// The desk's running estimate of the water in one field: a bucket that rain and pumps fill, and
+// that the crop empties.
+import ./crops { Planting, Soil }
+import ./rain { Rain }
+
+// Millimetres of water in the soil. The truth is likely to lie from `low` to `high`.
+pub data Estimate { low: Int, best: Int, high: Int, basis: Basis } where low <= best <= high
+
+// The days of rain that an estimate rests on, and how many of them had no reading of their own.
+// `sure_water` is what the soil holds even if every borrowed figure was wrong.
+pub data Basis { days: Int = 0, borrowed_days: Size = 0, assumed_days: Size = 0, sure_water: Int }
+
+// What a pump added. It's unconfirmed if the farmer was told to irrigate and hasn't replied.
+pub data Pumped { mm: Size = 0, is_confirmed: Bool = true }
+
+// What a farmer says of a handful of soil, and how full that means it is.
+pub table Feel | from_percent: Size | to_percent: Size {
+  dry          | 0                  | 45
+  damp         | 45                 | 75
+  wet          | 75                 | 100
+}
+
+pub fn measured(water: Int) -> Estimate {
+  Estimate { low: water, best: water, high: water, basis: Basis { sure_water: water } }
+}
+
+pub fn Estimate.is_borrowed(self) -> Bool { @basis.borrowed_days > 0 }
+
+// The estimate for the morning after `day`.
+pub fn Estimate.after(self, planting: Planting, day: Int, rain: Rain, pumped: Pumped) -> Estimate {
+  claim result.best == planting.water_after(day, @best, rain.mm + pumped.mm)
+  claim if rain.source is :borrowed(_) { result.is_borrowed() }
+
+  // The label stays until the field is sure to be full, whatever fell on the borrowed days.
+  claim if @is_borrowed() and not result.is_borrowed() {
+    rain.source is :own_gauge and @basis.sure_water + rain.low + pumped.mm >= planting.soil.capacity
+  }
+
+  sure_pumped = if pumped.is_confirmed { pumped.mm } else { 0 }
+
+  // No crop drinks exactly as the tables say, so doubt grows even in dry weather.
+  drift = if day % 2 == 0 { 0 } else { 1 }
+  Estimate {
+    low: planting.water_after(day, @low, rain.low + sure_pumped - drift),
+    best: planting.water_after(day, @best, rain.mm + pumped.mm),
+    high: planting.water_after(day, @high, rain.high + pumped.mm + drift),
+    basis: @basis.after(planting, day, rain, sure_pumped),
+  }
+}
+
+fn Basis.after(self, planting: Planting, day: Int, rain: Rain, sure_pumped: Int) -> Basis {
+  sure_rain = if rain.source is :own_gauge { rain.low } else { 0 }
+  sure_water = planting.water_after(day, @sure_water, sure_rain + sure_pumped)
+
+  // Once a field is surely full, the days before make no difference to it.
+  var basis = if rain.source is :own_gauge and sure_water == planting.soil.capacity {
+    Basis { sure_water }
+  } else {
+    Basis { ..self, sure_water }
+  }
+
+  basis.days += 1
+  match rain.source {
+    :own_gauge => {}
+    :borrowed(_) => basis.borrowed_days += 1
+    :assumed => basis.assumed_days += 1
+  }
+
+  basis
+}
+
+// A farmer's word narrows an estimate that agrees with it, and replaces one that doesn't.
+pub fn Estimate.felt(self, soil: Soil, feel: Feel) -> Estimate {
+  claim result.is_borrowed() == @is_borrowed()
+
+  (from, to) = (soil.capacity * feel.from_percent / 100, soil.capacity * feel.to_percent / 100)
+  (low, best, high) = if from <= @best <= to {
+    (max(@low, from), @best, min(@high, to))
+  } else {
+    (from, (from + to) / 2, to)
+  }
+
+  Estimate { low, best, high, basis: Basis { ..@basis, sure_water: min(@basis.sure_water, low) } }
+}

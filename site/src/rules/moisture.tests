@@ -1,0 +1,37 @@
+// On days 40 to 64 this is flowering, and uses 7 mm a day of the soil's 90.
+const maize = Planting { soil: :loam, crop: :maize, sown: -10 }
+const borrowed = Rain { mm: 12, low: 2, high: 30, source: :borrowed([]) }
+
+fn own(mm: Int) -> Rain { Rain { mm, low: mm, high: mm, source: :own_gauge } }
+
+fn Estimate.range(self) -> (Int, Int, Int) { (@low, @best, @high) }
+
+test "borrowed rain widens the range to what the neighbours had" {
+  expect measured(50).after(maize, 40, borrowed, Pumped {}).range() == (45, 55, 73)
+}
+
+test "doubt grows on every other day" {
+  expect measured(50).after(maize, 41, own(0), Pumped {}).range() == (42, 43, 44)
+}
+
+test "a watering that isn't confirmed may not have happened" {
+  expect measured(40).after(maize, 40, own(0), Pumped { mm: 30 }).range() == (63, 63, 63)
+  unconfirmed = Pumped { mm: 30, is_confirmed: false }
+  expect measured(40).after(maize, 40, own(0), unconfirmed).range() == (33, 63, 63)
+}
+
+test "the borrowed label outlasts a shower, and goes when the village's own rain fills the field" {
+  labelled = measured(50).after(maize, 40, borrowed, Pumped {})
+
+  // 45 mm fills the field only with the help of the borrowed 12.
+  nearly = labelled.after(maize, 42, own(45), Pumped {})
+  expect nearly.best == 90 and nearly.is_borrowed()
+  expect labelled.after(maize, 42, own(54), Pumped {}).basis == Basis { days: 1, sure_water: 90 }
+}
+
+test "a farmer's word narrows or replaces the estimate" {
+  estimate = Estimate { low: 30, best: 55, high: 60, basis: Basis { sure_water: 30 } }
+  expect estimate.felt(:loam, :damp).range() == (40, 55, 60)
+  expect estimate.felt(:loam, :wet).range() == (67, 78, 90)
+  expect estimate.felt(:loam, :dry).range() == (0, 20, 40)
+}
