@@ -1,0 +1,120 @@
+// All that the adviser's desk has heard and done. Every estimate is worked out from this alone, so
+// none can depend on what's really in the fields.
+import ./calendar { Day, Hour }
+import ./district { FieldId, Village }
+import ./moisture { Feel }
+import ./outbox { Draft, Outbox }
+import ./rain { Reading }
+
+pub const worker_count = 2
+
+// A bad gauge is noticed late, so distrusting it also sets aside this many days before.
+pub const doubted_days = 7
+
+pub type Report = watered(mm: Size) | did_not_water | soil_is(Feel)
+pub data Reply { key field: FieldId, report: Report }
+
+// A clogged gauge reports 0 mm whatever falls, and a jumpy one reports far too much.
+pub type Fault = flat_battery | clogged | jumpy
+
+// `water` has what was measured in each of the village's fields, and `mended` what was wrong with
+// its gauge.
+pub data Visit { day: Day, village: Village, water: List<Int>, mended: Fault? }
+
+// `readings` has all that the gauges sent, whether or not they're trusted.
+pub data ClosedDay { outbox: Outbox, readings: List<Reading>, replies: List<Reply> }
+
+data Silence { gauge: Village, began: Day, ended: Day? = none }
+
+pub type Logbook {
+  pub readonly past: List<ClosedDay> = [],
+  pub readonly outbox: Outbox,
+  pub readonly hour: Hour = calendar.dawn,
+  pub readonly workers_out: List<Village> = [],
+  pub readonly visits: List<Visit> = [],
+  silences: List<Silence> = [],
+}
+  // Each day has just one outbox, so what holds of an outbox holds of all that day's messages.
+  claim @outbox.day == @past.size
+  claim every day in 0..@past.size { @past[day].outbox.day == day }
+  claim @workers_out.size <= worker_count
+
+pub fn Logbook.new() -> Logbook { Logbook { outbox: Outbox(0) } }
+
+pub fn Logbook.today(self) -> Day { @outbox.day }
+
+pub fn Logbook.is_over(self) -> Bool { @today() == calendar.review_day }
+
+pub fn Logbook.send(edit self, draft: Draft) { @outbox.send(draft, @hour) }
+
+pub fn Logbook.close_day(edit self, take readings: List<Reading>, take replies: List<Reply>) {
+  require not @is_over()
+  claim @past == old @past + [ClosedDay { outbox: old @outbox, readings, replies }]
+
+  tomorrow = Outbox(@today() + 1)
+  @past.push(ClosedDay { outbox: replace(edit @outbox, tomorrow), readings, replies })
+  @hour = calendar.dawn
+}
+
+pub fn Logbook.is_silenced(self, gauge: Village) -> Bool {
+  @silences.any(silence => silence.gauge == gauge and silence.ended is none)
+}
+
+pub fn Logbook.silence(edit self, gauge: Village) {
+  if gauge.has_gauge and not @is_silenced(gauge) {
+    @silences.push(Silence { gauge, began: @today() })
+  }
+}
+
+// Readings that were set aside stay so, unless she changes her mind on the same day.
+pub fn Logbook.trust(edit self, gauge: Village) {
+  today = @today()
+  @silences.retain(silence => silence.gauge != gauge or silence.began != today)
+  for edit silence in @silences {
+    if silence.gauge == gauge and silence.ended is none { silence.ended = today }
+  }
+}
+
+pub fn Logbook.is_set_aside(self, gauge: Village, day: Int) -> Bool {
+  is_in_silence = @silences.any(
+    silence => silence.gauge == gauge
+      and silence.began - doubted_days <= day < (silence.ended else @today())
+  )
+  was_found_wrong = @visits.any(
+    visit => visit.village == gauge
+      and visit.mended is some(:clogged | :jumpy)
+      and visit.day - doubted_days <= day < visit.day
+  )
+  is_in_silence or was_found_wrong
+}
+
+// What a gauge sent for a day that's over, or none if it was silent.
+pub fn Logbook.reported(self, gauge: Village, day: Int) -> Size? {
+  @past[day].readings.first_where(reading => reading.gauge == gauge)?.mm
+}
+
+pub fn Logbook.trusted_readings(self, day: Int) -> List<Reading> {
+  // Silencing a gauge takes its reading away, and never puts another number in its place.
+  claim every reading in result { @past[day].readings.has(reading) }
+
+  @past[day].readings.filter(reading => not @is_set_aside(reading.gauge, day))
+}
+
+// Workers set off at dawn, and each can reach one village by noon.
+pub fn Logbook.has_free_worker(self) -> Bool {
+  @hour == calendar.dawn and @workers_out.size < worker_count
+}
+
+pub fn Logbook.send_worker(edit self, village: Village) {
+  if @has_free_worker() and not @workers_out.has(village) { @workers_out.push(village) }
+}
+
+pub fn Logbook.recall_worker(edit self, village: Village) {
+  @workers_out.retain(other => other != village)
+}
+
+pub fn Logbook.hear_workers(edit self, visits: [Visit]) {
+  @visits.extend(visits)
+  @workers_out.clear()
+  @hour = calendar.noon
+}

@@ -1,0 +1,53 @@
+// Ambodi and Jambhli each report 9 mm on every one of these days.
+fn Logbook.pass_days(edit self, count: Int) {
+  for _ in 0..count {
+    @close_day([Reading { gauge: :ambodi, mm: 9 }, Reading { gauge: :jambhli, mm: 9 }], [])
+  }
+}
+
+fn Logbook.days_set_aside(self) -> List<Int> {
+  List.filled_by(@today(), day => day).filter(day => @is_set_aside(:ambodi, day))
+}
+
+test "silencing a gauge sets aside its last week, and each day until it's trusted again" {
+  var logbook = Logbook()
+  logbook.pass_days(10)
+  logbook.silence(:ambodi)
+  logbook.pass_days(2)
+  logbook.trust(:ambodi)
+  logbook.pass_days(2)
+  expect logbook.days_set_aside() == [3, 4, 5, 6, 7, 8, 9, 10, 11]
+  expect logbook.trusted_readings(3) == [Reading { gauge: :jambhli, mm: 9 }]
+  expect logbook.reported(:ambodi, 3) == 9 and logbook.reported(:ranjni, 3) is none
+}
+
+test "a gauge that's silenced by mistake, even twice, can be put right that day" {
+  var logbook = Logbook()
+  logbook.pass_days(10)
+  logbook.silence(:ambodi)
+  logbook.silence(:ambodi)
+  logbook.trust(:ambodi)
+  expect logbook.days_set_aside().is_empty() and not logbook.is_silenced(:ambodi)
+}
+
+test "a gauge that's found clogged loses its last week, but one with a flat battery doesn't" {
+  var logbook = Logbook()
+  logbook.pass_days(9)
+  logbook.hear_workers([Visit { day: 9, village: :ambodi, water: [], mended: :flat_battery }])
+  expect logbook.days_set_aside().is_empty()
+  logbook.hear_workers([Visit { day: 9, village: :ambodi, water: [], mended: :clogged }])
+  logbook.pass_days(1)
+  expect logbook.days_set_aside() == [2, 3, 4, 5, 6, 7, 8]
+}
+
+test "two workers go to two villages, and only at dawn" {
+  var logbook = Logbook()
+  for village in [Village.ambodi, :ambodi, :mogri, :kusmur] { logbook.send_worker(village) }
+  expect logbook.workers_out == [:ambodi, :mogri]
+  logbook.recall_worker(:ambodi)
+  expect logbook.workers_out == [:mogri]
+  logbook.hear_workers([])
+  expect not logbook.has_free_worker()
+  logbook.pass_days(1)
+  expect logbook.has_free_worker()
+}
