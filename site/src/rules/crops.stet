@@ -8,6 +8,9 @@ pub table Soil | label: Str        | capacity: Size {
   black        | "deep black soil" | 130
 }
 
+// The sowing rains left every field this full on day 0.
+pub fn Soil.first_water(self) -> Size { @capacity * 7 / 10 }
+
 // `stage_days` is how long each stage lasts before ripening, and `peak_use` is what a day of
 // flowering takes from the soil.
 pub table Crop | label: Str  | stage_days: Size | peak_use: Size {

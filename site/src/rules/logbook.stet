@@ -24,6 +24,10 @@ pub data Visit { day: Day, village: Village, water: List<Int>, mended: Fault? }
 // `readings` has all that the gauges sent, whether or not they're trusted.
 pub data ClosedDay { outbox: Outbox, readings: List<Reading>, replies: List<Reply> }
 
+pub fn ClosedDay.report(self, field: FieldId) -> Report? {
+  @replies.first_where(reply => reply.field == field)?.report
+}
+
 data Silence { gauge: Village, began: Day, ended: Day? = none }
 
 pub type Logbook {

@@ -66,3 +66,16 @@ pub fn Outbox.send(edit self, draft: Draft, now: Hour) {
   if standing?.draft.advice == draft.advice { fail Refusal.already_told }
   @messages.push(Message { draft, sent_at: now, is_correction: standing is not none })
 }
+
+// The hours when a farmer who does as they're told will pump. A correction stops them only if it
+// comes before those hours begin.
+pub fn Outbox.pump_hours(self, field: FieldId) -> Hours? {
+  var planned: Hours? = none
+  for message in @messages {
+    if message.draft.field != field { continue }
+    if planned is some(hours) and hours.from < message.sent_at { break }
+    planned = if message.draft.advice is :irrigate(hours) { hours } else { none }
+  }
+
+  planned
+}

@@ -31,3 +31,12 @@ test "a farmer isn't told the same thing twice running" {
   outbox.send(wait(0), 6)
   expect outbox.send(Draft { ..wait(0), reason: :rain_coming }, 12) fails Refusal.already_told
 }
+
+test "a correction stops a pump only if it hasn't started" {
+  var outbox = Outbox(0)
+  for field in 0..2 { outbox.send(irrigate(field, 7, 10), 6) }
+  outbox.send(wait(0), 6)
+  outbox.send(wait(1), 12)
+  expect outbox.pump_hours(0) is none and outbox.pump_hours(2) is none
+  expect outbox.pump_hours(1) == Hours { from: 7, to: 10 }
+}

@@ -2,10 +2,12 @@
 import ./calendar { Day, Hour }
 import ./district { Feeder, Village }
 
+pub const pumped_mm_per_hour = 10
+
 // From the start of one hour up to the start of another.
 pub data Hours { from: Hour, to: Hour } where from < to
 
-pub fn Hours.length(self) -> Int { @to - @from }
+pub fn Hours.pumped_mm(self) -> Size { (@to - @from) * pumped_mm_per_hour }
 
 pub fn Hours.label(self) -> Text { "{calendar.clock(@from)}–{calendar.clock(@to)}" }
 

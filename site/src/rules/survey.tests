@@ -1,0 +1,58 @@
+import ./logbook { Reply, Visit }
+import ./outbox { Draft }
+import ./power { Hours }
+import ./rain { Reading }
+
+// Ambodi's three fields begin with 42 mm, and use 3, 3 and 4 a day. Field 3 is in Belkhed, which
+// has no gauge. It begins with 63 mm, and uses 3 a day.
+fn best_guesses(logbook: Logbook) -> List<Int> {
+  survey = Survey(logbook)
+  List.filled_by(4, field => survey.estimate(field, logbook.today()).best)
+}
+
+test "a field gets its own gauge's rain, or a neighbour's with a label" {
+  var logbook = Logbook()
+  logbook.close_day([Reading { gauge: :ambodi, mm: 10 }], [])
+  expect best_guesses(logbook) == [49, 49, 48, 70]
+  expect not Survey(logbook).estimate(0, 1).is_borrowed()
+  expect Survey(logbook).estimate(3, 1).is_borrowed()
+}
+
+test "a day when every gauge is silent isn't a dry one" {
+  var logbook = Logbook()
+  logbook.close_day([], [])
+  expect best_guesses(logbook) == [44, 44, 43, 65]
+}
+
+test "silencing a gauge reworks the days that it spoiled" {
+  var logbook = Logbook()
+  logbook.close_day([Reading { gauge: :ambodi, mm: 0 }, Reading { gauge: :jambhli, mm: 15 }], [])
+  expect best_guesses(logbook)[0] == 39
+  logbook.silence(:ambodi)
+  expect best_guesses(logbook)[0] == 54 and Survey(logbook).estimate(0, 1).is_borrowed()
+}
+
+test "advice counts as followed, unless the farmer says otherwise" {
+  var logbook = Logbook()
+  for field in 0..3 {
+    advice = outbox.Advice.irrigate(Hours { from: 7, to: 9 })
+    logbook.send(Draft { field, advice, reason: :running_dry, is_borrowed: false })
+  }
+
+  replies = [
+    Reply { field: 1, report: :did_not_water },
+    Reply { field: 2, report: :watered(10) },
+    Reply { field: 3, report: :soil_is(:dry) },
+  ]
+  logbook.close_day([Reading { gauge: :ambodi, mm: 0 }], replies)
+  expect best_guesses(logbook) == [59, 39, 48, 20]
+}
+
+test "a worker's measurement replaces the estimate, and later days build on it" {
+  var logbook = Logbook()
+  logbook.close_day([], [])
+  logbook.hear_workers([Visit { day: 1, village: :ambodi, water: [10, 20, 30], mended: none }])
+  expect best_guesses(logbook) == [10, 20, 30, 65]
+  logbook.close_day([Reading { gauge: :ambodi, mm: 0 }], [])
+  expect best_guesses(logbook) == [7, 17, 26, 62]
+}
