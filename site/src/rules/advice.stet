@@ -1,0 +1,133 @@
+// What the desk would tell each farmer today. It only proposes, and the outbox has the last word.
+import ./calendar { Day, Hour }
+import ./district { Field }
+import ./habits
+import ./logbook { Logbook }
+import ./moisture { Estimate }
+import ./outbox { Advice, Draft, Message, Reason }
+import ./power { Hours }
+import ./survey { Survey }
+
+// The forecast for today and tomorrow together.
+pub table Outlook | label: Str {
+  dry             | "Dry"
+  showers         | "Showers"
+  good_rain       | "Good rain"
+}
+
+// All that bears on one farmer's advice. `standing` is the last thing they were told today.
+pub data Situation {
+  field: Field,
+  day: Day,
+  hour: Hour,
+  estimate: Estimate,
+  outlook: Outlook,
+  would_water_anyway: Bool = false,
+  standing: Message? = none,
+}
+
+// `forecast` has an outlook for each village.
+pub fn situations(logbook: Logbook, survey: Survey, forecast: [Outlook]) -> List<Situation> {
+  day = logbook.today()
+  district.all_fields.map(field => Situation {
+    field,
+    day,
+    hour: logbook.hour,
+    estimate: survey.estimate(field.id, day),
+    outlook: forecast[Int(field.village())],
+    would_water_anyway: habits.would_water(field, day, sure_recent_mm(field, logbook, survey)),
+    standing: logbook.outbox.standing(field.id),
+  })
+}
+
+// This errs low, since a needless message to wait costs less than a needless watering.
+fn sure_recent_mm(field: Field, logbook: Logbook, surveyed: Survey) -> Int {
+  logbook.past[max(0, logbook.today() - habits.memory_days)..].sum(closed => {
+    pumped = survey.pumped(field.id, closed)
+    surveyed.rain(field.village(), closed.outbox.day).low
+      + if pumped.is_confirmed { pumped.mm } else { 0 }
+  })
+}
+
+pub fn Situation.days_left(self) -> Size { @field.planting.days_left(@estimate.best, @day) }
+
+// The message that's waiting for the adviser's approval, if any.
+pub fn Situation.draft(self) -> Draft? {
+  claim if result is some(draft) { @is_sendable(draft) }
+
+  // A crop that's thought to be thirsty is never passed over while there's power to be had.
+  claim if @days_left() == 0 and @standing is none and @power_left() is not none {
+    result?.advice is some(:irrigate(_))
+  }
+
+  best = @recommendation()
+  is_needed = if @standing is some(sent) {
+    // The desk corrects itself when it changes its mind, but doesn't argue with the adviser.
+    (best.advice is :wait) != (sent.draft.advice is :wait)
+      and sent.draft.reason != :advisers_call
+      and not @has_pump_started()
+  } else {
+    best.reason != :enough_water or @would_water_anyway
+  }
+
+  if is_needed { best } else { none }
+}
+
+// What the adviser can send on her own judgment, besides the draft.
+pub fn Situation.alternatives(self) -> List<Draft> {
+  claim every draft in result { @is_sendable(draft) }
+
+  var choices = List<Draft>()
+  if @has_pump_started() { return choices }
+  (told, drafted) = (@standing?.draft.advice, @draft()?.advice)
+  if told is not some(:irrigate(_))
+      and drafted is not some(:irrigate(_))
+      and @refill() is some(hours) {
+    choices.push(@write(:irrigate(hours), :advisers_call))
+  }
+
+  if told is not some(:wait) and drafted is not some(:wait) {
+    choices.push(@write(:wait, :advisers_call))
+  }
+
+  choices
+}
+
+// The outbox will take it, and it's labelled just when its estimate is.
+spec fn Situation.is_sendable(self, draft: Draft) -> Bool {
+  draft.field == @field.id
+    and outbox.can_be_followed(draft, @day, @hour)
+    and @standing?.draft.advice != draft.advice
+    and draft.is_borrowed == @estimate.is_borrowed()
+}
+
+// The message that a draft would become, if it were sent now.
+pub fn Situation.preview(self, draft: Draft) -> Message {
+  Message { draft, sent_at: @hour, is_correction: @standing is not none }
+}
+
+pub fn Situation.has_pump_started(self) -> Bool {
+  @standing?.draft.advice is some(:irrigate(hours)) and hours.from < @hour
+}
+
+fn Situation.recommendation(self) -> Draft {
+  days_left = @days_left()
+  is_last_chance = days_left == 2 and power.shift(@field.village().feeder, @day + 1) is none
+  if days_left > 1 and not is_last_chance { return @write(:wait, :enough_water) }
+  if days_left > 0 and @outlook == :good_rain { return @write(:wait, :rain_coming) }
+  hours = @refill() else return @write(:wait, :no_power)
+  @write(:irrigate(hours), if is_last_chance { :before_shutdown } else { :running_dry })
+}
+
+fn Situation.power_left(self) -> Hours? { power.hours_left(@field.village(), @day, @hour) }
+
+// The first hours of power, as many as will nearly fill the soil.
+fn Situation.refill(self) -> Hours? {
+  left = try @power_left()
+  wanted = max(1, (@field.planting.soil.capacity - @estimate.best) / power.pumped_mm_per_hour)
+  Hours { from: left.from, to: min(left.to, left.from + wanted) }
+}
+
+fn Situation.write(self, advice: Advice, reason: Reason) -> Draft {
+  Draft { field: @field.id, advice, reason, is_borrowed: @estimate.is_borrowed() }
+}

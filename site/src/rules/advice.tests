@@ -1,0 +1,50 @@
+// Field 0 holds 60 mm, uses 3 a day, and is thirsty below 24. In the first week, its power is from
+// 07:00 to 13:00, and is shut down on day 1.
+fn holding(water: Int, day: Day = 2) -> Situation {
+  estimate = moisture.measured(water)
+  Situation { field: district.all_fields[0], day, hour: 6, estimate, outlook: :dry }
+}
+
+fn Situation.gist(self) -> (Advice, Reason)? { @draft().map(draft => (draft.advice, draft.reason)) }
+
+fn Situation.told(self, advice: Advice, reason: Reason) -> Situation {
+  Situation { ..self, standing: @preview(@write(advice, reason)) }
+}
+
+fn irrigate(from: Hour, to: Hour) -> Advice { :irrigate(Hours { from, to }) }
+
+test "a field is watered on its last day before thirst, for as long as it takes to fill" {
+  expect holding(27).gist() is none
+  expect holding(26).gist() == (irrigate(7, 10), :running_dry)
+  expect holding(0).gist() == (irrigate(7, 13), :running_dry)
+  expect Situation { ..holding(0), hour: 12 }.gist() == (irrigate(12, 13), :running_dry)
+}
+
+test "watering comes a day early before a shutdown, and never during one" {
+  expect holding(27, day: 0).gist() == (irrigate(7, 10), :before_shutdown)
+  expect holding(10, day: 1).gist() == (:wait, :no_power)
+  expect holding(10, day: 1).alternatives().is_empty()
+}
+
+test "a good forecast is worth waiting for, unless the crop is already thirsty" {
+  expect Situation { ..holding(24), outlook: :good_rain }.gist() == (:wait, :rain_coming)
+  expect Situation { ..holding(23), outlook: :good_rain }.gist() == (irrigate(7, 10), :running_dry)
+}
+
+test "a farmer who would water a moist field from habit is told to wait" {
+  expect Situation { ..holding(50), would_water_anyway: true }.gist() == (:wait, :enough_water)
+}
+
+test "the desk corrects its own advice, but not the adviser's, and not too late" {
+  expect holding(10).told(:wait, :enough_water).gist() == (irrigate(7, 12), :running_dry)
+  expect holding(10).told(:wait, :advisers_call).gist() is none
+  mistaken = holding(55).told(irrigate(7, 10), :running_dry)
+  expect mistaken.gist() == (:wait, :enough_water)
+  too_late = Situation { ..mistaken, hour: 12 }
+  expect too_late.gist() is none and too_late.alternatives().is_empty()
+}
+
+test "the adviser can say whatever isn't drafted or standing" {
+  expect holding(50).alternatives().map(draft => draft.advice) == [irrigate(7, 8), :wait]
+  expect holding(10).alternatives().map(draft => draft.advice) == [:wait]
+}

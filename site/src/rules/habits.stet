@@ -1,0 +1,23 @@
+// When farmers water if nobody advises them, which is what a message to wait is for.
+import ./district { Field }
+import ./power
+
+// Each farmer waters on one day of the week, unless the field has had this much lately.
+pub const soaking_mm = 25
+pub const memory_days = 3
+pub const usual_mm = 4 * power.pumped_mm_per_hour
+
+// Monday is 0. Nobody picks the day when their feeder is shut down.
+pub fn usual_weekday(field: Field) -> Size {
+  choice = field.id * 3 % 7
+  if power.shift(field.village().feeder, choice) is none { (choice + 6) % 7 } else { choice }
+}
+
+// `recent_mm` is what the field had from rain and its pump in the last `memory_days`.
+pub fn would_water(field: Field, day: Size, recent_mm: Int) -> Bool {
+  day % 7 == usual_weekday(field) and recent_mm < soaking_mm
+}
+
+expect district.all_fields.all(
+  field => power.shift(field.village().feeder, usual_weekday(field)) is not none
+)
