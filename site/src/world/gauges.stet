@@ -1,0 +1,62 @@
+// What the gauges make of the rain, with all that goes wrong with them.
+import random { Rng }
+import ../rules/calendar
+import ../rules/district { Feeder, Village }
+import ../rules/logbook { Fault, Visit }
+import ../rules/rain { Reading }
+
+// It lasts from day `from` up to day `to`, unless a worker comes sooner.
+pub data Breakdown { key gauge: Village, fault: Fault, from: Int, to: Int }
+
+// `dropped` has each day's readings that were lost on their way to the desk.
+pub data Network { breakdowns: List<Breakdown>, dropped: List<List<Village>> }
+
+const faults: List<Fault> = [
+  :clogged, :flat_battery, :jumpy, :clogged, :jumpy, :flat_battery, :clogged, :jumpy, :flat_battery,
+  :clogged,
+]
+
+pub fn Network.new(edit rng: Rng) -> Network {
+  var breakdowns = List<Breakdown>()
+  for i, gauge in rng.sample(district.gauged_villages, faults.size) {
+    from = 4 + 6 * i + rng.below(4)
+    breakdowns.push(Breakdown { gauge, fault: faults[i], from, to: from + rng.between(20, 40) })
+  }
+
+  Network { breakdowns, dropped: List.filled_by(calendar.review_day, _ => drop_some(edit rng)) }
+}
+
+// Now and then a phone mast fails, and a whole corner of the district goes quiet.
+fn drop_some(edit rng: Rng) -> List<Village> {
+  cut_off = if rng.chance(0.04) { rng.choice(Feeder.all) } else { none }
+  district.gauged_villages.filter(gauge => rng.chance(0.02) or cut_off == gauge.feeder)
+}
+
+pub fn Breakdown.mended_on(self, visits: [Visit]) -> calendar.Day? {
+  visits.first_where(visit => visit.village == @gauge and @from <= visit.day < @to)?.day
+}
+
+pub fn Network.fault(self, gauge: Village, day: Int, visits: [Visit]) -> Fault? {
+  breakdown = try @breakdowns.first_where(breakdown => breakdown.gauge == gauge)
+  ends: Int = breakdown.mended_on(visits) else breakdown.to
+  if breakdown.from <= day < ends { breakdown.fault } else { none }
+}
+
+// What reaches the desk, given the rain that fell on each village.
+pub fn Network.readings(self, fell: [Size], day: Int, visits: [Visit]) -> List<Reading> {
+  district.gauged_villages.filter_map(gauge => {
+    if @dropped[day].has(gauge) { return none }
+    mm = try misread(fell[Int(gauge)], @fault(gauge, day, visits), day)
+    some(Reading { gauge, mm })
+  })
+}
+
+fn misread(mm: Size, fault: Fault?, day: Int) -> Size? {
+  match fault {
+    none => mm
+    some(:flat_battery) => none
+    some(:clogged) => 0
+    // The wind tips a loose bucket even on a dry day.
+    some(:jumpy) => 2 * mm + [9, 0, 16, 4, 0, 21][day % 6]
+  }
+}
