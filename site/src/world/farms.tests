@@ -1,0 +1,50 @@
+import ../rules/outbox { Advice, Draft }
+import ../rules/power { Hours }
+
+const two_hours = Advice.irrigate(Hours { from: 7, to: 9 })
+
+// Field 0 begins with 42 mm, uses 3 a day, and is thirsty below 24. Its farmer waters on Mondays,
+// such as day 0. This gives each day's advice, with 30 mm of rain on `rainy_day` alone.
+fn play(advices: [Advice?], rainy_day: Int = -1, luck: Luck = Luck {}) -> (List<Outcome>, Report?) {
+  rain = List.filled_by(20, day => List.filled(40, Size(if day == rainy_day { 30 } else { 0 })))
+  weather = Weather { rain, forecasts: [] }
+  var farm = Farm(district.all_fields[0], 0), reply: Report? = none
+  for day, told in advices {
+    var sent = Outbox(day)
+    if told is some(advice) {
+      sent.send(Draft { field: 0, advice, reason: :advisers_call, is_borrowed: false }, 6)
+    }
+
+    reply = farm.pass_day(weather, sent, luck)
+  }
+
+  (farm.days, reply)
+}
+
+test "without advice a farmer waters weekly, unless it has just rained" {
+  expect play([none; 8]).0.map(day => day.pumped_mm) == [40, 0, 0, 0, 0, 0, 0, 40]
+  expect play([none; 8], rainy_day: 4).0[7].pumped_mm == 0
+  expect play([none; 8], rainy_day: 3).0[7].pumped_mm == 40
+}
+
+test "a farmer who's told to wait does, until the crop is thirsty and after" {
+  days = play([some(:wait); 8]).0
+  expect days.map(day => day.water) == [39, 36, 33, 30, 27, 24, 21, 18]
+  expect days.find_where(day => day.is_thirsty) == 6
+}
+
+test "a watering is wasted if the soil or the rain would have lasted five days" {
+  third_day: List<Advice?> = [some(:wait), none, two_hours]
+  expect play([two_hours]).0[0].is_wasted
+  expect play(third_day).0[2] == Outcome { water: 53, wetted_mm: 20, pumped_mm: 20 }
+  expect play(third_day, rainy_day: 6).0[2].is_wasted
+  expect not play(third_day, rainy_day: 7).0[2].is_wasted
+}
+
+test "a reply says what really happened" {
+  expect play([two_hours]).1 is none
+  expect play([two_hours], luck: Luck { replies: true }).1 == :watered(20)
+  ignoring = Luck { replies: true, heeds_advice: false }
+  expect play([none, none, two_hours], luck: ignoring).1 == :did_not_water
+  expect play([some(:wait)], luck: Luck { replies: true, feels_soil: true }).1 == :soil_is(:damp)
+}
