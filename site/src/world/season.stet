@@ -1,0 +1,109 @@
+// A season joins the desk to the world. It depends on nothing but a seed and the adviser's moves.
+import random
+import ../rules/advice { Situation }
+import ../rules/calendar
+import ../rules/district { Village }
+import ../rules/logbook { Logbook, Reply, Visit }
+import ../rules/outbox { Draft }
+import ../rules/survey { Survey }
+import ./farms { Farm, Luck }
+import ./gauges { Network }
+import ./weather { Weather }
+
+// All that's settled by chance. `quirks` is by field, and `luck` by day and then field.
+pub data Monsoon { weather: Weather, network: Network, quirks: List<Int>, luck: List<List<Luck>> }
+
+pub fn Monsoon.new(seed: Int) -> Monsoon {
+  var rng = random.new(seed)
+  Monsoon {
+    weather: Weather(edit rng, calendar.review_day + farms.hindsight_days),
+    network: Network(edit rng),
+    quirks: List.filled_by(district.field_count, _ => rng.between(-1, 1)),
+    luck: List.filled_by(
+      calendar.review_day,
+      _ => List.filled_by(district.field_count, _ => Luck(edit rng)),
+    ),
+  }
+}
+
+pub type Move =
+  | send(Draft)
+  | silence(Village)
+  | trust(Village)
+  | send_worker(Village)
+  | recall_worker(Village)
+  | move_on  // To noon if any workers are out, and otherwise to the next dawn.
+
+pub type Season { pub readonly logbook: Logbook, pub readonly farms: List<Farm> }
+
+pub fn Season.new(monsoon: Monsoon, moves: [Move] = []) -> Season {
+  var season = Season {
+    logbook: Logbook(),
+    farms: district.all_fields.map(field => Farm(field, monsoon.quirks[field.id])),
+  }
+
+  for _ in 0..calendar.first_advice_day { season.end_day(monsoon) }
+  for move in moves { season.play(monsoon, move) }
+  season
+}
+
+// A move that the rules refuse changes nothing. The page offers none, but a saved season that has
+// been edited by hand may hold some.
+pub fn Season.play(edit self, monsoon: Monsoon, move: Move) {
+  if @logbook.is_over() { return }
+  match move {
+    :send(draft) => @logbook.send(draft) catch :no_power | :already_told {}
+    :silence(gauge) => @logbook.silence(gauge)
+    :trust(gauge) => @logbook.trust(gauge)
+    :send_worker(village) => @logbook.send_worker(village)
+    :recall_worker(village) => @logbook.recall_worker(village)
+    :move_on if @logbook.workers_out.is_empty() => @end_day(monsoon)
+    :move_on =>
+      @logbook.hear_workers(@logbook.workers_out.map(village => @inspect(monsoon, village)))
+  }
+}
+
+fn Season.inspect(self, monsoon: Monsoon, village: Village) -> Visit {
+  day = @logbook.today()
+  water: List<Int> = village.fields().map(field => @farms[field.id].morning_water(day))
+  Visit { day, village, water, mended: monsoon.network.fault(village, day, @logbook.visits) }
+}
+
+fn Season.end_day(edit self, monsoon: Monsoon) {
+  day = @logbook.today()
+  var replies = List<Reply>()
+  for field in 0..district.field_count {
+    reply = @farms[field].pass_day(monsoon.weather, @logbook.outbox, monsoon.luck[day][field])
+    if reply is some(report) { replies.push(Reply { field, report }) }
+  }
+
+  readings = monsoon.network.readings(monsoon.weather.rain[day], day, @logbook.visits)
+  @logbook.close_day(readings, replies)
+}
+
+pub fn Season.situations(self, monsoon: Monsoon, survey: Survey) -> List<Situation> {
+  advice.situations(@logbook, survey, monsoon.weather.forecasts[@logbook.today()])
+}
+
+pub fn approvals(situations: [Situation]) -> List<Move> {
+  situations.filter_map(situation => situation.draft().map(draft => Move.send(draft)))
+}
+
+// Approves every draft unread until the dawn of `day`, and returns the moves that it made.
+pub fn Season.approve_until(edit self, monsoon: Monsoon, day: Int) -> List<Move> {
+  var survey = Survey(@logbook), made = List<Move>()
+  while @logbook.today() < min(day, calendar.review_day) {
+    for move in approvals(@situations(monsoon, survey)) + [Move.move_on] {
+      @play(monsoon, move)
+      made.push(move)
+    }
+
+    if @logbook.hour == calendar.noon {
+      survey = Survey(@logbook)
+    } else {
+      survey.catch_up(@logbook)
+    }
+  }
+
+  made
+}

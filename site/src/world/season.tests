@@ -1,0 +1,47 @@
+import ../rules/power { Hours }
+
+test "replaying the moves gives the same season" {
+  monsoon = Monsoon(1)
+  opening = [Move.silence(:ambodi), :send_worker(:mogri)]
+  var season = Season(monsoon, moves: opening)
+  moves = season.approve_until(monsoon, 30)
+  expect season.logbook.today() == 30 and season == Season(monsoon, moves: opening + moves)
+}
+
+test "approving for a week sends what approving each day would" {
+  monsoon = Monsoon(2)
+  var at_once = Season(monsoon, moves: [:silence(:ambodi), :send_worker(:mogri)])
+  var daily = copy at_once
+  _ = at_once.approve_until(monsoon, 21)
+  while daily.logbook.today() < 21 {
+    for move in approvals(daily.situations(monsoon, Survey(daily.logbook))) {
+      daily.play(monsoon, move)
+    }
+
+    daily.play(monsoon, :move_on)
+  }
+
+  expect at_once == daily
+}
+
+test "a worker reports the true water at noon, and mends the gauge" {
+  monsoon = Monsoon(1)
+  broken = monsoon.network.breakdowns[0].gauge
+  season = Season(monsoon, moves: [:send_worker(broken), :move_on])
+  water: List<Int> = broken.fields().map(field => season.farms[field.id].days[13].water)
+  expect season.logbook.hour == 12
+  expect season.logbook.visits == [Visit { day: 14, village: broken, water, mended: :clogged }]
+}
+
+test "advice for hours without power is never sent" {
+  advice = outbox.Advice.irrigate(Hours { from: 19, to: 22 })
+  draft = Draft { field: 0, advice, reason: :running_dry, is_borrowed: false }
+  expect Season(Monsoon(1), moves: [:send(draft)]).logbook.outbox.messages.is_empty()
+}
+
+test "nothing changes once the season is over" {
+  monsoon = Monsoon(1)
+  over = Season(monsoon, moves: [Move.move_on; 70])
+  expect over.logbook.is_over()
+  expect over == Season(monsoon, moves: [Move.move_on; 71] + [Move.silence(:ambodi)])
+}
