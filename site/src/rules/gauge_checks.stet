@@ -1,0 +1,59 @@
+// Which gauges deserve a second look. Storms are patchy, so an odd reading may well be true, and
+// the desk leaves it to the adviser to silence a gauge.
+import ./district { Village }
+import ./logbook { Logbook }
+import ./rain
+
+pub type Status = reporting | silent(days: Int) | reads_zero | reads_high | silenced
+
+// A gauge's rain against its neighbours', over the recent days on which both reported.
+pub data Comparison { own_mm: Int = 0, neighbours_mm: Int = 0 }
+
+pub fn compare(log: Logbook, gauge: Village) -> Comparison {
+  // A worker has vouched for the gauge, or mended it, up to the day of the last visit.
+  visited = log.visits.last_where(visit => visit.village == gauge)?.day else 0
+  var totals = Comparison {}
+  for day in max(visited, log.today() - logbook.doubted_days)..log.today() {
+    own = log.reported(gauge, day) else continue
+    borrowed = rain.borrow(gauge, log.trusted_readings(day)) else continue
+    totals.own_mm += own
+    totals.neighbours_mm += borrowed.mm
+  }
+
+  totals
+}
+
+pub fn status(log: Logbook, gauge: Village) -> Status {
+  if log.is_silenced(gauge) { return :silenced }
+  silent_days = count_silent_days(log, gauge)
+  if silent_days > 0 { return :silent(silent_days) }
+
+  totals = compare(log, gauge)
+  if totals.own_mm == 0 and totals.neighbours_mm >= 15 { return :reads_zero }
+  if totals.own_mm >= 2 * totals.neighbours_mm + 20 { :reads_high } else { :reporting }
+}
+
+fn count_silent_days(log: Logbook, gauge: Village) -> Int {
+  var days = 0
+  while days < log.today() and log.reported(gauge, log.today() - 1 - days) is none { days += 1 }
+  days
+}
+
+// One lost reading is common, and isn't worth a worker's morning.
+pub fn Status.is_worrying(self) -> Bool {
+  match self {
+    :reporting | :silenced => false
+    :silent(days) => days > 1
+    :reads_zero | :reads_high => true
+  }
+}
+
+pub fn Status.label(self) -> Text {
+  match self {
+    :reporting => "Reporting"
+    :silent(days) => "Silent for {days.with_noun("day", "days")}"
+    :reads_zero => "Stuck at zero?"
+    :reads_high => "Reading too high?"
+    :silenced => "Silenced by you"
+  }
+}
