@@ -8,6 +8,8 @@ import ./outbox { Advice, Draft, Message, Reason }
 import ./power { Hours }
 import ./survey { Survey }
 
+const widest_margin_mm = 6
+
 // The forecast for today and tomorrow together.
 pub table Outlook | label: Str {
   dry             | "Dry"
@@ -111,10 +113,12 @@ pub fn Situation.has_pump_started(self) -> Bool {
 }
 
 fn Situation.recommendation(self) -> Draft {
-  days_left = @days_left()
-  is_last_chance = days_left == 2 and power.shift(@field.village().feeder, @day + 1) is none
-  if days_left > 1 and not is_last_chance { return @write(:wait, :enough_water) }
-  if days_left > 0 and @outlook == :good_rain { return @write(:wait, :rain_coming) }
+  // Thirst can't be undone, so the vaguer an estimate is, the sooner the desk waters.
+  margin = min((@estimate.best - @estimate.low) / 3, widest_margin_mm)
+  safe_days = @field.planting.days_left(@estimate.best - margin, @day)
+  is_last_chance = safe_days == 2 and power.shift(@field.village().feeder, @day + 1) is none
+  if safe_days > 1 and not is_last_chance { return @write(:wait, :enough_water) }
+  if @days_left() > 0 and @outlook == :good_rain { return @write(:wait, :rain_coming) }
   hours = @refill() else return @write(:wait, :no_power)
   @write(:irrigate(hours), if is_last_chance { :before_shutdown } else { :running_dry })
 }

@@ -48,3 +48,10 @@ test "the adviser can say whatever isn't drafted or standing" {
   expect holding(50).alternatives().map(draft => draft.advice) == [irrigate(7, 8), :wait]
   expect holding(10).alternatives().map(draft => draft.advice) == [:wait]
 }
+
+test "a vague estimate is watered sooner, but by no more than 6 mm" {
+  vague = Estimate { ..moisture.measured(32), low: 0 }
+  expect Situation { ..holding(32), estimate: vague }.gist() == (irrigate(7, 9), :running_dry)
+  expect Situation { ..holding(33), estimate: Estimate { ..vague, best: 33, high: 33 } }.gist()
+    is none
+}

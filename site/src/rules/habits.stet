@@ -3,9 +3,9 @@ import ./district { Field }
 import ./power
 
 // Each farmer waters on one day of the week, unless the field has had this much lately.
-pub const soaking_mm = 25
+pub const soaking_mm = 15
 pub const memory_days = 3
-pub const usual_mm = 4 * power.pumped_mm_per_hour
+pub const usual_mm = 3 * power.pumped_mm_per_hour
 
 // Monday is 0. Nobody picks the day when their feeder is shut down.
 pub fn usual_weekday(field: Field) -> Size {

@@ -22,9 +22,9 @@ fn play(advices: [Advice?], rainy_day: Int = -1, luck: Luck = Luck {}) -> (List<
 }
 
 test "without advice a farmer waters weekly, unless it has just rained" {
-  expect play([none; 8]).0.map(day => day.pumped_mm) == [40, 0, 0, 0, 0, 0, 0, 40]
+  expect play([none; 8]).0.map(day => day.pumped_mm) == [30, 0, 0, 0, 0, 0, 0, 30]
   expect play([none; 8], rainy_day: 4).0[7].pumped_mm == 0
-  expect play([none; 8], rainy_day: 3).0[7].pumped_mm == 40
+  expect play([none; 8], rainy_day: 3).0[7].pumped_mm == 30
 }
 
 test "a farmer who's told to wait does, until the crop is thirsty and after" {
