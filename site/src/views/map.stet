@@ -1,0 +1,135 @@
+// The district's map, with its layers and its key.
+import extra/zoomable { Zoomable }
+import ../rules/advice { Situation }
+import ../rules/district { Village }
+import ../rules/gauge_checks { Status }
+import ../session
+import ./outlines
+import ./shading { Layer, Tone }
+
+var layer = Layer.soil
+
+pub view DistrictMap() {
+  <section class="map" aria-label="Map">
+    <header>
+      <div class="segmented" role="group" aria-label="Layer">
+        for choice in Layer.all {
+          <button aria-pressed={@layer == choice} on.click={@layer = choice}>{choice.label}</button>
+        }
+      </div>
+      <p class="muted">{@layer.caption}</p>
+    </header>
+    <Zoomable label="Forty villages" most={4.0}>
+      <svg viewBox="-6 -1 492 353">
+        <defs>
+          <pattern
+            id="hatch"
+            width="4"
+            height="4"
+            patternUnits="userSpaceOnUse"
+            patternTransform="rotate(45)"
+          >
+            <rect class="hatch-line" width="1.3" height="4"/>
+          </pattern>
+        </defs>
+        for village in Village.all { <Territory village={village}/> }
+        if session.selected is some(village) {
+          <path class="selection" d={outlines.borders[Int(village)]}/>
+        }
+      </svg>
+    </Zoomable>
+    <Key/>
+  </section>
+}
+
+view Territory(village: Village) {
+  live fields = village.fields().map(field => session.situations[field.id])
+  live shade =
+    shading.of_village(@layer, @fields, session.surveyed.rain(village, session.today - 1))
+
+  <g
+    id="map-{village.name}"
+    class="village tone-{@shade.tone.name}"
+    role="button"
+    tabindex="0"
+    aria-label="{village.label}: {@shade.figure}{if @shade.is_borrowed { ", borrowed" } else { "" }}"
+    on.click={session.select(village)}
+    on.keydown.enter={session.select(village)}
+    on.keydown.space.prevent={session.select(village)}
+  >
+    <path class="land" d={outlines.borders[Int(village)]}/>
+    if @shade.is_borrowed {
+      <path class="hatching" fill="url(#hatch)" d={outlines.borders[Int(village)]}/>
+    }
+    <g transform="translate({village.x} {village.y})">
+      if village.has_gauge {
+        <g transform="translate(0 -17)">
+          <GaugeMark status={gauge_checks.status(session.log, village)}/>
+        </g>
+      }
+      <text class="name" y="-4">{village.label}</text>
+      <text class="figure" y="5.5">{@shade.label()}</text>
+      for i, situation in @fields key i { <Tank situation={situation} x={i * 8 - 11}/> }
+    </g>
+  </g>
+}
+
+// How full one field's soil is thought to be.
+view Tank(situation: Situation, x: Int) {
+  live level = 10.0 * F64(situation.estimate.best) / F64(situation.field.planting.soil.capacity)
+
+  <rect class="tank" x={x} y="8.5" width="6" height="10" rx="1"/>
+  <rect
+    class="water"
+    class.low={situation.days_left() <= 1}
+    x={x}
+    y={18.5 - @level}
+    width="6"
+    height={@level}
+    rx="1"
+  />
+}
+
+table sign(status: Status) -> Str {
+  :reporting                 => "✓"
+  :silent(_)                 => "?"
+  :reads_zero or :reads_high => "!"
+  :silenced                  => "×"
+}
+
+view GaugeMark(status: Status) {
+  <g
+    class="gauge"
+    class.fine={status is :reporting}
+    class.odd={status is :reads_zero | :reads_high}
+  >
+    <circle r="4.6"/>
+    <text y="2.4">{sign(status)}</text>
+  </g>
+}
+
+const gauge_key: List<(Status, Text)> = [
+  (:reporting, "Gauge reporting"), (:silent(1), "Silent"), (:reads_zero, "Odd readings"),
+  (:silenced, "Silenced"),
+]
+
+view Key() {
+  <ul class="key">
+    for tone in Tone.all if tone.layer == @layer {
+      <li><span class="swatch tone-{tone.name}"></span>{tone.label}</li>
+    }
+    if @layer is :soil | :rain {
+      <li>
+        <span class="swatch tone-unknown borrowed"></span>"≈ Uses rain borrowed from neighbours"
+      </li>
+    }
+  </ul>
+  <ul class="key">
+    for (status, label) in gauge_key key label {
+      <li>
+        <svg viewBox="-5 -5 10 10" aria-hidden="true"><GaugeMark status={status}/></svg>{label}
+      </li>
+    }
+    <li><span class="swatch tank-swatch"></span>"Water in each field"</li>
+  </ul>
+}

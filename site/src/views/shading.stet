@@ -1,0 +1,102 @@
+// How each layer of the map colours and labels a village.
+import ../rules/advice { Situation }
+import ../rules/power
+import ../rules/rain { Rain }
+
+pub table Layer | label: Str   | caption: Str {
+  soil          | "Soil water" | "Days until the driest field is thirsty"
+  rain          | "Rain"       | "Yesterday's rain"
+  forecast      | "Forecast"   | "Today and tomorrow"
+  power         | "Power"      | "Today's hours for pumps"
+}
+
+// Each tone's colour is in style.css, as `.tone-NAME`.
+pub table Tone | layer: Layer | label: Str {
+  thirsty      | :soil        | "Thirsty"
+  drying       | :soil        | "1–2"
+  fair         | :soil        | "3–5"
+  moist        | :soil        | "6–8"
+  soaked       | :soil        | "9 or more"
+  no_rain      | :rain        | "0 mm"
+  light_rain   | :rain        | "1–9"
+  steady_rain  | :rain        | "10–24"
+  heavy_rain   | :rain        | "25 or more"
+  unknown      | :rain        | "No reading in reach"
+  dry          | :forecast    | "Dry"
+  showers      | :forecast    | "Showers"
+  good_rain    | :forecast    | "Good rain"
+  morning      | :power       | "Morning"
+  afternoon    | :power       | "Afternoon"
+  night        | :power       | "Night"
+  shutdown     | :power       | "Shutdown"
+}
+
+pub data Shade { tone: Tone, figure: Text, is_borrowed: Bool = false }
+
+pub fn Shade.label(self) -> Text {
+  claim if @is_borrowed { result.starts_with("≈") }
+
+  if @is_borrowed { "≈ {@figure}" } else { @figure }
+}
+
+// `fields` are those of one village.
+pub fn of_village(layer: Layer, fields: [Situation], yesterday: Rain) -> Shade {
+  driest = fields.min_by(field => field.days_left()) else panic("every village has fields")
+  match layer {
+    :soil => of_soil(driest)
+    :rain => of_rain(yesterday)
+    :forecast => Shade { tone: outlook_tone(driest.outlook), figure: driest.outlook.label }
+    :power => of_power(power.shift(driest.field.village().feeder, driest.day))
+  }
+}
+
+pub fn of_soil(situation: Situation) -> Shade {
+  claim result.is_borrowed == situation.estimate.is_borrowed()
+
+  days = situation.days_left()
+  figure = if days == 0 { "Thirsty" } else { days.with_noun("day", "days") }
+  Shade { tone: soil_tone(days), figure, is_borrowed: situation.estimate.is_borrowed() }
+}
+
+pub fn of_rain(fell: Rain) -> Shade {
+  claim result.is_borrowed == (fell.source is :borrowed(_))
+
+  if fell.source is :assumed { return Shade { tone: :unknown, figure: "Unknown" } }
+  Shade {
+    tone: rain_tone(fell.mm),
+    figure: "{fell.mm} mm",
+    is_borrowed: fell.source is :borrowed(_),
+  }
+}
+
+pub fn of_power(shift: power.Shift?) -> Shade {
+  today = shift else return Shade { tone: :shutdown, figure: "No power" }
+  Shade { tone: shift_tone(today), figure: today.hours().label() }
+}
+
+table soil_tone(days_left: Size) -> Tone {
+  0     => :thirsty
+  1..=2 => :drying
+  3..=5 => :fair
+  6..=8 => :moist
+  else  => :soaked
+}
+
+pub table rain_tone(mm: Int) -> Tone {
+  0       => :no_rain
+  1..=9   => :light_rain
+  10..=24 => :steady_rain
+  else    => :heavy_rain
+}
+
+table outlook_tone(outlook: advice.Outlook) -> Tone {
+  :dry       => :dry
+  :showers   => :showers
+  :good_rain => :good_rain
+}
+
+table shift_tone(shift: power.Shift) -> Tone {
+  :morning   => :morning
+  :afternoon => :afternoon
+  :night     => :night
+}
