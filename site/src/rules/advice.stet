@@ -37,17 +37,9 @@ pub fn situations(logbook: Logbook, survey: Survey, forecast: [Outlook]) -> List
     hour: logbook.hour,
     estimate: survey.estimate(field.id, day),
     outlook: forecast[Int(field.village())],
-    would_water_anyway: habits.would_water(field, day, sure_recent_mm(field, logbook, survey)),
+    // This goes by the least recent water, since a needless message costs less than a watering.
+    would_water_anyway: habits.watering_mm(field, day, survey.recent_mm(field, day).0) > 0,
     standing: logbook.outbox.standing(field.id),
-  })
-}
-
-// This errs low, since a needless message to wait costs less than a needless watering.
-fn sure_recent_mm(field: Field, logbook: Logbook, surveyed: Survey) -> Int {
-  logbook.past[max(0, logbook.today() - habits.memory_days)..].sum(closed => {
-    pumped = survey.pumped(field.id, closed)
-    surveyed.rain(field.village(), closed.outbox.day).low
-      + if pumped.is_confirmed { pumped.mm } else { 0 }
   })
 }
 

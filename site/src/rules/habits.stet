@@ -3,9 +3,9 @@ import ./district { Field }
 import ./power
 
 // Each farmer waters on one day of the week, unless the field has had this much lately.
-pub const soaking_mm = 15
+const soaking_mm = 15
 pub const memory_days = 3
-pub const usual_mm = 3 * power.pumped_mm_per_hour
+const usual_mm = 3 * power.pumped_mm_per_hour
 
 // Monday is 0. Nobody picks the day when their feeder is shut down.
 pub fn usual_weekday(field: Field) -> Size {
@@ -14,8 +14,8 @@ pub fn usual_weekday(field: Field) -> Size {
 }
 
 // `recent_mm` is what the field had from rain and its pump in the last `memory_days`.
-pub fn would_water(field: Field, day: Size, recent_mm: Int) -> Bool {
-  day % 7 == usual_weekday(field) and recent_mm < soaking_mm
+pub fn watering_mm(field: Field, day: Size, recent_mm: Int) -> Size {
+  if day % 7 == usual_weekday(field) and recent_mm < soaking_mm { usual_mm } else { 0 }
 }
 
 expect district.all_fields.all(

@@ -10,8 +10,8 @@ pub data Estimate { low: Int, best: Int, high: Int, basis: Basis } where low <= 
 // `sure_water` is what the soil holds even if every borrowed figure was wrong.
 pub data Basis { days: Int = 0, borrowed_days: Size = 0, assumed_days: Size = 0, sure_water: Int }
 
-// What a pump added. It's unconfirmed if the farmer was told to irrigate and hasn't replied.
-pub data Pumped { mm: Size = 0, is_confirmed: Bool = true }
+// What a pump probably added. That's only certain if the farmer has replied.
+pub data Pumped { least: Size = 0, mm: Size = 0, most: Size = 0 } where least <= mm <= most
 
 // What a farmer says of a handful of soil, and how full that means it is.
 pub table Feel | from_percent: Size | to_percent: Size {
@@ -33,18 +33,17 @@ pub fn Estimate.after(self, planting: Planting, day: Int, rain: Rain, pumped: Pu
 
   // The label stays until the field is sure to be full, whatever fell on the borrowed days.
   claim if @is_borrowed() and not result.is_borrowed() {
-    rain.source is :own_gauge and @basis.sure_water + rain.low + pumped.mm >= planting.soil.capacity
+    rain.source is :own_gauge
+      and @basis.sure_water + rain.low + pumped.least >= planting.soil.capacity
   }
-
-  sure_pumped = if pumped.is_confirmed { pumped.mm } else { 0 }
 
   // No crop drinks exactly as the tables say, so doubt grows even in dry weather.
   drift = if day % 2 == 0 { 0 } else { 1 }
   Estimate {
-    low: planting.water_after(day, @low, rain.low + sure_pumped - drift),
+    low: planting.water_after(day, @low, rain.low + pumped.least - drift),
     best: planting.water_after(day, @best, rain.mm + pumped.mm),
-    high: planting.water_after(day, @high, rain.high + pumped.mm + drift),
-    basis: @basis.after(planting, day, rain, sure_pumped),
+    high: planting.water_after(day, @high, rain.high + pumped.most + drift),
+    basis: @basis.after(planting, day, rain, pumped.least),
   }
 }
 

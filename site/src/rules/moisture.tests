@@ -15,8 +15,9 @@ test "doubt grows on every other day" {
 }
 
 test "a watering that isn't confirmed may not have happened" {
-  expect measured(40).after(maize, 40, own(0), Pumped { mm: 30 }).range() == (63, 63, 63)
-  unconfirmed = Pumped { mm: 30, is_confirmed: false }
+  confirmed = Pumped { least: 30, mm: 30, most: 30 }
+  expect measured(40).after(maize, 40, own(0), confirmed).range() == (63, 63, 63)
+  unconfirmed = Pumped { mm: 30, most: 30 }
   expect measured(40).after(maize, 40, own(0), unconfirmed).range() == (33, 63, 63)
 }
 

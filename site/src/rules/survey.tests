@@ -10,8 +10,22 @@ fn best_guesses(logbook: Logbook) -> List<Int> {
   List.filled_by(4, field => survey.estimate(field, logbook.today()).best)
 }
 
-test "a field gets its own gauge's rain, or a neighbour's with a label" {
+// Day 0 is field 0's usual day for watering, so its farmer is told to wait.
+fn first_day() -> Logbook {
   var logbook = Logbook()
+  logbook.send(Draft { field: 0, advice: :wait, reason: :enough_water, is_borrowed: false })
+  logbook
+}
+
+test "a farmer who hears nothing and says nothing has probably kept to habit" {
+  var logbook = Logbook()
+  logbook.close_day([Reading { gauge: :ambodi, mm: 0 }], [])
+  estimate = Survey(logbook).estimate(0, 1)
+  expect (estimate.low, estimate.best) == (39, 60)
+}
+
+test "a field gets its own gauge's rain, or a neighbour's with a label" {
+  var logbook = first_day()
   logbook.close_day([Reading { gauge: :ambodi, mm: 10 }], [])
   expect best_guesses(logbook) == [49, 49, 48, 70]
   expect not Survey(logbook).estimate(0, 1).is_borrowed()
@@ -19,13 +33,13 @@ test "a field gets its own gauge's rain, or a neighbour's with a label" {
 }
 
 test "a day when every gauge is silent isn't a dry one" {
-  var logbook = Logbook()
+  var logbook = first_day()
   logbook.close_day([], [])
   expect best_guesses(logbook) == [44, 44, 43, 65]
 }
 
 test "silencing a gauge reworks the days that it spoiled" {
-  var logbook = Logbook()
+  var logbook = first_day()
   logbook.close_day([Reading { gauge: :ambodi, mm: 0 }, Reading { gauge: :jambhli, mm: 15 }], [])
   expect best_guesses(logbook)[0] == 39
   logbook.silence(:ambodi)
@@ -33,7 +47,7 @@ test "silencing a gauge reworks the days that it spoiled" {
 }
 
 test "advice counts as followed, unless the farmer says otherwise" {
-  var logbook = Logbook()
+  var logbook = first_day()
   for field in 0..3 {
     advice = outbox.Advice.irrigate(Hours { from: 7, to: 9 })
     logbook.send(Draft { field, advice, reason: :running_dry, is_borrowed: false })
@@ -49,7 +63,7 @@ test "advice counts as followed, unless the farmer says otherwise" {
 }
 
 test "a worker's measurement replaces the estimate, and later days build on it" {
-  var logbook = Logbook()
+  var logbook = first_day()
   logbook.close_day([], [])
   logbook.hear_workers([Visit { day: 1, village: :ambodi, water: [10, 20, 30], mended: none }])
   expect best_guesses(logbook) == [10, 20, 30, 65]

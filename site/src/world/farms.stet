@@ -59,7 +59,7 @@ fn Farm.choose_watering(self, outbox: Outbox, luck: Luck) -> Size {
   }
 
   recent_mm = @days[max(0, @days.size - habits.memory_days)..].sum(outcome => outcome.wetted_mm)
-  if habits.would_water(@field, outbox.day, recent_mm) { habits.usual_mm } else { 0 }
+  habits.watering_mm(@field, outbox.day, recent_mm)
 }
 
 fn Farm.water_after(self, day: Int, water: Int, added: Int) -> Size {

@@ -45,3 +45,20 @@ test "nothing changes once the season is over" {
   expect over.logbook.is_over()
   expect over == Season(monsoon, moves: [Move.move_on; 71] + [Move.silence(:ambodi)])
 }
+
+test "with sound gauges, the truth is inside the desk's range nine times in ten" {
+  var monsoon = Monsoon(each(1, 2, 10))
+  monsoon.network.breakdowns.clear()
+  var season = Season(monsoon)
+  _ = season.approve_until(monsoon, 84)
+  survey = Survey(season.logbook)
+  var inside = 0
+  for day in 14..84 {
+    for field in 0..120 {
+      estimate = survey.estimate(field, day)
+      if estimate.low <= season.farms[field].morning_water(day) <= estimate.high { inside += 1 }
+    }
+  }
+
+  expect inside >= 70 * 120 * 9 / 10
+}
