@@ -9,6 +9,8 @@
   --thirst: light-dark(#b5441c, #f0976c);
 }
 
+h2 { font-family: var(--font-heading); }
+
 .console > main { max-width: 88rem; margin: 0 auto; padding: 0.25rem 1.5rem 2rem; }
 
 .desk {
@@ -17,6 +19,28 @@
   gap: 1.5rem 2rem;
   align-items: start;
 }
+
+/* What's beside the map: a heading that stays, and articles that scroll under it. */
+.panel {
+  position: sticky;
+  top: 4.75rem;
+  display: flex;
+  flex-direction: column;
+  max-height: calc(100dvh - 9rem);
+  border: 1px solid var(--border);
+  border-radius: 0.75rem;
+  background: var(--card);
+  outline: none;
+  scroll-margin-top: 8rem;
+}
+.panel header { display: flex; align-items: center; justify-content: space-between; gap: 0.75rem; }
+.panel > header { padding: 0.8rem 1rem; border-bottom: 1px solid var(--border); }
+.panel :is(h2, h3, p) { margin: 0; }
+.panel h2 { font-size: 1.45rem; }
+.panel h3 { font: 600 0.95rem var(--font-sans); }
+.panel-body { position: relative; overflow-y: auto; }
+.panel article { display: grid; gap: 0.45rem; padding: 0.75rem 1rem; }
+.panel article + article { border-top: 1px solid var(--border); }
 
 /* The tones of views/shading.stet. They're the same in light and dark, like a printed map. */
 [class*="tone-"] { --on-tone: #211c14; }
@@ -50,4 +74,5 @@
 @media (max-width: 60rem) {
   .console > main { padding-inline: 0.75rem; }
   .desk { grid-template-columns: minmax(0, 1fr); }
+  .panel { position: static; max-height: none; }
 }

@@ -1,15 +1,18 @@
-import ./rules/calendar
+import widgets/dialog
 import ./session
 import ./views/map { DistrictMap }
+import ./views/masthead { Masthead }
+import ./views/queue { Queue }
 
 view Page() {
   <div class="console">
-    <header class="masthead">
-      <h1>"Water Today " <em>"or Wait"</em></h1>
-      <p>{calendar.long_date(session.today)}</p>
-    </header>
+    <Masthead/>
     <main>
-      <div class="desk"><DistrictMap/></div>
+      <div class="desk">
+        <DistrictMap/>
+        if not session.log.is_over() { <Queue/> }
+      </div>
     </main>
+    <dialog.ConfirmDialog/>
   </div>
 }

@@ -3,7 +3,10 @@ import ./rules/district { Village }
 import ./rules/survey { Survey }
 import ./world/season { Monsoon, Move, Season }
 
-pub var seed = 10
+// This monsoon's first morning has a little of everything.
+const first_seed = 254
+
+pub var seed = first_seed
 var moves: List<Move> = []
 
 // The village that's open beside the map.
@@ -15,6 +18,7 @@ pub live log = @played.logbook
 pub live today = @log.today()
 pub live surveyed = Survey(@log)
 pub live situations = @played.situations(@monsoon, @surveyed)
+pub live drafts = @situations.filter_map(situation => situation.draft())
 
 pub fn select(village: Village?) { @selected = village }
 

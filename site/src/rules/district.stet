@@ -99,7 +99,7 @@ fn lay_out_fields() -> List<Field> {
     farmer = "{given_names[id % given_names.size]} {family_names[id % family_names.size]}"
     soil = Soil.all[rng.below(Soil.all.size)]
     crop = Crop.all[rng.below(Crop.all.size)]
-    fields.push(Field { id, farmer, planting: Planting { soil, crop, sown: -1 - rng.below(16) } })
+    fields.push(Field { id, farmer, planting: Planting { soil, crop, sown: -8 - rng.below(16) } })
   }
 
   fields

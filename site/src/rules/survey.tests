@@ -68,5 +68,5 @@ test "a worker's measurement replaces the estimate, and later days build on it" 
   logbook.hear_workers([Visit { day: 1, village: :ambodi, water: [10, 20, 30], mended: none }])
   expect best_guesses(logbook) == [10, 20, 30, 65]
   logbook.close_day([Reading { gauge: :ambodi, mm: 0 }], [])
-  expect best_guesses(logbook) == [7, 17, 26, 62]
+  expect best_guesses(logbook) == [7, 16, 26, 62]  // Field 1 has begun to use 4 a day.
 }

@@ -20,7 +20,7 @@ fn careful_season(monsoon: Monsoon) -> Season {
 }
 
 test "care pays: it beats both no advice and unchecked advice, on both counts" {
-  monsoon = Monsoon(each(1, 2, 10))
+  monsoon = Monsoon(each(1, 2, 10, 254))
   (careful, yardsticks) = (running_totals(careful_season(monsoon))[70], Yardsticks(monsoon))
   expect careful.against(yardsticks.no_advice[70]) == :better
   expect careful.against(yardsticks.unchecked[70]) == :better

@@ -1,0 +1,48 @@
+// What the adviser can do, with the questions that come before a step that can't be taken back.
+import widgets/dialog
+import ./rules/calendar
+import ./rules/outbox { Draft }
+import ./rules/wording
+import ./session
+import ./world/season
+
+pub fn approve_all() { session.play(season.approvals(session.situations)) }
+
+// Sends something that the desk didn't draft.
+pub action overrule(draft: Draft) {
+  skip if running
+
+  message = session.situations[draft.field].preview(draft)
+  if message.is_correction {
+    if not await ask("Send a correction?", wording.sms(message), "Send it") { return }
+  }
+
+  session.play([:send(draft)])
+}
+
+pub action move_on() {
+  skip if running
+
+  if warning_before_moving_on() is some(warning) {
+    if not await ask("Go on without sending?", warning, "Go on") { return }
+  }
+
+  session.play([:move_on])
+}
+
+fn warning_before_moving_on() -> Text? {
+  if session.log.workers_out.is_empty() {
+    if session.drafts.is_empty() { return none }
+    unsent = session.drafts.size.with_noun("draft", "drafts")
+    return "{unsent} will be dropped. A farmer who hears nothing goes by habit."
+  }
+
+  urgent =
+    session.drafts.count(draft => draft.advice is :irrigate(hours) and hours.from < calendar.noon)
+  if urgent == 0 { return none }
+  "{urgent.with_noun("draft needs", "drafts need")} this morning's power, which will be nearly over by noon."
+}
+
+fn ask(question: Str, detail: Str, accept: Str) -> Bool {
+  await dialog.confirm(question, detail: detail, accept: accept)
+}

@@ -1,0 +1,38 @@
+// Page tests play monsoon 254, which the page opens with. On its first morning, Mogri's gauge is
+// clogged and Palsodi's has been silent for two days.
+import test_tabs { BrowserTab, css, open_tab }
+
+with test_tabs
+
+fn figure(tab: BrowserTab, village: Str) -> Text { tab.texts(css("#map-{village} .figure"))[0] }
+
+// Ambodi's maize has 38 mm. At 6 a day, that goes below 24 on the third morning.
+test "the map shows how long each village's driest field will last" {
+  tab = open_tab("/")
+  expect tab.count(css(".village")) == 40
+  expect figure(tab, "ambodi") == "3 days" and figure(tab, "anjvel") == "Thirsty"
+  expect tab.count(css("#map-ambodi.tone-fair")) == 1
+    and tab.count(css("#map-ambodi .hatching")) == 0
+  expect figure(tab, "belkhed").starts_with("≈") and tab.count(css("#map-belkhed .hatching")) == 1
+}
+
+// Palsodi weighs Gulvadi's 11 mm by 275 and Yelvan's 21 by 100, which gives 13.7.
+test "a silent gauge's rain is borrowed and labelled, and isn't shown as zero" {
+  tab = open_tab("/")
+  tab.click("Rain")
+  expect ["chinchur", "ranjni", "palsodi"].map(village => figure(tab, village))
+    == ["24 mm", "0 mm", "≈ 14 mm"]
+  expect tab.attribute(css("#map-palsodi"), "aria-label") == "Palsodi: 14 mm, borrowed"
+  expect tab.count(css(".hatching")) == 15 + 1
+  expect tab.texts(css("#map-palsodi .gauge, #map-mogri .gauge")) == ["?", "!"]
+}
+
+test "the map shows the forecast and the power hours" {
+  tab = open_tab("/")
+  tab.click("Forecast")
+  expect ["erandvi", "hivrani", "ambodi"].map(village => figure(tab, village))
+    == ["Dry", "Showers", "Good rain"]
+  tab.click("Power")
+  expect ["ambodi", "vadsar", "shivni"].map(village => figure(tab, village))
+    == ["22:00–04:00", "07:00–13:00", "13:00–19:00"]
+}

@@ -1,0 +1,53 @@
+// The top of the page: the date, the season so far, and the button that moves time on.
+import icons { Icon }
+import ../commands
+import ../rules/calendar
+import ../session
+
+pub view Masthead() {
+  <header class="masthead dark">
+    <h1>"Water Today " <em>"or Wait"</em></h1>
+    <SeasonStrip/>
+    <p class="date" role="status">
+      <strong>{calendar.long_date(session.today)}</strong>
+      <small>{progress()}</small>
+    </p>
+    if not session.log.is_over() {
+      <button id="move-on" on.click={commands.move_on()}>
+        if session.log.workers_out.is_empty() { "End the day" } else { "Wait for noon" }
+        <Icon name={icons.arrow_right}/>
+      </button>
+    }
+  </header>
+}
+
+fn progress() -> Text {
+  if session.log.is_over() { return "The season is over" }
+  number = session.today - calendar.first_advice_day + 1
+  "{calendar.clock(session.log.hour)} · day {number} of {calendar.advice_days}"
+}
+
+// A bar for each day, as tall as the mean of the gauges that reported.
+view SeasonStrip() {
+  <svg
+    class="strip"
+    viewBox="0 0 {calendar.review_day + 1} 42"
+    preserveAspectRatio="none"
+    role="img"
+    aria-label="The district's rain on each day so far"
+  >
+    <title>"The district's rain on each day so far"</title>
+    for day in 0..calendar.review_day {
+      <rect class="tick" class.past={day < session.today} x={day} y="40" width="0.7" height="2"/>
+    }
+    for day in 0..session.today {
+      readings = session.log.trusted_readings(day)
+      if readings.is_empty() { continue }
+      // A square root keeps a shower visible beside a downpour.
+      mean = F64(readings.sum(reading => reading.mm)) / F64(readings.size)
+      height = min(39.0, 5.0 * mean.sqrt())
+      <rect class="fell" x={day} y={39.0 - height} width="0.7" height={height}/>
+    }
+    <rect class="now" x={session.today} width="0.5" height="42"/>
+  </svg>
+}

@@ -1,0 +1,58 @@
+// Today's drafts, with the driest fields first.
+import ../commands
+import ../rules/advice { Situation }
+import ../session
+import ./labels { Chip, VillageLink }
+import ./messages { Conversation }
+import ./shading
+
+// A row stays where it is once it's sent, so that a second click can't land on another farmer's.
+live listed = session.situations
+  .filter(situation => situation.draft() is not none or situation.standing is not none)
+  .sorted_by(situation => situation.days_left())
+
+fn summary() -> Text {
+  waits = session.drafts.count(draft => draft.advice is :wait)
+  "{session.drafts.size - waits} to irrigate · {waits} to wait · {session.log.outbox.messages.size} sent"
+}
+
+pub view Queue() {
+  <section id="queue" class="panel" aria-label="Today's messages" tabindex="-1">
+    <header>
+      <hgroup>
+        <h2>"Today's messages"</h2>
+        <p role="status">{summary()}</p>
+      </hgroup>
+      <button
+        class="primary"
+        disabled={session.drafts.is_empty()}
+        on.click={commands.approve_all()}
+      >
+        "Approve all"
+      </button>
+    </header>
+    <div class="panel-body" key={session.today}>
+      if @listed.is_empty() { <p class="empty">"Nobody needs a message today."</p> }
+      for situation in @listed key situation.field.id { <Row situation={situation}/> }
+    </div>
+  </section>
+}
+
+view Row(situation: Situation) {
+  live planting = situation.field.planting
+
+  <article id="queued-{situation.field.id}">
+    <header>
+      <div>
+        <h3>{situation.field.farmer}</h3>
+        <small class="muted">
+          <VillageLink village={situation.field.village()}/>
+          " · {@planting.crop.label}, {@planting.stage(situation.day).name}"
+          if situation.would_water_anyway { " · usually waters today" }
+        </small>
+      </div>
+      <Chip shade={shading.of_soil(situation)}/>
+    </header>
+    <Conversation situation={situation}/>
+  </article>
+}

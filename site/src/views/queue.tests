@@ -1,0 +1,57 @@
+import test_tabs { BrowserTab, css, open_tab }
+
+with test_tabs
+
+fn counts(tab: BrowserTab) -> Text { tab.texts(css("#queue [role=status]"))[0] }
+
+// Baban's maize has 16 mm of 60, so it has room for four hours' water. Market feeder has
+// afternoons.
+test "the driest field comes first, and approving its draft sends just that" {
+  tab = open_tab("/")
+  sms =
+    "Baban Gaikwad: irrigate today, 13:00–17:00, while the power is on. Your field is running dry."
+  expect counts(tab) == "5 to irrigate · 18 to wait · 0 sent"
+  expect tab.texts(css(".sms"))[0] == sms
+  tab.click("Approve for Baban Gaikwad")
+  expect counts(tab) == "4 to irrigate · 18 to wait · 1 sent"
+  expect tab.texts(css(".sms.sent")) == [sms]
+}
+
+test "a draft that rests on borrowed rain says so, to the adviser and to the farmer" {
+  tab = open_tab("/")
+  expect tab.texts(css("#queued-87 .chip-figure, #queued-63 .chip-figure"))
+    == ["1 day", "≈ 1 day borrowed"]
+  expect tab.has_text(css("#queued-87 .sms"), "(Estimate uses neighbours' gauges.)")
+}
+
+test "approving all leaves the adviser's own call alone" {
+  tab = open_tab("/")
+  tab.click("Say wait instead: Baban Gaikwad")
+  tab.click("Approve all")
+  expect counts(tab) == "0 to irrigate · 0 to wait · 23 sent" and tab.is_disabled("Approve all")
+  expect tab.count(css("#queued-103 .sms.wait")) == 1 and tab.count(css(".sms.correction")) == 0
+}
+
+test "a change of mind is asked about, and goes out marked as a correction" {
+  tab = open_tab("/")
+  tab.click("Approve for Baban Gaikwad")
+  tab.click("Correct to wait: Baban Gaikwad")
+  tab.click("Cancel")
+  expect tab.count(css(".sms.sent")) == 1
+  tab.click("Correct to wait: Baban Gaikwad")
+  tab.click("Send it")
+  expect tab.texts(css(".sms.sent"))[1]
+    .starts_with("CORRECTION to today's last message. Baban Gaikwad: wait")
+}
+
+test "ending the day asks first if drafts would be dropped" {
+  tab = open_tab("/")
+  tab.click("End the day")
+  expect tab.has_text(css("dialog"), "23 drafts will be dropped.")
+  tab.press("escape")
+  expect tab.texts(css(".date > *")) == ["Monday 5 July", "06:00 · day 1 of 70"]
+  tab.click("Approve all")
+  tab.click("End the day")
+  expect tab.texts(css(".date > *")) == ["Tuesday 6 July", "06:00 · day 2 of 70"]
+  expect counts(tab).ends_with(" 0 sent")
+}
