@@ -1,17 +1,12 @@
 import widgets/dialog
-import ./session
-import ./views/map { DistrictMap }
+import ./views/desk { Desk }
 import ./views/masthead { Masthead }
-import ./views/queue { Queue }
 
 view Page() {
   <div class="console">
     <Masthead/>
     <main>
-      <div class="desk">
-        <DistrictMap/>
-        if not session.log.is_over() { <Queue/> }
-      </div>
+      <Desk/>
     </main>
     <dialog.ConfirmDialog/>
   </div>

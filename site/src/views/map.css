@@ -25,6 +25,9 @@ text { fill: var(--on-tone); text-anchor: middle; user-select: none; }
 .gauge.fine circle { fill: #fffdf7; stroke: none; opacity: 0.75; }
 .gauge.fine text { fill: #1f6591; font-size: 6px; }
 
+.worker circle { fill: #211c14; stroke: #fffdf7; stroke-width: 0.7; }
+.worker path { fill: #f0bb62; }
+
 .key svg { width: 1rem; }
 .tank-swatch { width: 0.6rem; background: linear-gradient(#fffdf7 40%, #1f6591 40%); }
 

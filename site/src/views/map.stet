@@ -67,6 +67,7 @@ view Territory(village: Village) {
           <GaugeMark status={gauge_checks.status(session.log, village)}/>
         </g>
       }
+      if session.log.workers_out.has(village) { <WorkerMark/> }
       <text class="name" y="-4">{village.label}</text>
       <text class="figure" y="5.5">{@shade.label()}</text>
       for i, situation in @fields key i { <Tank situation={situation} x={i * 8 - 11}/> }
@@ -88,6 +89,13 @@ view Tank(situation: Situation, x: Int) {
     height={@level}
     rx="1"
   />
+}
+
+view WorkerMark() {
+  <g class="worker" transform="translate(19 12)">
+    <circle r="5.5"/>
+    <path d="M0 -3.6a1.5 1.5 0 1 0 .01 0ZM-2.8 3a2.8 3 0 0 1 5.6 0Z"/>
+  </g>
 }
 
 table sign(status: Status) -> Str {

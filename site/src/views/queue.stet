@@ -16,8 +16,14 @@ fn summary() -> Text {
   "{session.drafts.size - waits} to irrigate · {waits} to wait · {session.log.outbox.messages.size} sent"
 }
 
+// It's only hidden while a village is open, so that it keeps its place in the list.
 pub view Queue() {
-  <section id="queue" class="panel" aria-label="Today's messages" tabindex="-1">
+  <section
+    id="queue"
+    class="panel"
+    aria-label="Today's messages"
+    hidden={session.selected is not none}
+  >
     <header>
       <hgroup>
         <h2>"Today's messages"</h2>

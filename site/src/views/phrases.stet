@@ -1,0 +1,55 @@
+// The sentences that tell the adviser where a figure came from.
+import ../rules/logbook { Fault, Report, Visit }
+import ../rules/moisture { Basis }
+import ../rules/rain { Rain }
+
+pub fn rain_source(fell: Rain) -> Text {
+  match fell.source {
+    :own_gauge => "Yesterday's {fell.mm} mm is from the village's own gauge."
+    :borrowed(lenders) => {
+      names = lenders.map(lender => "{lender.gauge.label} ({lender.mm})").join(", ")
+      "Yesterday's {fell.mm} mm is borrowed from {names}."
+    }
+    :assumed => "No trusted gauge within {rain.reach_km} km reported yesterday, so a usual {fell.mm} mm is assumed."
+  }
+}
+
+pub fn basis(of: Basis) -> Text {
+  if of.days == 0 { return "Measured this morning." }
+  days = of.days.with_noun("day", "days")
+  match (of.borrowed_days, of.assumed_days) {
+    (0, 0) => "Rests on {days} of the village's own gauge."
+    (borrowed, 0) => "Rain borrowed from neighbours on {borrowed} of {days}."
+    (0, assumed) => "Rain assumed on {assumed} of {days}, with no gauge in reach."
+    (borrowed, assumed) =>
+      "Rain borrowed from neighbours on {borrowed} of {days}, and assumed on {assumed}."
+  }
+}
+
+pub fn reply(report: Report) -> Text {
+  match report {
+    :watered(mm) => "I gave it about {mm} mm."
+    :did_not_water => "I couldn't water today."
+    :soil_is(:dry) => "The soil crumbles in my hand."
+    :soil_is(:damp) => "The soil is still damp."
+    :soil_is(:wet) => "Mud sticks to my feet."
+  }
+}
+
+pub table fault(found: Fault) -> Str {
+  :flat_battery => "had a flat battery"
+  :clogged      => "was clogged, and read zero"
+  :jumpy        => "was loose, and read too high"
+}
+
+pub fn finding(visit: Visit) -> Text {
+  if not visit.village.has_gauge { return "The fields were measured." }
+  mended = visit.mended else return "The fields were measured, and the gauge was sound."
+  "The fields were measured. The gauge {fault(mended)}. It's mended now."
+}
+
+expect basis(Basis { days: 9, borrowed_days: 2, assumed_days: 1, sure_water: 0 })
+  == "Rain borrowed from neighbours on 2 of 9 days, and assumed on 1."
+
+expect rain_source(rain.estimate(:ambodi, []))
+  == "No trusted gauge within 10 km reported yesterday, so a usual 5 mm is assumed."

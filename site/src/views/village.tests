@@ -1,0 +1,85 @@
+import test_tabs { BrowserTab, css, open_tab }
+
+with test_tabs
+
+fn open_village(name: Str) -> BrowserTab {
+  tab = open_tab("/")
+  tab.click(css("#map-{name}"))
+  tab
+}
+
+test "a silent gauge shows dashes, and its village names the gauges that it borrows from" {
+  tab = open_village("palsodi")
+  expect tab.texts(css("#village hgroup p"))
+    == ["Temple feeder · 07:00–13:00 today · 07:00–13:00 tomorrow"]
+  expect tab.is_visible("Gauge: Silent for 2 days")
+  expect tab.texts(css(".reported > *")) == ["0", "0", "0", "0", "0", "–", "–"]
+  expect tab.texts(css(".used > *")) == ["0", "0", "0", "0", "0", "≈0", "≈14"]
+  expect tab.is_visible("Yesterday's 14 mm is borrowed from Gulvadi (11), Yelvan (21).")
+  tab.press("escape")
+  expect tab.is_visible("Approve all") and tab.is_focused(css("#map-palsodi"))
+}
+
+// Mogri weighs Yelvan's 21 mm by 475, Vakodi's 27 by 288 and Nandvel's 5 by 187, which gives 19.7.
+// Lata filled her field on day 1 and said so, and her estimate rests on the days since.
+test "silencing a clogged gauge withdraws the draft that it caused, and trusting it undoes that" {
+  tab = open_village("mogri")
+  before = "34 of 60 mm, but could be 7 to 37. Rests on 13 days of the village's own gauge."
+  expect tab.texts(css("#field-75 .estimate")) == [before]
+    and tab.count(css("#field-75 .sms.irrigate")) == 1
+  tab.click(css("#village button", text: "Silence gauge"))
+  expect tab.count(css(".reported s")) == 7 and tab.texts(css(".used > *"))[6] == "≈20"
+  expect tab.texts(css("#field-75 strong")) == ["54 of 60 mm"]
+    and tab.count(css("#field-75 .sms")) == 0
+  expect tab.has_text(css("#field-75"), "Rain borrowed from neighbours on 7 of 13 days.")
+  tab.click(css("#village button", text: "Trust gauge"))
+  expect tab.texts(css("#field-75 .estimate")) == [before]
+}
+
+test "a worker's report at noon brings a correction, in time for the night's power" {
+  tab = open_village("mogri")
+  tab.click(css("#field-75 button", text: "Approve"))
+  tab.click(css("#village button", text: "Send worker"))
+  expect tab.count(css("#map-mogri .worker")) == 1
+  tab.click("Wait for noon")
+  expect tab.is_visible("12:00 · day 1 of 70")
+    and tab.has_text(css("#rain"), "The gauge was clogged")
+  expect tab.texts(css("#field-75 .estimate")) == ["54 of 60 mm. Measured this morning."]
+  tab.click(css("#field-75 button", text: "Approve"))
+  expect tab.texts(css("#field-75 .sms.sent")) == [
+    "Lata Rathod: irrigate today, 22:00–00:00, while the power is on. Your field is running dry.",
+    "CORRECTION to today's last message. Lata Rathod: wait, don't irrigate today. Your soil has enough water for now.",
+  ]
+}
+
+test "there's no third worker, until one is recalled" {
+  tab = open_village("ambodi")
+  tab.click("Send worker: Ambodi")
+  tab.click(css("#map-belkhed"))
+  tab.click("Send worker: Belkhed")
+  tab.click(css("#map-kusmur"))
+  expect tab.is_disabled("No worker free: Kusmur")
+  tab.click(css("#map-ambodi"))
+  tab.click("Recall worker: Ambodi")
+  expect tab.is_enabled("Send worker: Ambodi") and tab.count(css(".worker")) == 1
+}
+
+test "on a shutdown day, the adviser isn't offered irrigation" {
+  tab = open_village("ambodi")
+  expect tab.is_visible("Say irrigate: Ramesh Jadhav")
+  expect tab.texts(css("#field-1 .reply")) == ["Replied on 1 Jul: “I gave it about 30 mm.”"]
+  tab.click("End the day")
+  tab.click("Go on")
+  expect tab.has_text(css("#village hgroup"), "no power today")
+  expect not tab.has_text(css("#village"), "Say irrigate")
+}
+
+test "advice for the morning can't be corrected at noon" {
+  tab = open_village("palsodi")
+  tab.click("Say irrigate: Salma Gaikwad")
+  expect tab.is_visible("Correct to wait: Salma Gaikwad")
+  tab.click(css("#village button", text: "Send worker"))
+  tab.click("Wait for noon")
+  expect tab.has_text(css("#field-37"), "Too late to correct")
+    and tab.count(css("#field-37 button")) == 0
+}
