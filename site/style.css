@@ -35,6 +35,7 @@ h2 { font-family: var(--font-heading); }
 }
 .panel header { display: flex; align-items: center; justify-content: space-between; gap: 0.75rem; }
 .panel > header { padding: 0.8rem 1rem; border-bottom: 1px solid var(--border); }
+.panel > footer { padding: 0.5rem 1rem; border-top: 1px solid var(--border); }
 .panel :is(h2, h3, p) { margin: 0; }
 .panel h2 { font-size: 1.45rem; }
 .panel h3 { font: 600 0.95rem var(--font-sans); }

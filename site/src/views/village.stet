@@ -12,6 +12,7 @@ import ./labels { Chip }
 import ./messages { Conversation }
 import ./phrases
 import ./shading
+import ./water_chart { WaterChart, WaterChartKey }
 
 pub view VillagePanel(village: Village) {
   live fields = village.fields().map(field => session.situations[field.id])
@@ -44,6 +45,7 @@ pub view VillagePanel(village: Village) {
       <RainCard village={village} forecast={@fields[0].outlook.label}/>
       for situation in @fields key situation.field.id { <FieldCard situation={situation}/> }
     </div>
+    <footer><WaterChartKey/></footer>
   </section>
 }
 
@@ -90,6 +92,7 @@ view FieldCard(situation: Situation) {
       </div>
       <Chip shade={shading.of_soil(situation)}/>
     </header>
+    <WaterChart field={@field}/>
     <small class="estimate">
       <strong>"{@estimate.best} of {@planting.soil.capacity} mm"</strong>
       if @estimate.low < @estimate.high { ", but could be {@estimate.low} to {@estimate.high}" }

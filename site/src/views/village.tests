@@ -83,3 +83,13 @@ test "advice for the morning can't be corrected at noon" {
   expect tab.has_text(css("#field-37"), "Too late to correct")
     and tab.count(css("#field-37 button")) == 0
 }
+
+// This soil holds 60 mm, so each millimetre is one unit up from the chart's floor at 68.
+test "a field's chart runs from its first water to today's estimate, and hides the truth" {
+  tab = open_village("mogri")
+  best = tab.attribute(css("#field-75 .best"), "d") else ""
+  expect best.starts_with("M0,26.0 ") and best.ends_with(" 420,34.0")
+  expect (tab.attribute(css("#field-75 .range"), "d") else "").contains("420,31.0 420,61.0")
+  expect (tab.attribute(css("#field-75 .thirst"), "d") else "").contains("420,44.0 420,68.0")
+  expect tab.count(css(".truth")) == 0
+}
