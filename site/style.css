@@ -43,6 +43,8 @@ h2 { font-family: var(--font-heading); }
 .panel article { display: grid; gap: 0.45rem; padding: 0.75rem 1rem; }
 .panel article + article { border-top: 1px solid var(--border); }
 
+.toasts { --toasts-inset: auto auto 1rem 1rem; }
+
 /* The tones of views/shading.stet. They're the same in light and dark, like a printed map. */
 [class*="tone-"] { --on-tone: #211c14; }
 .tone-thirsty { --tone: #e8794c; }

@@ -1,4 +1,6 @@
 import widgets/dialog
+import widgets/toasts
+import widgets/tooltips
 import ./views/desk { Desk }
 import ./views/masthead { Masthead }
 
@@ -9,5 +11,7 @@ view Page() {
       <Desk/>
     </main>
     <dialog.ConfirmDialog/>
+    <toasts.ToastList/>
+    <tooltips.Tooltips/>
   </div>
 }

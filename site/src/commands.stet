@@ -1,9 +1,11 @@
 // What the adviser can do, with the questions that come before a step that can't be taken back.
 import widgets/dialog
+import widgets/toasts
 import ./rules/calendar
 import ./rules/outbox { Draft }
 import ./rules/wording
 import ./session
+import ./views/phrases
 import ./world/season
 
 pub fn approve_all() { session.play(season.approvals(session.situations)) }
@@ -28,6 +30,7 @@ pub action move_on() {
   }
 
   session.play([:move_on])
+  for call in session.noon_calls { toasts.show("{call.village.label}: {phrases.finding(call)}") }
 }
 
 fn warning_before_moving_on() -> Text? {

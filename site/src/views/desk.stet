@@ -1,12 +1,16 @@
 // The main screen: the map, and beside it the day's messages or the village that's open.
 import ../session
+import ./briefing { Briefing }
 import ./map { DistrictMap }
 import ./queue { Queue }
 import ./village { VillagePanel }
 
 pub view Desk() {
   <div class="desk">
-    <DistrictMap/>
+    <div class="stack">
+      <DistrictMap/>
+      if not session.log.is_over() { <Briefing/> }
+    </div>
     if session.selected is some(open) { <VillagePanel key={open} village={open}/> }
     if not session.log.is_over() { <Queue/> }
   </div>

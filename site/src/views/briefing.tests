@@ -1,0 +1,36 @@
+import test_tabs { css, open_tab }
+
+with test_tabs
+
+// Vakodi's gauge is sound, and only looks high because its neighbour at Mogri is clogged.
+test "doubtful gauges are listed with their evidence, until a worker has been" {
+  tab = open_tab("/")
+  expect tab.texts(css("#doubts p")) == [
+    "Palsodi has been silent for 2 days.",
+    "Mogri has lately read 0 mm, against 20 nearby.",
+    "Vakodi has lately read 27 mm, against 2 nearby.",
+  ]
+  tab.click("Send worker: Vakodi")
+  expect tab.has_text(css("#workers"), "1 is free.")
+  tab.click("Send worker: Mogri")
+  tab.click("Wait for noon")
+  expect tab.texts(css("#workers p")) == [
+    "Vakodi: The fields were measured, and the gauge was sound.",
+    "Mogri: The fields were measured. The gauge was clogged, and read zero. It's mended now.",
+  ]
+  expect tab.count(css(".toast")) == 2
+  expect tab.texts(css("#doubts p")) == ["Palsodi has been silent for 2 days."]
+}
+
+test "a silenced gauge stays on the list, so that it isn't forgotten" {
+  tab = open_tab("/")
+  tab.click("Silence gauge: Mogri")
+  expect tab.has_text(css("#doubts"), "Mogri is silenced.") and tab.is_visible("Trust gauge: Mogri")
+}
+
+test "last night's replies are shown with their senders" {
+  tab = open_tab("/")
+  expect tab.texts(css("#replies q")).size == 8
+  expect tab.texts(css("#replies li:last-child > *"))
+    == ["Mud sticks to my feet.", "Sanjay Shinde, Dahivel"]
+}
