@@ -46,6 +46,10 @@ fn warning_before_moving_on() -> Text? {
   "{urgent.with_noun("draft needs", "drafts need")} this morning's power, which will be nearly over by noon."
 }
 
+// A yes doesn't count if another tab has moved the season on while the question was open.
 fn ask(question: Str, detail: Str, accept: Str) -> Bool {
-  await dialog.confirm(question, detail: detail, accept: accept)
+  asked_at = session.progress
+  is_yes = await dialog.confirm(question, detail: detail, accept: accept)
+  if is_yes and session.progress != asked_at { session.say_overtaken() }
+  is_yes and session.progress == asked_at
 }

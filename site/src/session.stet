@@ -1,19 +1,32 @@
-// The page's state. It's just a seed and the adviser's moves, and all the rest follows from them.
+// The page's state. Just a seed and the adviser's moves are saved. All the rest is replayed from
+// them, through the same rules as when they were made.
+import json { Json }
+import storage
+import widgets/toasts
 import ./rules/district { Village }
 import ./rules/survey { Survey }
 import ./world/season { Monsoon, Move, Season }
 
+pub type Seed = Int where 1 <= it <= 9999, "Choose a monsoon from 1 to 9999."
+
 // This monsoon's first morning has a little of everything.
 const first_seed = 254
 
-pub var seed = first_seed
-var moves: List<Move> = []
+data Saved { seed: Seed, moves: List<Move> = [] }
+Saved is Json
+
+fn Saved.position(self) -> (Seed, Size) { (@seed, @moves.size) }
+
+live saved = storage.slot("season", Saved { seed: first_seed })
 
 // The village that's open beside the map.
 pub var selected: Village? = none
 
+pub live is_unreadable = @saved.is_unreadable
+pub live seed = @saved.value.seed
+pub live progress = @saved.value.position()
 pub live monsoon = Monsoon(@seed)
-pub live played = Season(@monsoon, moves: @moves)
+pub live played = Season(@monsoon, moves: @saved.value.moves)
 pub live log = @played.logbook
 pub live today = @log.today()
 pub live noon_calls = @log.visits.filter(call => call.day == @today)
@@ -23,4 +36,18 @@ pub live drafts = @situations.filter_map(situation => situation.draft())
 
 pub fn select(village: Village?) { @selected = village }
 
-pub fn play(made: [Move]) { @moves.extend(made) }
+// The moves were chosen for what this tab shows, so they're dropped if another tab has got ahead.
+pub fn play(take made: List<Move>) {
+  shown = @progress
+  was_played = @saved.change(latest => {
+    if latest.position() != shown { return false }
+    latest.moves.extend(made)
+    true
+  })
+
+  if not was_played { say_overtaken() }
+}
+
+pub fn say_overtaken() {
+  toasts.show("The season has moved on in another tab, so that wasn't done.", kind: :warning)
+}

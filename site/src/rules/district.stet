@@ -1,4 +1,5 @@
 // The forty villages and their farmers, all of them made up.
+import json { Json }
 import random
 import ./crops { Crop, Planting, Soil }
 
@@ -53,6 +54,8 @@ pub table Village | label: Str | x: Int | y: Int | feeder: Feeder | has_gauge: B
   kusmur          | "Kusmur"   | 310    | 304    | :river         | true
   morvan          | "Morvan"   | 371    | 302    | :river         | false
 }
+
+Village is Json
 
 pub const gauged_villages: List<Village> = Village.all.filter(village => village.has_gauge)
 

@@ -1,5 +1,6 @@
 // One day's messages to farmers. Nothing reaches a farmer except through an Outbox, so its claims
 // hold for whatever the desk drafts, the adviser clicks or a saved season contains.
+import json { Json }
 import ./calendar { Day, Hour }
 import ./district { FieldId }
 import ./power { Hours }
@@ -16,6 +17,10 @@ pub type Reason =
 
 // `is_borrowed` says that the estimate behind it drew on neighbours' gauges.
 pub data Draft { field: FieldId, advice: Advice, reason: Reason, is_borrowed: Bool }
+
+Advice is Json
+Reason is Json
+Draft is Json
 
 pub data Message { draft: Draft, sent_at: Hour, is_correction: Bool }
 

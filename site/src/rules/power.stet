@@ -1,4 +1,5 @@
 // The rota by which the four feeders share out the power for pumps.
+import json { Json }
 import ./calendar { Day, Hour }
 import ./district { Feeder, Village }
 
@@ -6,6 +7,7 @@ pub const pumped_mm_per_hour = 10
 
 // From the start of one hour up to the start of another.
 pub data Hours { from: Hour, to: Hour } where from < to
+Hours is Json
 
 pub fn Hours.pumped_mm(self) -> Size { (@to - @from) * pumped_mm_per_hour }
 

@@ -1,4 +1,5 @@
 // A season joins the desk to the world. It depends on nothing but a seed and the adviser's moves.
+import json { Json }
 import random
 import ../rules/advice { Situation }
 import ../rules/calendar
@@ -33,6 +34,8 @@ pub type Move =
   | send_worker(Village)
   | recall_worker(Village)
   | move_on  // To noon if any workers are out, and otherwise to the next dawn.
+
+Move is Json
 
 pub type Season { pub readonly logbook: Logbook, pub readonly farms: List<Farm> }
 
