@@ -13,6 +13,12 @@ h2 { font-family: var(--font-heading); }
 
 .console > main { max-width: 88rem; margin: 0 auto; padding: 0.25rem 1.5rem 2rem; }
 
+main > .toolbar { display: flex; flex-wrap: wrap; align-items: center; gap: 0 0.25rem; }
+main > .toolbar [role="tablist"] { flex: 1 0 auto; }
+[role="tabpanel"] { margin: 0; padding-top: 0.75rem; }
+.lead { margin: 0 0 0.75rem; }
+.readings > .days { min-width: 28rem; }
+
 .desk {
   display: grid;
   grid-template-columns: minmax(0, 1fr) minmax(24rem, 31rem);

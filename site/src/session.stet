@@ -19,6 +19,15 @@ fn Saved.position(self) -> (Seed, Size) { (@seed, @moves.size) }
 
 live saved = storage.slot("season", Saved { seed: first_seed })
 
+pub table Screen | label: Str {
+  desk           | "Desk"
+  fields         | "Fields"
+  gauges         | "Gauges"
+  sent           | "Sent"
+}
+
+pub var screen = Screen.desk
+
 // The village that's open beside the map.
 pub var selected: Village? = none
 
@@ -34,7 +43,12 @@ pub live surveyed = Survey(@log)
 pub live situations = @played.situations(@monsoon, @surveyed)
 pub live drafts = @situations.filter_map(situation => situation.draft())
 
-pub fn select(village: Village?) { @selected = village }
+pub fn show(wanted: Screen) { @screen = wanted }
+
+pub fn select(village: Village?) {
+  @selected = village
+  @screen = :desk
+}
 
 // The moves were chosen for what this tab shows, so they're dropped if another tab has got ahead.
 pub fn play(take made: List<Move>) {

@@ -1,0 +1,144 @@
+// The screens that list every field, every gauge and every message.
+import fields
+import extra/data_table { DataTable, column }
+import ../rules/advice { Situation }
+import ../rules/calendar { Day }
+import ../rules/district { FieldId, Village }
+import ../rules/gauge_checks
+import ../rules/outbox { Outbox }
+import ../rules/wording
+import ../session
+import ./gauge_parts { GaugeButtons, Reported }
+import ./labels { Chip, VillageLink }
+import ./phrases
+import ./shading
+
+data FieldRow {
+  id: FieldId,
+  farmer: Text,
+  village: Text,
+  crop: Text,
+  days_left: Int,
+  water: Int,
+  doubt: Int,
+  basis: Text,
+}
+
+pub FieldRow is fields.Fields
+
+fn FieldRow.new(situation: Situation) -> FieldRow {
+  (field, estimate) = (situation.field, situation.estimate)
+  FieldRow {
+    id: field.id,
+    farmer: field.farmer,
+    village: field.village().label,
+    crop: field.planting.crop.label,
+    days_left: situation.days_left(),
+    water: estimate.best,
+    doubt: estimate.high - estimate.low,
+    basis: phrases.basis(estimate.basis),
+  }
+}
+
+pub view FieldTable() {
+  live rows = session.situations.map(situation => FieldRow(situation))
+  live columns = [
+    column("farmer", "Farmer"),
+    column("village", "Village"),
+    column("crop", "Crop", filter: true),
+    column("days_left", "Until thirsty"),
+    column("water", "Water, mm"),
+    column("doubt", "Doubt, mm"),
+    column("basis", "Basis", cell_class: "wrap"),
+  ]
+  live table = data_table.table(@rows, row => "{row.id}", @columns, default_sort: "days_left")
+
+  <p class="muted lead">
+    "Doubt is the width of an estimate's range. A worker does most good where it's widest."
+  </p>
+  <DataTable table={@table} label="Every field">
+    view cell(row, name) {
+      match name {
+        "village" => <VillageLink village={district.village_of(row.id)}/>
+        "days_left" => <Chip shade={shading.of_soil(session.situations[row.id])}/>
+        else => "{@table.cell_text(row, name)}"
+      }
+    }
+  </DataTable>
+}
+
+data GaugeRow { gauge: Village, village: Text, status: Text }
+pub GaugeRow is fields.Fields
+
+pub view GaugeTable() {
+  live rows = district.gauged_villages.map(gauge => GaugeRow {
+    gauge,
+    village: gauge.label,
+    status: gauge_checks.status(session.log, gauge).label(),
+  })
+
+  live columns = [
+    column("village", "Gauge"),
+    column("status", "Status", filter: true),
+    column("readings", "Last 14 days, mm", cell_class: "readings", has_data: false),
+    data_table.actions_column("Actions", width: 290),
+  ]
+  live table = data_table.table(@rows, row => row.village, @columns)
+
+  <p class="muted lead">
+    "A dash is a day with no report. Silencing a gauge sets aside its last week, and all that it sends until you trust it again."
+  </p>
+  <DataTable table={@table} label="Every gauge" cards={false}>
+    view cell(row, name) {
+      match name {
+        "village" => <VillageLink village={row.gauge}/>
+        "readings" => <Reported gauge={row.gauge} days={14}/>
+        "actions" => <GaugeButtons village={row.gauge}/>
+        else => "{@table.cell_text(row, name)}"
+      }
+    }
+  </DataTable>
+}
+
+data MessageRow { id: Text, day: Day, time: Text, village: Text, kind: Text, sms: Text }
+pub MessageRow is fields.Fields
+
+fn message_rows(sent: Outbox) -> List<MessageRow> {
+  var rows = List<MessageRow>()
+  for i, message in sent.messages {
+    gist = if message.draft.advice is :wait { "Wait" } else { "Irrigate" }
+    rows.push(MessageRow {
+      id: "{sent.day}-{i}",
+      day: sent.day,
+      time: calendar.clock(message.sent_at),
+      village: district.village_of(message.draft.field).label,
+      kind: if message.is_correction { "Correction" } else { gist },
+      sms: wording.sms(message),
+    })
+  }
+
+  rows
+}
+
+pub view MessageTable() {
+  live earlier = session.log.past.flat_map(closed => message_rows(closed.outbox))
+  live rows = (@earlier + message_rows(session.log.outbox)).reversed()
+  live columns = [
+    column("day", "Sent", searchable: false),
+    column("village", "Village"),
+    column("kind", "Kind", filter: true),
+    column("sms", "Message", sortable: false, cell_class: "wrap"),
+  ]
+  live table = data_table.table(@rows, row => row.id, @columns)
+
+  <p class="muted lead">"Every message as it reached the farmer, with the newest first."</p>
+  <DataTable table={@table} label="Every message" empty="Nothing has been sent yet.">
+    view cell(row, name) {
+      if name == "day" {
+        "{calendar.short_date(row.day)}, {row.time}"
+      } else {
+        "{@table.cell_text(row, name)}"
+      }
+    }
+  </DataTable>
+}

@@ -1,0 +1,42 @@
+import test_tabs { css, open_tab, role }
+
+with test_tabs
+
+test "the fields are listed driest first, and lead to their villages" {
+  tab = open_tab("/")
+  tab.click(role(:tab, "Fields"))
+  expect tab.texts(css("tbody tr:first-child > *"))[..6]
+    == ["Baban Gaikwad", "Anjvel", "Maize", "Thirsty", "16", "25"]
+  tab.click(css("tbody tr:first-child button"))
+  expect tab.texts(css("#village h2")) == ["Anjvel"]
+}
+
+test "a gauge's fortnight tells silence from a dry day" {
+  tab = open_tab("/")
+  tab.click(role(:tab, "Gauges"))
+  expect tab.count(css(".reported")) == 25
+  tab.type(css("input[type=search]"), "Yelvan")
+  expect tab.texts(css(".reported > *")).join(" ") == "5 0 0 0 0 0 2 0 0 0 – 0 0 21"
+}
+
+test "the log has each day's messages, with the newest first" {
+  tab = open_tab("/")
+  tab.click(role(:tab, "Sent"))
+  expect tab.is_visible("Nothing has been sent yet.")
+  tab.click(role(:tab, "Desk"))
+  for step in [
+    "Approve for Baban Gaikwad",
+    "Correct to wait: Baban Gaikwad",
+    "Send it",
+    "End the day",
+    "Go on",
+    "Approve for Baban Gaikwad",
+  ] {
+    tab.click(step)
+  }
+
+  tab.click(role(:tab, "Sent"))
+  expect tab.texts(css("tbody tr > :nth-child(1)"))
+    == ["6 Jul, 06:00", "5 Jul, 06:00", "5 Jul, 06:00"]
+  expect tab.texts(css("tbody tr > :nth-child(3)")) == ["Irrigate", "Correction", "Irrigate"]
+}
