@@ -5,6 +5,7 @@ import widgets/tooltips
 import ./session { Screen }
 import ./views/desk { Desk }
 import ./views/masthead { Masthead }
+import ./views/report { Report }
 import ./views/tables { FieldTable, GaugeTable, MessageTable }
 
 view Page() {
@@ -31,6 +32,7 @@ view Page() {
           :fields => <FieldTable/>
           :gauges => <GaugeTable/>
           :sent => <MessageTable/>
+          :review => <Report/>
         }
       </tabs.Panel>
     </main>

@@ -30,6 +30,7 @@ pub action move_on() {
   }
 
   session.play([:move_on])
+  if session.log.is_over() { session.show(:review) }
   for call in session.noon_calls { toasts.show("{call.village.label}: {phrases.finding(call)}") }
 }
 

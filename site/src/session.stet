@@ -24,6 +24,7 @@ pub table Screen | label: Str {
   fields         | "Fields"
   gauges         | "Gauges"
   sent           | "Sent"
+  review         | "Review"
 }
 
 pub var screen = Screen.desk

@@ -12,6 +12,12 @@ pub view Desk() {
       if not session.log.is_over() { <Briefing/> }
     </div>
     if session.selected is some(open) { <VillagePanel key={open} village={open}/> }
-    if not session.log.is_over() { <Queue/> }
+    if not session.log.is_over() {
+      <Queue/>
+    } else if session.selected is none {
+      <p class="empty">
+        "The season is over. Open a village to see what was really in its fields."
+      </p>
+    }
   </div>
 }

@@ -1,0 +1,55 @@
+import json
+import test_tabs { BrowserTab, css, open_tab, role }
+import ../world/season { Monsoon, Move, Season }
+
+with test_tabs
+
+fn open_after(moves: [Move]) -> BrowserTab {
+  tab = open_tab("/")
+  tab.store(:local, "season", "\{\"seed\": 254, \"moves\": {json.encode(moves)}}")
+  tab
+}
+
+test "the review holds back the days that can't be judged yet" {
+  tab = open_after([Move.move_on; 4])
+  tab.click(role(:tab, "Review"))
+  expect tab.has_text(css(".report"), "Come back then.")
+  tab.click("End the day")
+  tab.click("Go on")
+  expect tab.has_text(css(".span"), "5 Jul to 5 Jul") and tab.count(css("#faults")) == 0
+  expect tab.has_text(css(".verdict"), "You did just the same as giving no advice")
+}
+
+// She mends one gauge, approves everything for five weeks and then sends nothing, so that her
+// counts differ from both yardsticks'.
+test "the last day leads to a review of what really happened" {
+  monsoon = Monsoon(254)
+  opening = [Move.send_worker(:mogri)]
+  var begun = Season(monsoon, moves: opening)
+  moves = opening + begun.approve_until(monsoon, 49) + [Move.move_on; 34]
+  ended = Season(monsoon, moves: moves + [Move.move_on])
+  wasted = ended.farms.sum(farm => farm.days[14..].count(day => day.is_wasted))
+  thirsts = ended.farms.map(farm => farm.days[14..].count(day => day.is_thirsty))
+
+  tab = open_after(moves)
+  tab.click("End the day")
+  tab.click("Go on")
+  expect tab.is_visible("The season's review") and not tab.is_visible("End the day")
+  expect tab.texts(css(".measure strong")) == ["{wasted}", "{thirsts.sum()}"]
+  expect tab.texts(css("#waste dd")) == ["{wasted}", "151", "552"]
+  expect tab.texts(css("#thirst dd")) == ["{thirsts.sum()}", "219", "341"]
+
+  // 151 of 552 is 41 of the chart's 150.
+  expect (tab.attribute(css("#waste > svg .unchecked"), "d") else "").ends_with(" 500,109.0")
+
+  worst = List.filled_by(40, i => thirsts[3 * i..3 * i + 3].sum()).max() else 0
+  expect tab.texts(css("tbody tr:first-child > :last-child")) == ["{worst}"]
+  expect tab.texts(css("#faults small"))[..2] == [
+    "From 25 Jun, until your worker mended it on 5 Jul",
+    "From 3 Jul, for 20 days, and no worker went",
+  ]
+
+  tab.click(css("#faults button", text: "Mogri"))
+  expect (tab.attribute(css("#field-75 .truth"), "d") else "").contains(" 70,14.0 ")
+  expect tab.count(css("#village article button")) == 0
+}
