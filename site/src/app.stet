@@ -6,6 +6,7 @@ import ./session { Screen }
 import ./views/desk { Desk }
 import ./views/masthead { Masthead }
 import ./views/report { Report }
+import ./views/season_menu { SeasonMenu }
 import ./views/tables { FieldTable, GaugeTable, MessageTable }
 
 view Page() {
@@ -25,6 +26,7 @@ view Page() {
         >
           view label(screen) { {screen.label} }
         </tabs.Tabs>
+        <SeasonMenu/>
       </div>
       <tabs.Panel id="screens">
         match session.screen {

@@ -1,7 +1,7 @@
 // What the adviser can do, with the questions that come before a step that can't be taken back.
 import widgets/dialog
 import widgets/toasts
-import ./rules/calendar
+import ./rules/calendar { Day }
 import ./rules/outbox { Draft }
 import ./rules/wording
 import ./session
@@ -32,6 +32,16 @@ pub action move_on() {
   session.play([:move_on])
   if session.log.is_over() { session.show(:review) }
   for call in session.noon_calls { toasts.show("{call.village.label}: {phrases.finding(call)}") }
+}
+
+pub action skip_to(day: Day) {
+  skip if running
+
+  detail = "Until then, every draft goes out unread, and no more workers are sent."
+  if not await ask("Skip to {calendar.long_date(day)}?", detail, "Skip") { return }
+  var ahead = copy session.played
+  session.play(ahead.approve_until(session.monsoon, day))
+  if session.log.is_over() { session.show(:review) }
 }
 
 fn warning_before_moving_on() -> Text? {

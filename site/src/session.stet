@@ -51,6 +51,11 @@ pub fn select(village: Village?) {
   @screen = :desk
 }
 
+pub fn start(chosen: Seed) {
+  @saved.set(Saved { seed: chosen })
+  select(none)
+}
+
 // The moves were chosen for what this tab shows, so they're dropped if another tab has got ahead.
 pub fn play(take made: List<Move>) {
   shown = @progress
