@@ -1,7 +1,9 @@
 // Today's drafts, with the driest fields first.
 import ../commands
 import ../rules/advice { Situation }
+import ../rules/calendar
 import ../session
+import ./help { Welcome }
 import ./labels { Chip, VillageLink }
 import ./messages { Conversation }
 import ./shading
@@ -38,6 +40,7 @@ pub view Queue() {
       </button>
     </header>
     <div class="panel-body" key={session.today}>
+      if session.today == calendar.first_advice_day { <Welcome/> }
       if @listed.is_empty() { <p class="empty">"Nobody needs a message today."</p> }
       for situation in @listed key situation.field.id { <Row situation={situation}/> }
     </div>

@@ -1,0 +1,28 @@
+import test_tabs { css, open_tab, role }
+
+with test_tabs
+
+test "a day can be played from the keyboard, and the welcome lasts just that day" {
+  tab = open_tab("/")
+  tab.press("shift+a")
+  expect tab.count(css(".sms.sent")) == 23 and tab.count(css(".welcome")) == 1
+  tab.press("shift+n")
+  expect tab.is_visible("Tuesday 6 July") and tab.count(css(".welcome")) == 0
+}
+
+test "keys don't approve drafts that are out of sight, or act while searching" {
+  tab = open_tab("/")
+  tab.click(role(:tab, "Fields"))
+  tab.press("shift+a")
+  tab.press_in(css("input[type=search]"), "shift+n")
+  tab.click(role(:tab, "Desk"))
+  expect tab.is_visible("5 to irrigate · 18 to wait · 0 sent")
+}
+
+test "the guide opens and closes" {
+  tab = open_tab("/")
+  tab.click("How it works")
+  expect tab.is_visible("Estimates")
+  tab.click("Close")
+  expect not tab.is_visible("Estimates")
+}
