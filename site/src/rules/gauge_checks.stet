@@ -7,7 +7,7 @@ import ./rain
 pub type Status = reporting | silent(days: Int) | reads_zero | reads_high | silenced
 
 // A gauge's rain against its neighbours', over the recent days on which both reported.
-pub data Comparison { own_mm: Int = 0, neighbours_mm: Int = 0 }
+pub data Comparison { days: Int = 0, own_mm: Int = 0, neighbours_mm: Int = 0 }
 
 pub fn compare(log: Logbook, gauge: Village) -> Comparison {
   // A worker has vouched for the gauge, or mended it, up to the day of the last visit.
@@ -16,6 +16,7 @@ pub fn compare(log: Logbook, gauge: Village) -> Comparison {
   for day in max(visited, log.today() - logbook.doubted_days)..log.today() {
     own = log.reported(gauge, day) else continue
     borrowed = rain.borrow(gauge, log.trusted_readings(day)) else continue
+    totals.days += 1
     totals.own_mm += own
     totals.neighbours_mm += borrowed.mm
   }

@@ -22,7 +22,7 @@ test "a gauge is doubted when it's far from its neighbours, and not before" {
 
 test "a gauge that was silent through a storm isn't accused of reading zero" {
   log = after([(none, 50), (0, 2)])
-  expect compare(log, :ambodi) == Comparison { own_mm: 0, neighbours_mm: 2 }
+  expect compare(log, :ambodi) == Comparison { days: 1, own_mm: 0, neighbours_mm: 2 }
   expect status(log, :ambodi) == :reporting
 }
 

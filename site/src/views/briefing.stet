@@ -31,6 +31,9 @@ pub view Briefing() {
 fn explain(gauge: Village, status: Status) -> Text {
   if status is :silent(days) { return "has been silent for {days} days." }
   totals = gauge_checks.compare(session.log, gauge)
+
+  // With no readings to add up, a total of 0 mm would pass silence off as no rain.
+  if totals.days == 0 { return "is silenced." }
   figures = "has lately read {totals.own_mm} mm, against {totals.neighbours_mm} nearby."
   if status == :silenced { "is silenced. It {figures}" } else { figures }
 }

@@ -34,3 +34,9 @@ test "last night's replies are shown with their senders" {
   expect tab.texts(css("#replies li:last-child > *"))
     == ["Mud sticks to my feet.", "Sanjay Shinde, Dahivel"]
 }
+
+test "a silenced gauge that has sent nothing isn't said to have read 0 mm" {
+  tab = open_tab("/")
+  for step in ["Silence gauge: Palsodi", "Season", "Skip a week…", "Skip"] { tab.click(step) }
+  expect tab.texts(css("#doubts p")).has("Palsodi is silenced.")
+}

@@ -1,6 +1,6 @@
 // Page tests play monsoon 254, which the page opens with. On its first morning, Mogri's gauge is
 // clogged and Palsodi's has been silent for two days.
-import test_tabs { BrowserTab, css, open_tab }
+import test_tabs { BrowserTab, css, open_tab, role }
 
 with test_tabs
 
@@ -35,4 +35,15 @@ test "the map shows the forecast and the power hours" {
   tab.click("Power")
   expect ["ambodi", "vadsar", "shivni"].map(village => figure(tab, village))
     == ["22:00–04:00", "07:00–13:00", "13:00–19:00"]
+}
+
+test "with every gauge silenced, the rain is unknown everywhere and dry nowhere" {
+  tab = open_tab("/")
+  tab.click(role(:tab, "Gauges"))
+  for gauge in district.gauged_villages { tab.click("Silence gauge: {gauge.label}") }
+  tab.click(role(:tab, "Desk"))
+  tab.click("Rain")
+  expect tab.texts(css(".village .figure")).count(shown => shown == "Unknown") == 40
+  expect tab.count(css(".strip .unknown")) == 7 and tab.count(css(".strip .fell")) == 7
+  expect tab.has_text(css("#queued-0 .chip-figure"), "assumed rain")
 }

@@ -42,7 +42,12 @@ view SeasonStrip() {
     }
     for day in 0..session.today {
       readings = session.log.trusted_readings(day)
-      if readings.is_empty() { continue }
+      if readings.is_empty() {
+        // Nothing is known, which mustn't look like a dry day.
+        <rect class="tick unknown" x={day} width="0.7" height="39"/>
+        continue
+      }
+
       // A square root keeps a shower visible beside a downpour.
       mean = F64(readings.sum(reading => reading.mm)) / F64(readings.size)
       height = min(39.0, 5.0 * mean.sqrt())

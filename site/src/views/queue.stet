@@ -6,7 +6,6 @@ import ../session
 import ./help { Welcome }
 import ./labels { Chip, VillageLink }
 import ./messages { Conversation }
-import ./shading
 
 // A row stays where it is once it's sent, so that a second click can't land on another farmer's.
 live listed = session.situations
@@ -60,7 +59,7 @@ view Row(situation: Situation) {
           if situation.would_water_anyway { " · usually waters today" }
         </small>
       </div>
-      <Chip shade={shading.of_soil(situation)}/>
+      <Chip situation={situation}/>
     </header>
     <Conversation situation={situation}/>
   </article>

@@ -20,7 +20,7 @@ test "the driest field comes first, and approving its draft sends just that" {
 test "a draft that rests on borrowed rain says so, to the adviser and to the farmer" {
   tab = open_tab("/")
   expect tab.texts(css("#queued-87 .chip-figure, #queued-63 .chip-figure"))
-    == ["1 day", "≈ 1 day borrowed"]
+    == ["1 day left", "≈ 1 day left borrowed rain"]
   expect tab.has_text(css("#queued-87 .sms"), "(Estimate uses neighbours' gauges.)")
 }
 

@@ -41,9 +41,17 @@ pub fn Shade.label(self) -> Text {
 
 // `fields` are those of one village.
 pub fn of_village(layer: Layer, fields: [Situation], yesterday: Rain) -> Shade {
+  // The map draws every field's water, so any one of them brings the label.
+  claim if layer == :soil {
+    result.is_borrowed == fields.any(field => field.estimate.is_borrowed())
+  }
+
   driest = fields.min_by(field => field.days_left()) else panic("every village has fields")
   match layer {
-    :soil => of_soil(driest)
+    :soil => Shade {
+      ..of_soil(driest),
+      is_borrowed: fields.any(field => field.estimate.is_borrowed()),
+    }
     :rain => of_rain(yesterday)
     :forecast => Shade { tone: outlook_tone(driest.outlook), figure: driest.outlook.label }
     :power => of_power(power.shift(driest.field.village().feeder, driest.day))

@@ -11,7 +11,6 @@ import ../session
 import ./gauge_parts { GaugeButtons, Reported }
 import ./labels { Chip, VillageLink }
 import ./phrases
-import ./shading
 
 data FieldRow {
   id: FieldId,
@@ -60,7 +59,7 @@ pub view FieldTable() {
     view cell(row, name) {
       match name {
         "village" => <VillageLink village={district.village_of(row.id)}/>
-        "days_left" => <Chip shade={shading.of_soil(session.situations[row.id])}/>
+        "days_left" => <Chip situation={session.situations[row.id]}/>
         else => "{@table.cell_text(row, name)}"
       }
     }

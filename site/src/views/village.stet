@@ -11,7 +11,6 @@ import ./gauge_parts { GaugeButtons, RainWeek }
 import ./labels { Chip }
 import ./messages { Conversation }
 import ./phrases
-import ./shading
 import ./water_chart { WaterChart, WaterChartKey }
 
 pub view VillagePanel(village: Village) {
@@ -90,7 +89,7 @@ view FieldCard(situation: Situation) {
           " · waters on {calendar.weekday(habits.usual_weekday(@field))}s"
         </small>
       </div>
-      <Chip shade={shading.of_soil(situation)}/>
+      <Chip situation={situation}/>
     </header>
     <WaterChart field={@field}/>
     <small class="estimate">
