@@ -30,7 +30,7 @@ pub action move_on() {
   }
 
   session.play([:move_on])
-  if session.log.is_over() { session.show(:review) }
+  show_new_day()
   for call in session.noon_calls { toasts.show("{call.village.label}: {phrases.finding(call)}") }
 }
 
@@ -41,6 +41,12 @@ pub action skip_to(day: Day) {
   if not await ask("Skip to {calendar.long_date(day)}?", detail, "Skip") { return }
   var ahead = copy session.played
   session.play(ahead.approve_until(session.monsoon, day))
+  show_new_day()
+}
+
+// An open village would hide the morning's drafts.
+fn show_new_day() {
+  if session.log.hour == calendar.dawn { session.close_village() }
   if session.log.is_over() { session.show(:review) }
 }
 

@@ -46,14 +46,17 @@ pub live drafts = @situations.filter_map(situation => situation.draft())
 
 pub fn show(wanted: Screen) { @screen = wanted }
 
-pub fn select(village: Village?) {
+pub fn select(village: Village) {
   @selected = village
   @screen = :desk
 }
 
+pub fn close_village() { @selected = none }
+
 pub fn start(chosen: Seed) {
   @saved.set(Saved { seed: chosen })
-  select(none)
+  close_village()
+  show(:desk)
 }
 
 // The moves were chosen for what this tab shows, so they're dropped if another tab has got ahead.

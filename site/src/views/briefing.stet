@@ -8,6 +8,9 @@ import ./labels { VillageLink }
 import ./phrases
 
 live doubts = district.gauged_villages
+  .filter(
+    gauge => session.log.is_silenced(gauge) or session.noon_calls.all(call => call.village != gauge)
+  )
   .map(gauge => (gauge, gauge_checks.status(session.log, gauge)))
   .filter(((_, status)) => status.is_worrying() or status == :silenced)
 

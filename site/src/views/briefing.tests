@@ -40,3 +40,12 @@ test "a silenced gauge that has sent nothing isn't said to have read 0 mm" {
   for step in ["Silence gauge: Palsodi", "Season", "Skip a week…", "Skip"] { tab.click(step) }
   expect tab.texts(css("#doubts p")).has("Palsodi is silenced.")
 }
+
+test "a double click stops at noon, when a gauge with a new battery leaves the list" {
+  tab = open_tab("/")
+  tab.click("Approve all")
+  tab.click("Send worker: Palsodi")
+  tab.double_click(css("#move-on"))
+  expect tab.is_visible("12:00 · day 1 of 70") and tab.count(css("dialog")) == 0
+  expect tab.count(css("#doubts p")) == 2
+}

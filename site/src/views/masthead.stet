@@ -13,7 +13,8 @@ pub view Masthead() {
       <small>{progress()}</small>
     </p>
     if not session.log.is_over() {
-      <button id="move-on" on.click={commands.move_on()}>
+      // A double click mustn't run through noon and on into tomorrow.
+      <button id="move-on" on.click={if event.click_count < 2 { commands.move_on() }}>
         if session.log.workers_out.is_empty() { "End the day" } else { "Wait for noon" }
         <Icon name={icons.arrow_right}/>
       </button>

@@ -17,7 +17,7 @@ pub view VillagePanel(village: Village) {
   live fields = village.fields().map(field => session.situations[field.id])
 
   fn close() {
-    session.select(none)
+    session.close_village()
     Window.focus("map-{village.name}")
   }
 

@@ -70,6 +70,8 @@ test "on a shutdown day, the adviser isn't offered irrigation" {
   expect tab.texts(css("#field-1 .reply")) == ["Replied on 1 Jul: “I gave it about 30 mm.”"]
   tab.click("End the day")
   tab.click("Go on")
+  expect tab.is_visible("Approve all")
+  tab.click(css("#map-ambodi"))
   expect tab.has_text(css("#village hgroup"), "no power today")
   expect not tab.has_text(css("#village"), "Say irrigate")
 }
