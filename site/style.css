@@ -17,18 +17,21 @@ main > .toolbar { display: flex; flex-wrap: wrap; align-items: center; gap: 0 0.
 main > .toolbar [role="tablist"] { flex: 1 0 auto; }
 [role="tabpanel"] { margin: 0; padding-top: 0.75rem; }
 .lead { margin: 0 0 0.75rem; }
+#faults small { white-space: normal; }
 .readings > .days { min-width: 28rem; }
 
 .desk {
   display: grid;
   grid-template-columns: minmax(0, 1fr) minmax(24rem, 31rem);
-  gap: 1.5rem 2rem;
+  grid-template-rows: auto 1fr;
+  gap: 1.25rem 2rem;
   align-items: start;
 }
 
 /* What's beside the map: a heading that stays, and articles that scroll under it. */
 .panel {
   position: sticky;
+  grid-area: 1 / 2 / 3;
   top: 4.75rem;
   display: flex;
   flex-direction: column;
@@ -39,6 +42,7 @@ main > .toolbar [role="tablist"] { flex: 1 0 auto; }
   outline: none;
   scroll-margin-top: 8rem;
 }
+.panel[hidden] { display: none; }
 .panel header { display: flex; align-items: center; justify-content: space-between; gap: 0.75rem; }
 .panel > header { padding: 0.8rem 1rem; border-bottom: 1px solid var(--border); }
 .panel > footer { padding: 0.5rem 1rem; border-top: 1px solid var(--border); }
@@ -83,5 +87,5 @@ main > .toolbar [role="tablist"] { flex: 1 0 auto; }
 @media (max-width: 60rem) {
   .console > main { padding-inline: 0.75rem; }
   .desk { grid-template-columns: minmax(0, 1fr); }
-  .panel { position: static; max-height: none; }
+  .panel { position: static; grid-area: auto; max-height: none; }
 }

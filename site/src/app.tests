@@ -26,3 +26,19 @@ test "the guide opens and closes" {
   tab.click("Close")
   expect not tab.is_visible("Estimates")
 }
+
+test "every screen fits a phone, at the season's start and at its end" {
+  set_time_limit(120s)
+  tab = open_tab("/")
+  tab.resize(375, 740)
+  for is_over in [false, true] {
+    if is_over {
+      for step in ["Season", "Skip to the review…", "Skip"] { tab.click(step) }
+    }
+
+    for screen in Screen.all {
+      tab.click(role(:tab, screen.label))
+      expect not tab.overflows_horizontally(css("html"))
+    }
+  }
+}

@@ -45,7 +45,7 @@ test "a double click stops at noon, when a gauge with a new battery leaves the l
   tab = open_tab("/")
   tab.click("Approve all")
   tab.click("Send worker: Palsodi")
-  tab.double_click(css("#move-on"))
+  tab.double_click(css(".onward"))
   expect tab.is_visible("12:00 · day 1 of 70") and tab.count(css("dialog")) == 0
   expect tab.count(css("#doubts p")) == 2
 }

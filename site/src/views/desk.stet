@@ -7,13 +7,11 @@ import ./village { VillagePanel }
 
 pub view Desk() {
   <div class="desk">
-    <div class="stack">
-      <DistrictMap/>
-      if not session.log.is_over() { <Briefing/> }
-    </div>
+    <DistrictMap/>
     if session.selected is some(open) { <VillagePanel key={open} village={open}/> }
     if not session.log.is_over() {
       <Queue/>
+      <Briefing/>
     } else if session.selected is none {
       <p class="empty">
         "The season is over. Open a village to see what was really in its fields."

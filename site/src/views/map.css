@@ -31,6 +31,15 @@ text { fill: var(--on-tone); text-anchor: middle; user-select: none; }
 .key svg { width: 1rem; }
 .tank-swatch { width: 0.6rem; background: linear-gradient(#fffdf7 40%, #1f6591 40%); }
 
+/* A phone has no room for the tanks, and needs larger letters. */
+@media (max-width: 40rem) {
+  .tank, .water, li:has(.tank-swatch) { display: none; }
+  .name { font-size: 12px; translate: 0 3px; }
+  .figure { font-size: 9.5px; translate: 0 6px; }
+  .worker { translate: -5px -27px; }
+  .map .district { padding-bottom: 2rem; }
+}
+
 @media (prefers-reduced-motion: no-preference) {
   .land { transition: fill 0.5s; }
   .water { transition: y 0.5s, height 0.5s; }

@@ -20,7 +20,7 @@ pub view DistrictMap() {
       <p class="muted">{@layer.caption}</p>
     </header>
     <Zoomable label="Forty villages" most={4.0}>
-      <svg viewBox="-6 -1 492 353">
+      <svg class="district" viewBox="-6 -1 492 353">
         <defs>
           <pattern
             id="hatch"

@@ -21,13 +21,13 @@ h1 em { color: #f0bb62; font-weight: 400; }
 .date { display: grid; min-width: 11.5rem; margin: 0; text-align: right; line-height: 1.3; }
 .date small { color: #c6d6e0; }
 
-#move-on { min-width: 9.5rem; border: 0; background: #f0bb62; color: #211c14; font-weight: 600; }
-#move-on:hover { background: #f6cd85; }
+.onward { min-width: 9.5rem; border: 0; background: #f0bb62; color: #211c14; font-weight: 600; }
+.onward:hover { background: #f6cd85; }
 
 @media (max-width: 60rem) {
   .masthead { display: grid; grid-template-columns: auto minmax(0, 1fr); column-gap: 1rem; padding: 0.5rem 0.75rem; }
   h1 { font-size: 1.2rem; }
   .strip { width: 100%; height: 1.5rem; }
   .date { min-width: 0; text-align: left; }
-  #move-on { min-width: 0; justify-self: end; }
+  .onward { min-width: 0; justify-self: end; }
 }

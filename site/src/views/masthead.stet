@@ -3,8 +3,11 @@ import icons { Icon }
 import ../commands
 import ../rules/calendar
 import ../session
+import ./season_menu { NewSeason }
 
 pub view Masthead() {
+  var is_choosing = false
+
   <header class="masthead dark">
     <h1>"Water Today " <em>"or Wait"</em></h1>
     <SeasonStrip/>
@@ -14,12 +17,15 @@ pub view Masthead() {
     </p>
     if not session.log.is_over() {
       // A double click mustn't run through noon and on into tomorrow.
-      <button id="move-on" on.click={if event.click_count < 2 { commands.move_on() }}>
+      <button class="onward" on.click={if event.click_count < 2 { commands.move_on() }}>
         if session.log.workers_out.is_empty() { "End the day" } else { "Wait for noon" }
         <Icon name={icons.arrow_right}/>
       </button>
+    } else {
+      <button class="onward" on.click={@is_choosing = true}>"Play again"</button>
     }
   </header>
+  if @is_choosing { <NewSeason on.close={@is_choosing = false}/> }
 }
 
 fn progress() -> Text {

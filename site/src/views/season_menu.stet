@@ -22,7 +22,7 @@ pub view SeasonMenu() {
   if @is_choosing { <NewSeason on.close={@is_choosing = false}/> }
 }
 
-view NewSeason(on.close) {
+pub view NewSeason(on.close) {
   var seed: Seed? = session.seed
 
   fn start() {

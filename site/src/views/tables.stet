@@ -66,15 +66,21 @@ pub view FieldTable() {
   </DataTable>
 }
 
-data GaugeRow { gauge: Village, village: Text, status: Text }
+data GaugeRow { gauge: Village, village: Text, status: Text, is_worrying: Bool }
 pub GaugeRow is fields.Fields
 
-pub view GaugeTable() {
-  live rows = district.gauged_villages.map(gauge => GaugeRow {
+fn GaugeRow.new(gauge: Village, status: gauge_checks.Status) -> GaugeRow {
+  GaugeRow {
     gauge,
     village: gauge.label,
-    status: gauge_checks.status(session.log, gauge).label(),
-  })
+    status: status.label(),
+    is_worrying: status.is_worrying(),
+  }
+}
+
+pub view GaugeTable() {
+  live rows =
+    district.gauged_villages.map(gauge => GaugeRow(gauge, gauge_checks.status(session.log, gauge)))
 
   live columns = [
     column("village", "Gauge"),
@@ -91,6 +97,9 @@ pub view GaugeTable() {
     view cell(row, name) {
       match name {
         "village" => <VillageLink village={row.gauge}/>
+        "status" => <span class.badge={row.is_worrying} class.danger={row.is_worrying}>
+          {row.status}
+        </span>
         "readings" => <Reported gauge={row.gauge} days={14}/>
         "actions" => <GaugeButtons village={row.gauge}/>
         else => "{@table.cell_text(row, name)}"

@@ -16,6 +16,7 @@ test "a silent gauge shows dashes, and its village names the gauges that it borr
   expect tab.texts(css(".reported > *")) == ["0", "0", "0", "0", "0", "–", "–"]
   expect tab.texts(css(".used > *")) == ["0", "0", "0", "0", "0", "≈0", "≈14"]
   expect tab.is_visible("Yesterday's 14 mm is borrowed from Gulvadi (11), Yelvan (21).")
+  expect not tab.is_visible("Approve all")
   tab.press("escape")
   expect tab.is_visible("Approve all") and tab.is_focused(css("#map-palsodi"))
 }
