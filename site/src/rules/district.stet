@@ -4,12 +4,7 @@ import random
 import ./crops { Crop, Planting, Soil }
 
 // A feeder is the power line that a group of villages' pumps share.
-pub table Feeder | label: Str {
-  hill           | "Hill"
-  temple         | "Temple"
-  market         | "Market"
-  river          | "River"
-}
+pub type Feeder = hill | temple | market | river
 
 // `x` and `y` are hundreds of metres east and south of the map's corner.
 pub table Village | label: Str | x: Int | y: Int | feeder: Feeder | has_gauge: Bool {

@@ -33,7 +33,7 @@ pub view VillagePanel(village: Village) {
       <hgroup>
         <h2>{village.label}</h2>
         <p>
-          "{village.feeder.label} feeder · {power_on(village, session.today)} today · {power_on(village, session.today + 1)} tomorrow"
+          "Power today: {power_on(village, session.today)} · Tomorrow: {power_on(village, session.today + 1)}"
         </p>
       </hgroup>
       <button class="icon ghost" aria-label="Close {village.label}" on.click={close()}>
@@ -49,7 +49,7 @@ pub view VillagePanel(village: Village) {
 }
 
 fn power_on(village: Village, day: Size) -> Text {
-  power.shift(village.feeder, day)?.hours().label() else "no power"
+  power.shift(village.feeder, day)?.hours().label() else "none"
 }
 
 view RainCard(village: Village, forecast: Str) {

@@ -10,8 +10,7 @@ fn open_village(name: Str) -> BrowserTab {
 
 test "a silent gauge shows dashes, and its village names the gauges that it borrows from" {
   tab = open_village("palsodi")
-  expect tab.texts(css("#village hgroup p"))
-    == ["Temple feeder · 07:00–13:00 today · 07:00–13:00 tomorrow"]
+  expect tab.texts(css("#village hgroup p")) == ["Power today: 07:00–13:00 · Tomorrow: 07:00–13:00"]
   expect tab.is_visible("Gauge: Silent for 2 days")
   expect tab.texts(css(".reported > *")) == ["0", "0", "0", "0", "0", "–", "–"]
   expect tab.texts(css(".used > *")) == ["0", "0", "0", "0", "0", "≈0", "≈14"]
@@ -73,7 +72,7 @@ test "on a shutdown day, the adviser isn't offered irrigation" {
   tab.click("Go on")
   expect tab.is_visible("Approve all")
   tab.click(css("#map-ambodi"))
-  expect tab.has_text(css("#village hgroup"), "no power today")
+  expect tab.has_text(css("#village hgroup"), "Power today: none · Tomorrow: 22:00–04:00")
   expect not tab.has_text(css("#village"), "Say irrigate")
 }
 
