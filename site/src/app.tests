@@ -42,3 +42,8 @@ test "every screen fits a phone, at the season's start and at its end" {
     }
   }
 }
+
+test "clicking about at random breaks nothing" {
+  set_time_limit(120s)
+  open_tab("/").run_random_steps(60)
+}

@@ -104,10 +104,14 @@ pub fn Situation.has_pump_started(self) -> Bool {
   @standing?.draft.advice is some(:irrigate(hours)) and hours.from < @hour
 }
 
-fn Situation.recommendation(self) -> Draft {
-  // Thirst can't be undone, so the vaguer an estimate is, the sooner the desk waters.
+// Thirst can't be undone, so the vaguer an estimate is, the sooner the desk waters.
+fn Situation.safe_days(self) -> Size {
   margin = min((@estimate.best - @estimate.low) / 3, widest_margin_mm)
-  safe_days = @field.planting.days_left(@estimate.best - margin, @day)
+  @field.planting.days_left(@estimate.best - margin, @day)
+}
+
+fn Situation.recommendation(self) -> Draft {
+  safe_days = @safe_days()
   is_last_chance = safe_days == 2 and power.shift(@field.village().feeder, @day + 1) is none
   if safe_days > 1 and not is_last_chance { return @write(:wait, :enough_water) }
   if @days_left() > 0 and @outlook == :good_rain { return @write(:wait, :rain_coming) }

@@ -19,7 +19,7 @@ pub type Fault = flat_battery | clogged | jumpy
 
 // `water` has what was measured in each of the village's fields, and `mended` what was wrong with
 // its gauge.
-pub data Visit { day: Day, village: Village, water: List<Int>, mended: Fault? }
+pub data Visit { day: Day, village: Village, water: List<Size>, mended: Fault? }
 
 // `readings` has all that the gauges sent, whether or not they're trusted.
 pub data ClosedDay { outbox: Outbox, readings: List<Reading>, replies: List<Reply> }
@@ -41,6 +41,13 @@ pub type Logbook {
   // Each day has just one outbox, so what holds of an outbox holds of all that day's messages.
   claim @outbox.day == @past.size
   claim every day in 0..@past.size { @past[day].outbox.day == day }
+  // Nothing is unsent during a day, which would let a conflicting message pass for the first.
+  claim every method {
+    @outbox.day > old @outbox.day
+      or (@outbox.day == old @outbox.day
+        and @outbox.messages.size >= old @outbox.messages.size
+        and @outbox.messages[..old @outbox.messages.size] == old @outbox.messages)
+  }
   claim @workers_out.size <= worker_count
 
 pub fn Logbook.new() -> Logbook { Logbook { outbox: Outbox(0) } }

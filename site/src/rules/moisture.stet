@@ -4,7 +4,7 @@ import ./crops { Planting, Soil }
 import ./rain { Rain }
 
 // Millimetres of water in the soil. The truth is likely to lie from `low` to `high`.
-pub data Estimate { low: Int, best: Int, high: Int, basis: Basis } where low <= best <= high
+pub data Estimate { low: Size, best: Size, high: Size, basis: Basis } where low <= best <= high
 
 // The days of rain that an estimate rests on, and how many of them had no reading of their own.
 // `sure_water` is what the soil holds even if every borrowed figure was wrong.
@@ -20,7 +20,7 @@ pub table Feel | from_percent: Size | to_percent: Size {
   wet          | 75                 | 100
 }
 
-pub fn measured(water: Int) -> Estimate {
+pub fn measured(water: Size) -> Estimate {
   Estimate { low: water, best: water, high: water, basis: Basis { sure_water: water } }
 }
 

@@ -47,3 +47,12 @@ test "with every gauge silenced, the rain is unknown everywhere and dry nowhere"
   expect tab.count(css(".strip .unknown")) == 7 and tab.count(css(".strip .fell")) == 7
   expect tab.has_text(css("#queued-0 .chip-figure"), "assumed rain")
 }
+
+// Ambodi's fields hold 42, 48 and 38 mm of 60. Yesterday's 24 readings add up to 256 mm, and five
+// times the square root of their mean is 16.3. With silent Palsodi as a zero, it would be 16.0.
+test "the tanks and the rain bars are drawn to scale" {
+  tab = open_tab("/")
+  expect tab.attribute(css("#map-ambodi .water[x='-11']"), "height")?.to_float() == 7.0
+  expect tab.attribute(css("#map-ambodi .water[x='-3']"), "height")?.to_float() == 8.0
+  expect (tab.attribute(css(".fell[x='13']"), "height") else "").starts_with("16.3")
+}

@@ -55,3 +55,13 @@ test "ending the day asks first if drafts would be dropped" {
   expect tab.texts(css(".date > *")) == ["Tuesday 6 July", "06:00 · day 2 of 70"]
   expect counts(tab).ends_with(" 0 sent")
 }
+
+test "waiting for noon warns of drafts that need the morning's power" {
+  tab = open_tab("/")
+  for step in ["Season", "Skip a week…", "Skip", "Send worker: Palsodi"] { tab.click(step) }
+  urgent = tab.texts(css(".sms")).count(sms => sms.contains("irrigate today, 07:00"))
+  tab.click("Wait for noon")
+  expect urgent > 0 and tab.has_text(css("dialog"), "{urgent} draft")
+  tab.click("Go on")
+  expect not tab.has_text(css("#queue"), "07:00") and tab.has_text(css("#queue"), "12:00–13:00")
+}

@@ -68,7 +68,7 @@ pub fn Season.play(edit self, monsoon: Monsoon, move: Move) {
 
 fn Season.inspect(self, monsoon: Monsoon, village: Village) -> Visit {
   day = @logbook.today()
-  water: List<Int> = village.fields().map(field => @farms[field.id].morning_water(day))
+  water = village.fields().map(field => @farms[field.id].morning_water(day))
   Visit { day, village, water, mended: monsoon.network.fault(village, day, @logbook.visits) }
 }
 

@@ -28,7 +28,7 @@ test "a worker reports the true water at noon, and mends the gauge" {
   monsoon = Monsoon(1)
   broken = monsoon.network.breakdowns[0].gauge
   season = Season(monsoon, moves: [:send_worker(broken), :move_on])
-  water: List<Int> = broken.fields().map(field => season.farms[field.id].days[13].water)
+  water = broken.fields().map(field => season.farms[field.id].days[13].water)
   expect season.logbook.hour == 12
   expect season.logbook.visits == [Visit { day: 14, village: broken, water, mended: :clogged }]
 }
