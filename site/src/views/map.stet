@@ -70,7 +70,10 @@ view Territory(village: Village) {
       if session.log.workers_out.has(village) { <WorkerMark/> }
       <text class="name" y="-4">{village.label}</text>
       <text class="figure" y="5.5">{@shade.label()}</text>
-      for i, situation in @fields key i { <Tank situation={situation} x={i * 8 - 11}/> }
+      // No other layer says whether these estimates are borrowed.
+      if @layer == :soil {
+        for i, situation in @fields key i { <Tank situation={situation} x={i * 8 - 11}/> }
+      }
     </g>
   </g>
 }
@@ -138,6 +141,8 @@ view Key() {
         <svg viewBox="-5 -5 10 10" aria-hidden="true"><GaugeMark status={status}/></svg>{label}
       </li>
     }
-    <li><span class="swatch tank-swatch"></span>"Water in each field"</li>
+    if @layer == :soil {
+      <li><span class="swatch tank-swatch"></span>"Water in each field"</li>
+    }
   </ul>
 }

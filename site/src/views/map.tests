@@ -23,7 +23,7 @@ test "a silent gauge's rain is borrowed and labelled, and isn't shown as zero" {
   expect ["chinchur", "ranjni", "palsodi"].map(village => figure(tab, village))
     == ["24 mm", "0 mm", "≈ 14 mm"]
   expect tab.attribute(css("#map-palsodi"), "aria-label") == "Palsodi: 14 mm, borrowed"
-  expect tab.count(css(".hatching")) == 15 + 1
+  expect tab.count(css(".hatching")) == 15 + 1 and tab.count(css(".tank")) == 0
   expect tab.texts(css("#map-palsodi .gauge, #map-mogri .gauge")) == ["?", "!"]
 }
 
