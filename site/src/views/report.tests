@@ -1,5 +1,6 @@
 import json
 import test_tabs { BrowserTab, css, open_tab, role }
+import ../rules/district { Village }
 import ../world/season { Monsoon, Move, Season }
 
 with test_tabs
@@ -8,6 +9,10 @@ fn open_after(moves: [Move]) -> BrowserTab {
   tab = open_tab("/")
   tab.store(:local, "season", "\{\"seed\": 254, \"moves\": {json.encode(moves)}}")
   tab
+}
+
+fn share(by_field: [Int], village: Village) -> Int {
+  village.fields().sum(field => by_field[field.id])
 }
 
 test "the review holds back the days that can't be judged yet" {
@@ -28,22 +33,27 @@ test "the last day leads to a review of what really happened" {
   var begun = Season(monsoon, moves: opening)
   moves = opening + begun.approve_until(monsoon, 49) + [Move.move_on; 34]
   ended = Season(monsoon, moves: moves + [Move.move_on])
-  wasted = ended.farms.sum(farm => farm.days[14..].count(day => day.is_wasted))
+  wastes = ended.farms.map(farm => farm.days[14..].count(day => day.is_wasted))
   thirsts = ended.farms.map(farm => farm.days[14..].count(day => day.is_thirsty))
 
   tab = open_after(moves)
   tab.click("End the day")
   tab.click("Go on")
   expect tab.is_visible("The season's review") and not tab.is_visible("End the day")
-  expect tab.texts(css(".measure strong")) == ["{wasted}", "{thirsts.sum()}"]
-  expect tab.texts(css("#waste dd")) == ["{wasted}", "151", "552"]
+  expect tab.texts(css(".measure strong")) == ["{wastes.sum()}", "{thirsts.sum()}"]
+  expect tab.texts(css("#waste dd")) == ["{wastes.sum()}", "151", "552"]
   expect tab.texts(css("#thirst dd")) == ["{thirsts.sum()}", "219", "341"]
 
   // 151 of 552 is 41 of the chart's 150.
   expect (tab.attribute(css("#waste > svg .unchecked"), "d") else "").ends_with(" 500,109.0")
 
-  worst = List.filled_by(40, i => thirsts[3 * i..3 * i + 3].sum()).max() else 0
-  expect tab.texts(css("tbody tr:first-child > :last-child")) == ["{worst}"]
+  waterings = ended.farms.map(farm => farm.days[14..].count(day => day.pumped_mm > 0))
+  expect tab.texts(css(".span"))
+    == ["Monsoon 254, 5 Jul to 12 Sep · {waterings.sum()} waterings in all"]
+  worst = Village.all.sorted_by(village => -share(thirsts, village))[0]
+  rain = List.filled_by(70, day => monsoon.weather.fell(worst, 14 + day)).sum()
+  expect tab.texts(css("tbody tr:first-child > *")).join(" ")
+    == "{worst.label} {rain} {share(waterings, worst)} {share(wastes, worst)} {share(thirsts, worst)}"
   expect tab.texts(css("#faults small"))[..2] == [
     "From 25 Jun, until your worker mended it on 5 Jul",
     "From 3 Jul, for 20 days, and no worker went",

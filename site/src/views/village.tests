@@ -94,4 +94,8 @@ test "a field's chart runs from its first water to today's estimate, and hides t
   expect (tab.attribute(css("#field-75 .range"), "d") else "").contains("420,31.0 420,61.0")
   expect (tab.attribute(css("#field-75 .thirst"), "d") else "").contains("420,44.0 420,68.0")
   expect tab.count(css(".truth")) == 0
+
+  // She reported her first Tuesday's watering, but not her second.
+  expect tab.attribute(css("#field-75 .pump:not(.guessed)"), "cx") == "60"
+  expect tab.attribute(css("#field-75 .pump.guessed"), "cx") == "270"
 }
