@@ -1,43 +1,15 @@
 // The screens that list every field, every gauge and every message.
 import fields
 import extra/data_table { DataTable, column }
-import ../rules/advice { Situation }
 import ../rules/calendar { Day }
-import ../rules/district { FieldId, Village }
+import ../rules/district { Village }
 import ../rules/gauge_checks
 import ../rules/outbox { Outbox }
 import ../rules/wording
 import ../session
 import ./gauge_parts { GaugeButtons, Reported }
 import ./labels { Chip, VillageLink }
-import ./phrases
-
-data FieldRow {
-  id: FieldId,
-  farmer: Text,
-  village: Text,
-  crop: Text,
-  days_left: Int,
-  water: Int,
-  doubt: Int,
-  basis: Text,
-}
-
-pub FieldRow is fields.Fields
-
-fn FieldRow.new(situation: Situation) -> FieldRow {
-  (field, estimate) = (situation.field, situation.estimate)
-  FieldRow {
-    id: field.id,
-    farmer: field.farmer,
-    village: field.village().label,
-    crop: field.planting.crop.label,
-    days_left: situation.days_left(),
-    water: estimate.best,
-    doubt: estimate.high - estimate.low,
-    basis: phrases.basis(estimate.basis),
-  }
-}
+import ./table_rows { FieldRow }
 
 pub view FieldTable() {
   live rows = session.situations.map(situation => FieldRow(situation))
@@ -53,6 +25,7 @@ pub view FieldTable() {
   live table = data_table.table(@rows, row => "{row.id}", @columns, default_sort: "days_left")
 
   <p class="muted lead">
+    "A figure marked ≈ uses rain borrowed from neighbours. "
     "Doubt is the width of an estimate's range. A worker does most good where it's widest."
   </p>
   <DataTable table={@table} label="Every field">
@@ -60,6 +33,8 @@ pub view FieldTable() {
       match name {
         "village" => <VillageLink village={district.village_of(row.id)}/>
         "days_left" => <Chip situation={session.situations[row.id]}/>
+        "water" => "{row.figure(row.water)}"
+        "doubt" => "{row.figure(row.doubt)}"
         else => "{@table.cell_text(row, name)}"
       }
     }

@@ -11,6 +11,24 @@ test "the fields are listed driest first, and lead to their villages" {
   expect tab.texts(css("#village h2")) == ["Anjvel"]
 }
 
+test "a borrowed figure keeps its label, whichever columns are hidden" {
+  (kept, own, borrowed) = each(
+    ("Water, mm", "25", "≈ 28"),
+    ("Doubt, mm", "8", "≈ 32"),
+    ("Until thirsty", "1 day left", "≈ 1 day left borrowed rain"),
+  )
+  tab = open_tab("/")
+  tab.click(role(:tab, "Fields"))
+  tab.click("Columns")
+  for name in ["Village", "Crop", "Until thirsty", "Water, mm", "Doubt, mm", "Basis"] {
+    if name != kept { tab.click(role(:checkbox, name)) }
+  }
+
+  expect tab.texts(css("tbody tr:nth-child(2) > *")) == ["Prakash Chavan", own]
+  expect tab.texts(css("tbody tr:nth-child(3) > *")) == ["Usha Mane", borrowed]
+  expect tab.has_text(css(".lead"), "A figure marked ≈ uses rain borrowed from neighbours.")
+}
+
 test "a gauge's fortnight tells silence from a dry day" {
   tab = open_tab("/")
   tab.click(role(:tab, "Gauges"))
