@@ -1,7 +1,10 @@
 // What the tables' rows hold. This is apart from their views, so that claims can cover it.
 import fields
 import ../rules/advice { Situation }
+import ../rules/calendar { Day }
 import ../rules/district { FieldId }
+import ../rules/outbox { Message, Outbox }
+import ../rules/wording
 import ./phrases
 
 pub data FieldRow {
@@ -41,4 +44,36 @@ pub fn FieldRow.figure(self, mm: Int) -> Text {
   claim result.starts_with("≈") == @is_borrowed
 
   if @is_borrowed { "≈ {mm}" } else { "{mm}" }
+}
+
+pub data MessageRow { id: Text, day: Day, time: Text, village: Text, kind: Text, sms: Text }
+pub MessageRow is fields.Fields
+
+pub fn message_rows(sent: Outbox) -> List<MessageRow> {
+  claim result.size == sent.messages.size
+  claim every i in 0..result.size { result[i].records(sent.messages[i], sent.day) }
+
+  var rows = List<MessageRow>()
+  for i, message in sent.messages {
+    gist = if message.draft.advice is :wait { "Wait" } else { "Irrigate" }
+    rows.push(MessageRow {
+      id: "{sent.day}-{i}",
+      day: sent.day,
+      time: calendar.clock(message.sent_at),
+      village: district.village_of(message.draft.field).label,
+      kind: if message.is_correction { "Correction" } else { gist },
+      sms: wording.sms(message),
+    })
+  }
+
+  rows
+}
+
+// The row has the farmer's own text and village. Either column alone shows that it's a correction.
+spec fn MessageRow.records(self, message: Message, day: Day) -> Bool {
+  @day == day
+    and @sms == wording.sms(message)
+    and @village == district.village_of(message.draft.field).label
+    and (not message.is_correction or @sms.starts_with("CORRECTION"))
+    and (@kind == "Correction") == message.is_correction
 }

@@ -4,12 +4,10 @@ import extra/data_table { DataTable, column }
 import ../rules/calendar { Day }
 import ../rules/district { Village }
 import ../rules/gauge_checks
-import ../rules/outbox { Outbox }
-import ../rules/wording
 import ../session
 import ./gauge_parts { GaugeButtons, Reported }
 import ./labels { Chip, VillageLink }
-import ./table_rows { FieldRow }
+import ./table_rows { FieldRow, message_rows }
 
 pub view FieldTable() {
   live rows = session.situations.map(situation => FieldRow(situation))
@@ -81,26 +79,6 @@ pub view GaugeTable() {
       }
     }
   </DataTable>
-}
-
-data MessageRow { id: Text, day: Day, time: Text, village: Text, kind: Text, sms: Text }
-pub MessageRow is fields.Fields
-
-fn message_rows(sent: Outbox) -> List<MessageRow> {
-  var rows = List<MessageRow>()
-  for i, message in sent.messages {
-    gist = if message.draft.advice is :wait { "Wait" } else { "Irrigate" }
-    rows.push(MessageRow {
-      id: "{sent.day}-{i}",
-      day: sent.day,
-      time: calendar.clock(message.sent_at),
-      village: district.village_of(message.draft.field).label,
-      kind: if message.is_correction { "Correction" } else { gist },
-      sms: wording.sms(message),
-    })
-  }
-
-  rows
 }
 
 pub view MessageTable() {

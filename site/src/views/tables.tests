@@ -58,3 +58,28 @@ test "the log has each day's messages, with the newest first" {
     == ["6 Jul, 06:00", "5 Jul, 06:00", "5 Jul, 06:00"]
   expect tab.texts(css("tbody tr > :nth-child(3)")) == ["Irrigate", "Correction", "Irrigate"]
 }
+
+test "the log has each message's whole text, beside its farmer's village" {
+  tab = open_tab("/")
+  for step in [
+    "Approve for Baban Gaikwad",
+    "Approve for Usha Mane",
+    "Correct to wait: Baban Gaikwad",
+    "Send it",
+  ] {
+    tab.click(step)
+  }
+
+  // Today's messages and earlier days' reach the table by different ways.
+  if each(false, true) {
+    for step in ["End the day", "Go on"] { tab.click(step) }
+  }
+
+  tab.click(role(:tab, "Sent"))
+  expect tab.texts(css("tbody tr > :nth-child(2)")) == ["Anjvel", "Shivni", "Anjvel"]
+  expect tab.texts(css("tbody tr > :nth-child(4)")) == [
+    "CORRECTION to today's last message. Baban Gaikwad: wait, don't irrigate today. Your adviser has looked at your field's figures.",
+    "Usha Mane: irrigate today, 13:00–16:00, while the power is on. Your field is running dry. (Estimate uses neighbours' gauges.)",
+    "Baban Gaikwad: irrigate today, 13:00–17:00, while the power is on. Your field is running dry.",
+  ]
+}
