@@ -33,7 +33,19 @@ pub fn short_date(day: Day) -> Text {
   "{date(day).day} {months_from_june[date(day).month - 6].first_bytes(3)}"
 }
 
-pub fn clock(hour: Hour) -> Text { "{(hour % 24).zero_pad(2)}:00" }
+pub fn clock(hour: Hour) -> Text {
+  claim shows_hour(result, hour)
+
+  "{(hour % 24).zero_pad(2)}:00"
+}
+
+// Whether a reader would take `text` for that hour, on a 24-hour clock.
+pub spec fn shows_hour(text: [u8], hour: Int) -> Bool {
+  [tens, ones, ':', '0', '0'] = text else return false
+  tens is '0'..='9'
+    and ones is '0'..='9'
+    and (Int(tens) - '0') * 10 + (Int(ones) - '0') == if hour < 24 { hour } else { hour - 24 }
+}
 
 expect long_date(first_advice_day) == "Monday 5 July"
 expect short_date(review_day) == "13 Sep"

@@ -76,6 +76,13 @@ pub fn Village.fields(self) -> [Field] {
   all_fields[first..first + fields_per_village]
 }
 
+// A message goes by its field's number, and a village's panel by the village's list. They agree,
+// so the hours that a farmer is sent are those of the one village that lists them.
+pub proof fn each_field_is_in_the_village_that_lists_it(field: FieldId, village: Village) {
+  claim all_fields[field].id == field
+  claim village.fields().any(listed => listed.id == field) == (village_of(field) == village)
+}
+
 // The two lists' sizes have no common factor, so stepping through both repeats no full name.
 const given_names = [
   "Sunita", "Ramesh", "Asha", "Vitthal", "Kavita", "Imran", "Lata", "Ganesh", "Meena", "Dattu",

@@ -11,3 +11,15 @@ test "each field is in the village that lists it" {
 test "no two farmers share a name" {
   expect Set.of(all_fields.map(field => field.farmer)).size == 120
 }
+
+// No proof can tell that the table has a village on the wrong line, but the map can.
+test "each feeder serves one quarter of the map" {
+  for village in Village.all {
+    expect village.feeder == match (village.x < 240, village.y < 175) {
+      (true, true) => :hill
+      (false, true) => :temple
+      (true, false) => :market
+      (false, false) => :river
+    }
+  }
+}

@@ -11,7 +11,19 @@ Hours is Json
 
 pub fn Hours.pumped_mm(self) -> Size { (@to - @from) * pumped_mm_per_hour }
 
-pub fn Hours.label(self) -> Text { "{calendar.clock(@from)}–{calendar.clock(@to)}" }
+pub fn Hours.label(self) -> Text {
+  claim shows_hours(result, @from, @to)
+
+  "{calendar.clock(@from)}–{calendar.clock(@to)}"
+}
+
+// Whether a reader would take `text` for those hours. The dash is three bytes.
+pub spec fn shows_hours(text: [u8], from: Int, to: Int) -> Bool {
+  text.size == 13
+    and calendar.shows_hour(text[..5], from)
+    and text[5..8] == "–".bytes
+    and calendar.shows_hour(text[8..], to)
+}
 
 pub table Shift | label: Str  | from: Hour | to: Hour {
   morning       | "Morning"   | 7          | 13
@@ -36,7 +48,22 @@ pub fn shift(feeder: Feeder, day: Size) -> Shift? {
 }
 
 pub fn is_on(village: Village, day: Size, hour: Int) -> Bool {
+  claim result == is_posted(village.feeder, day, hour)
+
   shift(village.feeder, day) is some(today) and today.from <= hour < today.to
+}
+
+// The rota as README.md gives it. It shares nothing with `shift`, so that a slip there shows.
+spec fn is_posted(feeder: Feeder, day: Size, hour: Int) -> Bool {
+  (starts_by_week, weekday_off) = match feeder {
+    :hill => ([7, 13, 22], 1)
+    :temple => ([13, 22, 7], 3)
+    :market => ([22, 7, 13], 4)
+    :river => ([7, 13, 22], 6)
+  }
+
+  start = starts_by_week[day / 7 % 3]
+  day % 7 != weekday_off and start <= hour < start + 6
 }
 
 // What's left of the day's power at `now`.

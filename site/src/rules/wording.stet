@@ -1,11 +1,15 @@
 // The text that arrives on a farmer's phone. The outbox's rules are no use if the words leave out
 // what they guarantee, so the claims go on to here.
+import ./calendar
 import ./district
-import ./outbox { Advice, Message, Reason }
+import ./outbox { Advice, Message, Outbox, Reason }
+import ./power
 
 pub fn sms(message: Message) -> Text {
   claim if message.is_correction { result.starts_with("CORRECTION") }
   claim if message.draft.advice is :irrigate(hours) { result.contains(hours.label()) }
+  claim if message.draft.advice is :wait { result.contains("wait, don't irrigate today.") }
+  claim result.contains(district.all_fields[message.draft.field].farmer)
   claim if message.draft.is_borrowed { result.ends_with("(Estimate uses neighbours' gauges.)") }
 
   draft = message.draft
@@ -13,6 +17,20 @@ pub fn sms(message: Message) -> Text {
   label = if draft.is_borrowed { " (Estimate uses neighbours' gauges.)" } else { "" }
   farmer = district.all_fields[draft.field].farmer
   "{mark}{farmer}: {instruction(draft.advice)} {explanation(draft.reason)}{label}"
+}
+
+// A farmer who goes by the digits in a message never finds the power off. `from` and `to` are any
+// hours of the working day that those digits could be taken for.
+pub proof fn the_digits_name_hours_with_power(sent: Outbox, message: Message, from: Int, to: Int) {
+  require sent.messages.has(message)
+  require calendar.dawn <= from < calendar.dawn + 24 and calendar.dawn < to <= calendar.dawn + 24
+  claim if message.draft.advice is :irrigate(hours) and power.shows_hours(hours.label(), from, to) {
+    sms(message).contains("irrigate today, {hours.label()},")
+      and message.sent_at <= from < to
+      and every hour in from..to {
+        power.is_on(district.village_of(message.draft.field), sent.day, hour)
+      }
+  }
 }
 
 fn instruction(advice: Advice) -> Text {
