@@ -48,6 +48,10 @@ pub type Logbook {
         and @outbox.messages.size >= old @outbox.messages.size
         and @outbox.messages[..old @outbox.messages.size] == old @outbox.messages)
   }
+  // A day that's over is never rewritten, and the clock never goes back to hours that have passed.
+  claim every method { (old @past).is_prefix_of(@past) }
+  claim every method { @outbox.day > old @outbox.day or @hour >= old @hour }
+  claim @hour == calendar.dawn or @hour == calendar.noon
   claim @workers_out.size <= worker_count
 
 pub fn Logbook.new() -> Logbook { Logbook { outbox: Outbox(0) } }
@@ -56,7 +60,14 @@ pub fn Logbook.today(self) -> Day { @outbox.day }
 
 pub fn Logbook.is_over(self) -> Bool { @today() == calendar.review_day }
 
-pub fn Logbook.send(edit self, draft: Draft) { @outbox.send(draft, @hour) }
+pub fn Logbook.send(edit self, draft: Draft) {
+  // The outbox judges a message by the hour that it's given, so that has to be the real one.
+  claim if succeeds {
+    @outbox.messages.last() is some(sent) and sent.draft == draft and sent.sent_at == @hour
+  }
+
+  @outbox.send(draft, @hour)
+}
 
 pub fn Logbook.close_day(edit self, take readings: List<Reading>, take replies: List<Reply>) {
   require not @is_over()
@@ -101,12 +112,20 @@ pub fn Logbook.is_set_aside(self, gauge: Village, day: Int) -> Bool {
 
 // What a gauge sent for a day that's over, or none if it was silent.
 pub fn Logbook.reported(self, gauge: Village, day: Int) -> Size? {
+  claim match result {
+    some(mm) => @past[day].readings.has(Reading { gauge, mm })
+    none => every reading in @past[day].readings { reading.gauge != gauge }
+  }
+
   @past[day].readings.first_where(reading => reading.gauge == gauge)?.mm
 }
 
 pub fn Logbook.trusted_readings(self, day: Int) -> List<Reading> {
   // Silencing a gauge takes its reading away, and never puts another number in its place.
   claim every reading in result { @past[day].readings.has(reading) }
+  claim every reading in @past[day].readings {
+    result.has(reading) == not @is_set_aside(reading.gauge, day)
+  }
 
   @past[day].readings.filter(reading => not @is_set_aside(reading.gauge, day))
 }

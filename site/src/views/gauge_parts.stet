@@ -3,6 +3,7 @@ import icons { Icon }
 import ../rules/calendar
 import ../rules/district { Village }
 import ../session
+import ./phrases
 import ./shading
 
 // What a gauge sent on each recent day. Silence is a dash, and never a number.
@@ -46,11 +47,7 @@ pub view RainWeek(village: Village) {
         fell = session.surveyed.rain(village, day)
         shade = shading.of_rain(fell)
         <span class="tone-{shade.tone.name}" class.borrowed={shade.is_borrowed}>
-          match fell.source {
-            :own_gauge => "{fell.mm}"
-            :borrowed(_) => "≈{fell.mm}"
-            :assumed => "{fell.mm}?"
-          }
+          {phrases.desk_uses(fell)}
         </span>
       }
     </div>

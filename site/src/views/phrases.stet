@@ -1,9 +1,37 @@
 // The sentences that tell the adviser where a figure came from.
+import ../rules/district { Village }
 import ../rules/logbook { Fault, Report, Visit }
 import ../rules/moisture { Basis }
-import ../rules/rain { Rain }
+import ../rules/rain { Rain, Reading }
+
+// The rain that the estimates use for one day. Only the village's own reading goes unmarked.
+pub fn desk_uses(fell: Rain) -> Text {
+  claim result.contains("{fell.mm}")
+  claim result.starts_with("≈") == (fell.source is :borrowed(_))
+  claim result.ends_with("?") == (fell.source is :assumed)
+
+  match fell.source {
+    :own_gauge => "{fell.mm}"
+    :borrowed(_) => "≈{fell.mm}"
+    :assumed => "{fell.mm}?"
+  }
+}
+
+// The adviser sees a zero only if a gauge said so, and a bare one only if it was the village's own.
+pub proof fn silence_is_never_written_as_zero(village: Village, readings: [Reading]) {
+  claim if rain.estimate(village, readings) returns fell {
+    match desk_uses(fell) {
+      "0" => readings.has(Reading { gauge: village, mm: 0 })
+      "≈0" => any said in readings { said.mm == 0 and rain.is_neighbour(village, said.gauge) }
+      else => fell.mm > 0
+    }
+  }
+}
 
 pub fn rain_source(fell: Rain) -> Text {
+  claim if fell.source is :borrowed(_) { result.contains("borrowed") }
+  claim if fell.source is :assumed { result.contains("assumed") }
+
   match fell.source {
     :own_gauge => "Yesterday's {fell.mm} mm is from the village's own gauge."
     :borrowed(lenders) => {

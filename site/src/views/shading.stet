@@ -46,6 +46,8 @@ pub fn of_village(layer: Layer, fields: [Situation], yesterday: Rain) -> Shade {
     result.is_borrowed == fields.any(field => field.estimate.is_borrowed())
   }
 
+  claim if layer == :rain { result == of_rain(yesterday) }
+
   driest = fields.min_by(field => field.days_left()) else panic("every village has fields")
   match layer {
     :soil => Shade {
@@ -68,6 +70,9 @@ pub fn of_soil(situation: Situation) -> Shade {
 
 pub fn of_rain(fell: Rain) -> Shade {
   claim result.is_borrowed == (fell.source is :borrowed(_))
+  claim if fell.source is :assumed { result.tone == :unknown and result.figure == "Unknown" }
+  claim if fell.source is not :assumed { result.figure == "{fell.mm} mm" }
+  claim if result.tone == :no_rain { fell.mm == 0 }
 
   if fell.source is :assumed { return Shade { tone: :unknown, figure: "Unknown" } }
   Shade {

@@ -1,4 +1,4 @@
-import test_tabs { BrowserTab, css, open_tab }
+import test_tabs { BrowserTab, css, open_tab, role }
 
 with test_tabs
 
@@ -18,6 +18,19 @@ test "a silent gauge shows dashes, and its village names the gauges that it borr
   expect not tab.is_visible("Approve all")
   tab.press("escape")
   expect tab.is_visible("Approve all") and tab.is_focused(css("#map-palsodi"))
+}
+
+// Gulvadi and Yelvan are the only gauges within 10 km of Palsodi.
+test "with no gauge in reach, a silent day is shown as assumed, and not as dry" {
+  tab = open_tab("/")
+  tab.click(role(:tab, "Gauges"))
+  for step in ["Silence gauge: Gulvadi", "Silence gauge: Yelvan", "Palsodi"] { tab.click(step) }
+  expect tab.texts(css(".used > *")) == ["0", "0", "0", "0", "0", "5?", "5?"]
+  expect tab.count(css(".used .tone-no_rain")) == 5 and tab.count(css(".used .tone-unknown")) == 2
+  expect tab.texts(css(".source"))
+    == ["No trusted gauge within 10 km reported yesterday, so a usual 5 mm is assumed."]
+  expect tab.texts(css("#village .chip-figure small")) == ["assumed rain"; 3]
+  expect tab.texts(css(".estimate")).count(said => said.contains("Rain assumed on 2 of")) == 3
 }
 
 // Mogri weighs Yelvan's 21 mm by 475, Vakodi's 27 by 288 and Nandvel's 5 by 187, which gives 19.7.

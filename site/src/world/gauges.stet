@@ -52,6 +52,8 @@ pub fn Network.readings(self, fell: [Size], day: Int, visits: [Visit]) -> List<R
 }
 
 fn misread(mm: Size, fault: Fault?, day: Int) -> Size? {
+  claim (result is none) == (fault == :flat_battery)
+
   match fault {
     none => mm
     some(:flat_battery) => none
