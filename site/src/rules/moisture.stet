@@ -8,10 +8,18 @@ pub data Estimate { low: Size, best: Size, high: Size, basis: Basis } where low 
 
 // The days of rain that an estimate rests on, and how many of them had no reading of their own.
 // `sure_water` is what the soil holds even if every borrowed figure was wrong.
-pub data Basis { days: Int = 0, borrowed_days: Size = 0, assumed_days: Size = 0, sure_water: Int }
+pub data Basis {
+  days: Int = 0,
+  borrowed_days: Size = 0,
+  assumed_days: Size = 0,
+  has_borrowed_guess: Bool = false,  // On one of those days, the pumping was borrowed.
+  sure_water: Int,
+}
 
-// What a pump probably added. That's only certain if the farmer has replied.
-pub data Pumped { least: Size = 0, mm: Size = 0, most: Size = 0 } where least <= mm <= most
+// What a pump probably added. That's only certain if the farmer has replied. `is_borrowed` says
+// that it's a guess at their habit, which went by rain that was borrowed.
+pub data Pumped { least: Size = 0, mm: Size = 0, most: Size = 0, is_borrowed: Bool = false }
+  where least <= mm <= most
 
 // What a farmer says of a handful of soil, and how full that means it is.
 pub table Feel | from_percent: Size | to_percent: Size {
@@ -24,7 +32,7 @@ pub fn measured(water: Size) -> Estimate {
   Estimate { low: water, best: water, high: water, basis: Basis { sure_water: water } }
 }
 
-pub fn Estimate.is_borrowed(self) -> Bool { @basis.borrowed_days > 0 }
+pub fn Estimate.is_borrowed(self) -> Bool { @basis.borrowed_days > 0 or @basis.has_borrowed_guess }
 
 // The estimate for the morning after `day`.
 pub fn Estimate.after(self, planting: Planting, day: Int, rain: Rain, pumped: Pumped) -> Estimate {
@@ -32,7 +40,7 @@ pub fn Estimate.after(self, planting: Planting, day: Int, rain: Rain, pumped: Pu
   claim if rain.source is :borrowed(_) { result.is_borrowed() }
 
   // The label stays until the field is sure to be full, whatever fell on the borrowed days.
-  claim if @is_borrowed() and not result.is_borrowed() {
+  claim if (@is_borrowed() or pumped.is_borrowed) and not result.is_borrowed() {
     rain.source is :own_gauge
       and @basis.sure_water + rain.low + pumped.least >= planting.soil.capacity
   }
@@ -43,19 +51,26 @@ pub fn Estimate.after(self, planting: Planting, day: Int, rain: Rain, pumped: Pu
     low: planting.water_after(day, @low, rain.low + pumped.least - drift),
     best: planting.water_after(day, @best, rain.mm + pumped.mm),
     high: planting.water_after(day, @high, rain.high + pumped.most + drift),
-    basis: @basis.after(planting, day, rain, pumped.least),
+    basis: @basis.after(planting, day, rain, pumped, drift),
   }
 }
 
-fn Basis.after(self, planting: Planting, day: Int, rain: Rain, sure_pumped: Int) -> Basis {
+fn Basis.after(
+  self,
+  planting: Planting,
+  day: Int,
+  rain: Rain,
+  pumped: Pumped,
+  drift: Int,
+) -> Basis {
   sure_rain = if rain.source is :own_gauge { rain.low } else { 0 }
-  sure_water = planting.water_after(day, @sure_water, sure_rain + sure_pumped)
+  sure_water = planting.water_after(day, @sure_water, sure_rain + pumped.least - drift)
 
   // Once a field is surely full, the days before make no difference to it.
   var basis = if rain.source is :own_gauge and sure_water == planting.soil.capacity {
     Basis { sure_water }
   } else {
-    Basis { ..self, sure_water }
+    Basis { ..self, sure_water, has_borrowed_guess: @has_borrowed_guess or pumped.is_borrowed }
   }
 
   basis.days += 1
@@ -79,5 +94,38 @@ pub fn Estimate.felt(self, soil: Soil, feel: Feel) -> Estimate {
     (from, (from + to) / 2, to)
   }
 
-  Estimate { low, best, high, basis: Basis { ..@basis, sure_water: min(@basis.sure_water, low) } }
+  // Borrowed rain may have decided which of those it was, so only `from` is sure.
+  Estimate { low, best, high, basis: Basis { ..@basis, sure_water: min(@basis.sure_water, from) } }
+}
+
+// Take two desks that differ only in the figures that they borrow. If one shows an estimate with no
+// label, the other shows just the same, so no borrowed figure is hidden in it.
+spec fn agree_unless_labelled(ours: Estimate, theirs: Estimate) -> Bool {
+  ours.basis == theirs.basis
+    and ours.basis.sure_water <= min(ours.low, theirs.low)
+    and (ours.is_borrowed() or ours == theirs)
+}
+
+pub proof fn a_day_hides_no_borrowing(
+  desks: (Estimate, Estimate),
+  planting: Planting,
+  day: Int,
+  rains: (Rain, Rain),
+  pumps: (Pumped, Pumped),
+) {
+  require agree_unless_labelled(desks.0, desks.1)
+  require rains.0.low >= 0 and rains.1.low >= 0
+  require rains.0 == rains.1 or (rains.0.source is :borrowed(_) and rains.1.source is :borrowed(_))
+  require pumps.0 == pumps.1
+    or (pumps.0.is_borrowed and pumps.1.is_borrowed and pumps.0.least == pumps.1.least)
+  claim if desks.0.after(planting, day, rains.0, pumps.0) returns ours {
+    if desks.1.after(planting, day, rains.1, pumps.1) returns theirs {
+      agree_unless_labelled(ours, theirs)
+    }
+  }
+}
+
+pub proof fn a_reply_hides_no_borrowing(ours: Estimate, theirs: Estimate, soil: Soil, feel: Feel) {
+  require agree_unless_labelled(ours, theirs)
+  claim agree_unless_labelled(ours.felt(soil, feel), theirs.felt(soil, feel))
 }

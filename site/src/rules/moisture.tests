@@ -36,3 +36,9 @@ test "a farmer's word narrows or replaces the estimate" {
   expect estimate.felt(:loam, :wet).range() == (67, 78, 90)
   expect estimate.felt(:loam, :dry).range() == (0, 20, 40)
 }
+
+test "the label stays while the low end of the range still rests on borrowed rain" {
+  labelled = measured(50).after(maize, 41, Rain { ..borrowed, low: 0 }, Pumped {})
+  nearly = labelled.after(maize, 42, own(54), Pumped {})
+  expect nearly.range() == (89, 90, 90) and nearly.is_borrowed()
+}

@@ -71,7 +71,16 @@ fn Survey.guess_pumping(self, field: Field, closed: ClosedDay) -> Pumped {
   Pumped {
     mm: habits.watering_mm(field, day, likeliest),
     most: habits.watering_mm(field, day, least),
+    // The guess looks back past a measurement or a filling that has cleared the field's label.
+    is_borrowed: day % 7 == habits.usual_weekday(field)
+      and @has_borrowed_lately(field.village(), day),
   }
+}
+
+fn Survey.has_borrowed_lately(self, village: Village, day: Int) -> Bool {
+  @rains[max(0, day - habits.memory_days)..day].any(
+    fell => fell[Int(village)].source is :borrowed(_)
+  )
 }
 
 fn Survey.next_morning(self, field: Field, closed: ClosedDay) -> Estimate {

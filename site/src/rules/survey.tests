@@ -70,3 +70,17 @@ test "a worker's measurement replaces the estimate, and later days build on it" 
   logbook.close_day([Reading { gauge: :ambodi, mm: 0 }], [])
   expect best_guesses(logbook) == [7, 16, 26, 62]  // Field 1 has begun to use 4 a day.
 }
+
+// Day 7 is field 0's usual day, and its farmer skips it after 15 mm.
+test "a watering that's guessed from borrowed rain brings the label back after a measurement" {
+  (borrowed_mm, best) = each((Size(14), 47), (Size(15), 17))
+  var logbook = Logbook()
+  for _ in 0..6 { logbook.close_day([Reading { gauge: :ambodi, mm: 0 }], []) }
+  logbook.close_day([Reading { gauge: :jambhli, mm: borrowed_mm }], [])
+  logbook.hear_workers([Visit { day: 7, village: :ambodi, water: [20, 20, 20], mended: none }])
+  expect not Survey(logbook).estimate(0, 7).is_borrowed()
+  logbook.close_day([Reading { gauge: :ambodi, mm: 0 }], [])
+  survey = Survey(logbook)
+  expect survey.estimate(0, 8).best == best and survey.estimate(0, 8).is_borrowed()
+  expect not survey.estimate(1, 8).is_borrowed()
+}

@@ -43,7 +43,16 @@ pub fn rain_source(fell: Rain) -> Text {
 }
 
 pub fn basis(of: Basis) -> Text {
+  claim if of.days > 0 and (of.borrowed_days > 0 or of.has_borrowed_guess) {
+    result.contains("borrowed")
+  }
+
   if of.days == 0 { return "Measured this morning." }
+  if of.borrowed_days > 0 or not of.has_borrowed_guess { return rain_basis(of) }
+  "{rain_basis(of)} Whether the farmer watered is guessed from borrowed rain."
+}
+
+fn rain_basis(of: Basis) -> Text {
   days = of.days.with_noun("day", "days")
   match (of.borrowed_days, of.assumed_days) {
     (0, 0) => "Rests on {days} of the village's own gauge."
@@ -78,6 +87,9 @@ pub fn finding(visit: Visit) -> Text {
 
 expect basis(Basis { days: 9, borrowed_days: 2, assumed_days: 1, sure_water: 0 })
   == "Rain borrowed from neighbours on 2 of 9 days, and assumed on 1."
+
+expect basis(Basis { days: 1, has_borrowed_guess: true, sure_water: 0 })
+  == "Rests on 1 day of the village's own gauge. Whether the farmer watered is guessed from borrowed rain."
 
 expect rain_source(rain.estimate(:ambodi, []))
   == "No trusted gauge within 10 km reported yesterday, so a usual 5 mm is assumed."

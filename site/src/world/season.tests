@@ -1,4 +1,6 @@
+import ../rules/gauge_checks
 import ../rules/power { Hours }
+import ../rules/rain { Reading }
 
 test "replaying the moves gives the same season" {
   monsoon = Monsoon(1)
@@ -61,4 +63,54 @@ test "with sound gauges, the truth is inside the desk's range nine times in ten"
   }
 
   expect inside >= 70 * 120 * 9 / 10
+}
+
+// She sends no messages, so every farmer goes by habit, but her workers mend the doubtful gauges.
+fn mending_season(monsoon: Monsoon) -> Logbook {
+  var played = Season(monsoon)
+  while not played.logbook.is_over() {
+    for gauge in district.gauged_villages {
+      is_doubted = gauge_checks.status(played.logbook, gauge).is_worrying()
+      if is_doubted { played.play(monsoon, :send_worker(gauge)) }
+    }
+
+    played.play(monsoon, :move_on)
+  }
+
+  played.logbook
+}
+
+// That season again, with every gauge but the village's own reading `mm` whenever it reported.
+fn with_other_gauges_at(mm: Size, log: Logbook, village: Village) -> Logbook {
+  var changed = Logbook()
+  for day, closed in log.past {
+    changed.hear_workers(log.visits.filter(visit => visit.day == day))
+    readings =
+      closed.readings.map(said => if said.gauge == village { said } else { Reading { ..said, mm } })
+    changed.close_day(readings, closed.replies)
+  }
+
+  changed
+}
+
+test "all season, an estimate with no label owes nothing to what the neighbours' gauges read" {
+  set_time_limit(120s)
+  log = mending_season(Monsoon(each(254, 1)))
+  (real, mm) = (Survey(log), Size(each(0, 60)))
+  var unlabelled = 0, moved = 0
+  for village in district.gauged_villages {
+    changed = Survey(with_other_gauges_at(mm, log, village))
+    for field in village.fields() {
+      for day in 14..84 {
+        estimate = real.estimate(field.id, day)
+        if estimate != changed.estimate(field.id, day) { moved += 1 }
+        if estimate.is_borrowed() { continue }
+        unlabelled += 1
+        expect estimate == changed.estimate(field.id, day)
+      }
+    }
+  }
+
+  // Labelling everything, or ignoring the neighbours, would pass the rest.
+  expect unlabelled > 75 * 70 / 2 and moved > 0
 }
