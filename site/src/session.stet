@@ -39,7 +39,7 @@ pub live monsoon = Monsoon(@seed)
 pub live played = Season(@monsoon, moves: @saved.value.moves)
 pub live log = @played.logbook
 pub live today = @log.today()
-pub live noon_calls = @log.visits.filter(call => call.day == @today)
+pub live noon_calls = @log.visits_on(@today)
 pub live surveyed = Survey(@log)
 pub live situations = @played.situations(@monsoon, @surveyed)
 pub live drafts = @situations.filter_map(situation => situation.draft())

@@ -6,7 +6,8 @@ import ./logbook { Logbook }
 import ./moisture { Estimate }
 import ./outbox { Advice, Draft, Message, Reason }
 import ./power { Hours }
-import ./survey { Survey }
+import ./provenance
+import ./survey { Survey, figures_follow_the_logbook }
 
 const widest_margin_mm = 6
 
@@ -30,7 +31,33 @@ pub data Situation {
 
 // `forecast` has an outlook for each village.
 pub fn situations(logbook: Logbook, survey: Survey, forecast: [Outlook]) -> List<Situation> {
+  claim result.size == district.field_count
+  claim every id, situation in result {
+    situation.field == district.all_fields[id]
+      and (situation.day, situation.hour) == (logbook.today(), logbook.hour)
+      and situation.standing == logbook.outbox.standing(situation.field.id)
+      and situation.estimate == survey.estimate(situation.field.id, logbook.today())
+  }
+
+  // Every screen and draft takes its estimate from here, so this ties their labels to the readings.
+  claim if survey.is_up_to_date(logbook) {
+    every situation in result {
+      situation.estimate.is_borrowed()
+        or not provenance.needs_label(logbook, situation.field, logbook.today())
+    }
+  }
+
   day = logbook.today()
+  prove every id in 0..district.field_count {
+    if survey.is_up_to_date(logbook)
+        and provenance.needs_label(logbook, district.all_fields[id], day) {
+      survey.estimate(district.all_fields[id].id, day).is_borrowed()
+    }
+  } by {
+    district.each_field_is_in_the_village_that_lists_it(id, district.village_of(id))
+    figures_follow_the_logbook(survey, logbook, id, day)
+  }
+
   district.all_fields.map(field => Situation {
     field,
     day,

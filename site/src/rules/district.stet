@@ -71,6 +71,9 @@ pub fn village_of(field: FieldId) -> Village { Village.all[field / fields_per_vi
 
 pub fn Field.village(self) -> Village { village_of(@id) }
 
+// Its position in its village's list.
+pub fn Field.place(self) -> Size { @id % fields_per_village }
+
 pub fn Village.fields(self) -> [Field] {
   first = Int(self) * fields_per_village
   all_fields[first..first + fields_per_village]
@@ -80,6 +83,7 @@ pub fn Village.fields(self) -> [Field] {
 // so the hours that a farmer is sent are those of the one village that lists them.
 pub proof fn each_field_is_in_the_village_that_lists_it(field: FieldId, village: Village) {
   claim all_fields[field].id == field
+  claim village_of(field).fields()[all_fields[field].place()].id == field
   claim village.fields().any(listed => listed.id == field) == (village_of(field) == village)
 }
 

@@ -1,7 +1,7 @@
 // All that the adviser's desk has heard and done. Every estimate is worked out from this alone, so
 // none can depend on what's really in the fields.
 import ./calendar { Day, Hour }
-import ./district { FieldId, Village }
+import ./district { Field, FieldId, Village }
 import ./moisture { Feel }
 import ./outbox { Draft, Outbox }
 import ./rain { Reading }
@@ -20,6 +20,18 @@ pub type Fault = flat_battery | clogged | jumpy
 // `water` has what was measured in each of the village's fields, and `mended` what was wrong with
 // its gauge.
 pub data Visit { day: Day, village: Village, water: List<Size>, mended: Fault? }
+
+// The water that the last of these visits to its village found in a field.
+pub fn found_in(field: Field, visits: [Visit]) -> Size? {
+  claim if result is some(water) {
+    any visit in visits {
+      visit.village == field.village() and visit.water.get(field.place()) == water
+    }
+  }
+
+  visit = try visits.last_where(call => call.village == field.village())
+  visit.water.get(field.place())
+}
 
 // `readings` has all that the gauges sent, whether or not they're trusted.
 pub data ClosedDay { outbox: Outbox, readings: List<Reading>, replies: List<Reply> }
@@ -128,6 +140,12 @@ pub fn Logbook.trusted_readings(self, day: Int) -> List<Reading> {
   }
 
   @past[day].readings.filter(reading => not @is_set_aside(reading.gauge, day))
+}
+
+pub fn Logbook.visits_on(self, day: Int) -> List<Visit> {
+  claim every visit in @visits { result.has(visit) == (visit.day == day) }
+
+  @visits.filter(visit => visit.day == day)
 }
 
 // Workers set off at dawn, and each can reach one village by noon.

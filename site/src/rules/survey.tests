@@ -1,4 +1,4 @@
-import ./logbook { Reply, Visit }
+import ./logbook { Reply, Report, Visit }
 import ./outbox { Draft }
 import ./power { Hours }
 import ./rain { Reading }
@@ -83,4 +83,14 @@ test "a watering that's guessed from borrowed rain brings the label back after a
   survey = Survey(logbook)
   expect survey.estimate(0, 8).best == best and survey.estimate(0, 8).is_borrowed()
   expect not survey.estimate(1, 8).is_borrowed()
+}
+
+test "no reply clears the label, short of a watering that fills the field" (report: Report) {
+  var logbook = first_day()
+  logbook.close_day([Reading { gauge: :jambhli, mm: 10 }], [])
+  logbook.close_day([Reading { gauge: :ambodi, mm: 0 }], [Reply { field: 0, report }])
+
+  // Without the borrowed rain, two days' use and a millimetre of drift leave 35 mm of 60.
+  is_filled = report is :watered(mm) and mm >= 25
+  expect Survey(logbook).estimate(0, 2).is_borrowed() == not is_filled
 }
