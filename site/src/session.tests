@@ -1,4 +1,6 @@
 import test_tabs { css, open_tab }
+import ./rules/outbox { Draft }
+import ./rules/power { Hours }
 
 with test_tabs
 
@@ -39,4 +41,21 @@ test "a save that can't be read gives a new season, and says so" {
   tab.store(:local, "season", `{"seed": -3}`)
   tab.reload()
   expect tab.is_visible("Monday 5 July") and tab.has_text(css(".alert"), "couldn't be read")
+}
+
+test "a save that was edited by hand can't send hours without power, or an unmarked conflict" {
+  // Baban's village has power from 13:00 to 19:00.
+  moves = [(13, 17), (12, 17), (18, 20), (14, 17)].map(((from, to)) => Move.send(Draft {
+    field: 103,
+    advice: :irrigate(Hours { from, to }),
+    reason: :running_dry,
+    is_borrowed: false,
+  }))
+
+  tab = open_tab("/")
+  tab.store(:local, "season", json.encode(Saved { seed: 254, moves }))
+  expect tab.texts(css(".sms.sent")) == [
+    "Baban Gaikwad: irrigate today, 13:00–17:00, while the power is on. Your field is running dry.",
+    "CORRECTION to today's last message. Baban Gaikwad: irrigate today, 14:00–17:00, while the power is on. Your field is running dry.",
+  ]
 }

@@ -36,6 +36,7 @@ test "a change of mind is asked about, and goes out marked as a correction" {
   tab = open_tab("/")
   tab.click("Approve for Baban Gaikwad")
   tab.click("Correct to wait: Baban Gaikwad")
+  expect tab.has_text(css("dialog"), "CORRECTION to today's last message. Baban Gaikwad: wait")
   tab.click("Cancel")
   expect tab.count(css(".sms.sent")) == 1
   tab.click("Correct to wait: Baban Gaikwad")

@@ -58,6 +58,7 @@ test "a worker's report at noon brings a correction, in time for the night's pow
   expect tab.is_visible("12:00 · day 1 of 70")
     and tab.has_text(css("#rain"), "The gauge was clogged")
   expect tab.texts(css("#field-75 .estimate")) == ["54 of 60 mm. Measured this morning."]
+  expect tab.texts(css("#field-75 .sms.correction:not(.sent)"))[0].starts_with("CORRECTION")
   tab.click(css("#field-75 button", text: "Approve"))
   expect tab.texts(css("#field-75 .sms.sent")) == [
     "Lata Rathod: irrigate today, 22:00–00:00, while the power is on. Your field is running dry.",
