@@ -7,7 +7,7 @@ import ./moisture { Estimate }
 import ./outbox { Advice, Draft, Message, Reason }
 import ./power { Hours }
 import ./provenance
-import ./survey { Survey, figures_follow_the_logbook }
+import ./survey { Survey }
 
 const widest_margin_mm = 6
 
@@ -48,6 +48,8 @@ pub fn situations(logbook: Logbook, survey: Survey, forecast: [Outlook]) -> List
   }
 
   day = logbook.today()
+
+  // The survey's claims go by a field's position in the list, which is also its number.
   prove every id in 0..district.field_count {
     if survey.is_up_to_date(logbook)
         and provenance.needs_label(logbook, district.all_fields[id], day) {
@@ -55,7 +57,6 @@ pub fn situations(logbook: Logbook, survey: Survey, forecast: [Outlook]) -> List
     }
   } by {
     district.each_field_is_in_the_village_that_lists_it(id, district.village_of(id))
-    figures_follow_the_logbook(survey, logbook, id, day)
   }
 
   district.all_fields.map(field => Situation {

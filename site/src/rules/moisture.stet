@@ -12,7 +12,7 @@ pub data Basis {
   days: Int = 0,
   borrowed_days: Size = 0,
   assumed_days: Size = 0,
-  has_borrowed_guess: Bool = false,  // On one of those days, the pumping was borrowed.
+  has_borrowed_guess: Bool = false,  // A watering was guessed from borrowed rain.
   sure_water: Int,
 }
 

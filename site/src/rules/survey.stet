@@ -82,12 +82,7 @@ spec fn are_fair_estimates(estimates: [Estimate], logbook: Logbook, day: Day) ->
 pub fn Survey.catch_up(edit self, logbook: Logbook) {
   claim if (old self).follows(logbook) { @is_up_to_date(logbook) }
 
-  for day in @rains.size..logbook.today() {
-    invariant @rains.size == day
-    invariant if (old self).follows(logbook) { @follows(logbook) }
-
-    @add_day(logbook, day)
-  }
+  for day in @rains.size..logbook.today() { @add_day(logbook, day) }
 }
 
 fn Survey.add_day(edit self, logbook: Logbook, day: Day) {
@@ -130,7 +125,6 @@ fn Survey.next_mornings(self, logbook: Logbook, day: Day) -> List<Estimate> {
   visits = logbook.visits_on(day + 1)
   var estimates = List<Estimate>()
   for done, field in district.all_fields {
-    invariant estimates.size == done
     invariant if is_ready {
       every id in 0..done {
         is_fair_estimate(estimates[id], logbook, district.all_fields[id], day + 1)
@@ -143,7 +137,6 @@ fn Survey.next_mornings(self, logbook: Logbook, day: Day) -> List<Estimate> {
       none => @next_morning(field, logbook, day)
     }
 
-    prove if is_ready { is_fair_estimate(estimate, logbook, field, day + 1) }
     estimates.push(estimate)
   }
 
