@@ -14,3 +14,22 @@ test "a correction that rests on a borrowed estimate says both" {
     == "CORRECTION to today's last message. Ramesh Jadhav: wait, don't irrigate today."
       + " Good rain is forecast. (Estimate uses neighbours' gauges.)"
 }
+
+fn digits(draft: Draft) -> List<u8> {
+  sms(Message { draft, sent_at: 6, is_correction: true }).bytes.filter(byte => byte.is_digit())
+}
+
+test "the only digits in a message are those of the hours to irrigate" {
+  on_the_clock = "06 07 08 09 10 11 12 13 14 15 16 17 18 19 20 21 22 23 00 01 02 03 04 05 06"
+  written = on_the_clock.words().list()
+  for reason in Reason.all {
+    waiting = Draft { field: 0, advice: :wait, reason, is_borrowed: true }
+    expect digits(waiting).is_empty()
+    for from in 6..30 {
+      for to in from + 1..=30 {
+        expect digits(Draft { ..waiting, advice: :irrigate(Hours { from, to }) })
+          == "{written[from - 6]}00{written[to - 6]}00".bytes
+      }
+    }
+  }
+}

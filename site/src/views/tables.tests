@@ -35,6 +35,7 @@ test "a gauge's fortnight tells silence from a dry day" {
   expect tab.count(css(".reported")) == 25
   tab.type(css("input[type=search]"), "Yelvan")
   expect tab.texts(css(".reported > *")).join(" ") == "5 0 0 0 0 0 2 0 0 0 – 0 0 21"
+  expect tab.attribute(css(".reported .silent"), "data-tip") == "1 Jul: no report"
 }
 
 test "the log has each day's messages, with the newest first" {

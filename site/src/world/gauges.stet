@@ -42,8 +42,15 @@ pub fn Network.fault(self, gauge: Village, day: Int, visits: [Visit]) -> Fault? 
   if breakdown.from <= day < ends { breakdown.fault } else { none }
 }
 
+// Its reading for the day was lost on the way, or it had no battery to send one.
+pub spec fn Network.is_silent(self, gauge: Village, day: Int, visits: [Visit]) -> Bool {
+  @dropped[day].has(gauge) or @fault(gauge, day, visits) == :flat_battery
+}
+
 // What reaches the desk, given the rain that fell on each village.
 pub fn Network.readings(self, fell: [Size], day: Int, visits: [Visit]) -> List<Reading> {
+  claim every reading in result { not @is_silent(reading.gauge, day, visits) }
+
   district.gauged_villages.filter_map(gauge => {
     if @dropped[day].has(gauge) { return none }
     mm = try misread(fell[Int(gauge)], @fault(gauge, day, visits), day)

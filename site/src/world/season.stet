@@ -73,6 +73,12 @@ fn Season.inspect(self, monsoon: Monsoon, village: Village) -> Visit {
 }
 
 fn Season.end_day(edit self, monsoon: Monsoon) {
+  // No number is ever written in the logbook for a gauge that was silent.
+  spec ended = old @logbook.today()
+  claim every reading in @logbook.past[ended].readings {
+    not monsoon.network.is_silent(reading.gauge, ended, old @logbook.visits)
+  }
+
   day = @logbook.today()
   var replies = List<Reply>()
   for field in 0..district.field_count {
