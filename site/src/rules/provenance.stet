@@ -1,5 +1,5 @@
 // What the logbook alone says of where a figure came from, which is what the survey is proved
-// against. None of it runs. It mustn't call the survey's code, or one slip would change both.
+// against. None of it runs. It mustn't share the survey's sums, or one slip would change both.
 import ./calendar { Day }
 import ./district { Field, Village }
 import ./logbook { ClosedDay, Logbook }
