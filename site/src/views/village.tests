@@ -113,3 +113,13 @@ test "a field's chart runs from its first water to today's estimate, and hides t
   expect tab.attribute(css("#field-75 .pump:not(.guessed)"), "cx") == "60"
   expect tab.attribute(css("#field-75 .pump.guessed"), "cx") == "270"
 }
+
+// Belkhed has no gauge, so the fortnight that its charts show is all borrowed.
+test "a chart's borrowed estimates are still labelled once today's has been measured" {
+  tab = open_tab("/")
+  tab.click("Approve all")
+  tab.click(css("#map-belkhed"))
+  for step in ["Send worker: Belkhed", "Wait for noon"] { tab.click(step) }
+  expect tab.texts(css("#field-3 .estimate")) == ["90 of 90 mm. Measured this morning."]
+  expect tab.has_text(css("#field-3"), "borrowed")
+}
