@@ -8,11 +8,11 @@ import ../world/season { Monsoon, Move, Season }
 
 with test_tabs
 
-// It's noon on day 30. Three silenced gauges leave the north-east with none in reach.
-fn open_midseason() -> (BrowserTab, Logbook) {
+// It's noon on that day. Three silenced gauges leave the north-east with none in reach.
+fn open_midseason(day: Int = 30) -> (BrowserTab, Logbook) {
   monsoon = Monsoon(254)
   var begun = Season(monsoon)
-  moves = begun.approve_until(monsoon, 30)
+  moves = begun.approve_until(monsoon, day)
     + [Move.silence(:gulvadi), :silence(:palsodi), :silence(:yelvan)]
     + [Move.send_worker(:shivni), :move_on]
   tab = open_tab("/")
@@ -73,6 +73,38 @@ test "the map, the queue and each village's cards mark just the borrowed estimat
     chips = tab.texts(css("#village .chip-figure"))
     for i, is_borrowed in marks { expect_chip(chips[i], is_borrowed) }
   }
+}
+
+fn number(text: Str) -> F64 { text.to_float() else panic("a path has numbers") }
+
+// The x of each point in a path such as "M0,38 15,38M45,38 75,38", with a list for each stroke.
+fn strokes(path: Text?) -> List<List<F64>> {
+  drawn = (path else "").split('M').list()
+  drawn[1..].map(stroke => stroke.words().list().map(point => number(point.cut(',').0)))
+}
+
+test "every chart hatches just the mornings whose estimates were borrowed" {
+  set_time_limit(120s)
+  (first, last) = each((9, 30), (0, 84))
+  (tab, log) = open_midseason(day: last)
+  survey = Survey(log)
+  var mixed = 0
+  for village in Village.all {
+    tab.press_in(css("#map-{village.name}"), "enter")
+    for field in village.fields() {
+      marks =
+        List.filled_by(last - first + 1, i => survey.estimate(field.id, first + i).is_borrowed())
+      chart = "#field-{field.id} .water-chart"
+      expect tab.has_text(css(chart), "borrowed") == marks.has(true)
+      expect tab.name_of(css(chart)).contains("borrowed") == marks.has(true)
+      mornings = strokes(tab.attribute(css("{chart} .best"), "d"))[0]
+      hatched = strokes(tab.attribute(css("{chart} .borrowed-days"), "d"))
+      expect mornings.map(x => hatched.any(ends => ends[0] <= x <= ends[1])) == marks
+      if marks.has(true) and marks.has(false) { mixed += 1 }
+    }
+  }
+
+  expect mixed > 0
 }
 
 // What "Desk uses" should say, going by the readings. Only a borrowed amount is the survey's.
