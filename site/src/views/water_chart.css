@@ -2,6 +2,7 @@
 .key svg { width: 0.8rem; }
 
 .soil { fill: var(--muted); }
+.hatch-line { fill: var(--foreground); opacity: 0.2; }
 .thirst { fill: #e8794c; opacity: 0.25; }
 .range { fill: var(--water); opacity: 0.18; }
 .best { fill: none; stroke: var(--water); stroke-width: 1.8; stroke-linejoin: round; }

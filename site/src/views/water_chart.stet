@@ -26,6 +26,19 @@ fn Frame.band(self, low: fn(Int) -> Int, high: fn(Int) -> Int) -> Text {
   "M{(@points(high) + @points(low).reversed()).join(" ")}Z"
 }
 
+// A level line for each chosen morning, from half a day before it to half a day after.
+fn Frame.spans(self, is_chosen: fn(Int) -> Bool) -> Text {
+  y = soil_top + soil_height / 2
+  var path = ""
+  for day in @first..=@last {
+    if not is_chosen(day) { continue }
+    (before, after) = (@x(max(@first, day - 1)), @x(min(@last, day + 1)))
+    path.add("M{(before + @x(day)) / 2},{y} {(@x(day) + after) / 2},{y}")
+  }
+
+  path
+}
+
 pub view WaterChart(field: Field) {
   live frame = Frame {
     first: if session.log.is_over() { 0 } else { max(0, session.today - 21) },
@@ -36,13 +49,34 @@ pub view WaterChart(field: Field) {
   live estimates =
     List.filled_by(session.today + 1, day => session.surveyed.estimate(field.id, day))
 
+  // Today's label doesn't cover earlier mornings, since a measurement or a filling clears it.
+  live borrowed_days = @frame.spans(day => @estimates[day].is_borrowed())
+  live note = if @borrowed_days.is_empty() { "" } else { "≈ Hatched estimates use borrowed rain" }
+
   <svg
     class="water-chart"
     viewBox="-4 0 {width + 8} 82"
     role="img"
-    aria-label="The water in {field.farmer}'s field"
+    aria-label="The water in {field.farmer}'s field {@note}"
   >
+    <defs>
+      <pattern
+        id="hatch-{field.id}"
+        width="5"
+        height="5"
+        patternUnits="userSpaceOnUse"
+        patternTransform="rotate(45)"
+      >
+        <rect class="hatch-line" width="1" height="5"/>
+      </pattern>
+    </defs>
     <rect class="soil" y={soil_top} width={width} height={soil_height}/>
+    <path
+      class="borrowed-days"
+      d={@borrowed_days}
+      stroke="url(#hatch-{field.id})"
+      stroke-width={soil_height}
+    />
     <path class="thirst" d={@frame.band(_ => 0, day => field.planting.thirst_line(day))}/>
     <path class="range" d={@frame.band(day => @estimates[day].low, day => @estimates[day].high)}/>
     <path class="best" d={@frame.line(day => @estimates[day].best)}/>
@@ -65,6 +99,7 @@ pub view WaterChart(field: Field) {
       }
     }
     <text y="80">{calendar.short_date(@frame.first)}</text>
+    <text y="80" x={width / 2} text-anchor="middle">{@note}</text>
     <text y="80" x={width} text-anchor="end">{calendar.short_date(@frame.last)}</text>
   </svg>
 }
