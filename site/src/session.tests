@@ -59,3 +59,14 @@ test "a save that was edited by hand can't send hours without power, or an unmar
     "CORRECTION to today's last message. Baban Gaikwad: irrigate today, 14:00–17:00, while the power is on. Your field is running dry.",
   ]
 }
+
+// The other tab has started the same monsoon again, and has made as many moves as this one.
+test "a draft from a season that has been replaced isn't sent, without its label, in the new one" {
+  tab = open_tab("/")
+  tab.click("Silence gauge: Mogri")
+  restarted = Saved { seed: 254, moves: [:silence(:anjvel)] }
+  tab.store(:local, "season", json.encode(restarted), is_heard: false)
+  tab.click("Approve for Baban Gaikwad")
+  expect tab.has_text(css("#queued-103 .chip-figure"), "borrowed rain")
+  expect tab.texts(css(".sms.sent")) == []
+}
