@@ -70,3 +70,27 @@ test "a draft from a season that has been replaced isn't sent, without its label
   expect tab.has_text(css("#queued-103 .chip-figure"), "borrowed rain")
   expect tab.texts(css(".sms.sent")) == []
 }
+
+// Any two of these differ in their monsoon, their length, their last move or an earlier one.
+const histories = [
+  Saved { seed: 254, moves: [:silence(:mogri), :move_on] },
+  Saved { seed: 10, moves: [:silence(:mogri), :move_on] },
+  Saved { seed: 254, moves: [:silence(:mogri)] },
+  Saved { seed: 254, moves: [:silence(:mogri), :trust(:mogri)] },
+  Saved { seed: 254, moves: [:silence(:anjvel), :move_on] },
+]
+
+test "a click or a yes changes the saved season just when it's the one that it was meant for" {
+  set_time_limit(120s)
+  (shown, latest) = (histories[each(0, 2)], histories[each(0..histories.size)])
+  is_asked = each(false, true)
+  tab = open_tab("/")
+  tab.store(:local, "season", json.encode(shown))
+  if is_asked { tab.click("End the day") }
+
+  // An open question hides a change even from a tab that has heard of it.
+  tab.store(:local, "season", json.encode(latest), is_heard: is_asked)
+  tab.click(if is_asked { "Go on" } else { "Approve all" })
+  expect (tab.stored(:local, "season") != json.encode(latest)) == (shown == latest)
+  expect tab.count(css(".toast"), showing: "another tab") == if shown == latest { 0 } else { 1 }
+}
