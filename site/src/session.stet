@@ -12,10 +12,8 @@ pub type Seed = Int where 1 <= it <= 9999, "Choose a monsoon from 1 to 9999."
 // This monsoon's first morning has a little of everything.
 const first_seed = 254
 
-data Saved { seed: Seed, moves: List<Move> = [] }
+pub data Saved { seed: Seed, moves: List<Move> = [] }
 Saved is Json
-
-fn Saved.position(self) -> (Seed, Size) { (@seed, @moves.size) }
 
 live saved = storage.slot("season", Saved { seed: first_seed })
 
@@ -34,7 +32,7 @@ pub var selected: Village? = none
 
 pub live is_unreadable = @saved.is_unreadable
 pub live seed = @saved.value.seed
-pub live progress = @saved.value.position()
+pub live progress = @saved.value
 pub live monsoon = Monsoon(@seed)
 pub live played = Season(@monsoon, moves: @saved.value.moves)
 pub live log = @played.logbook
@@ -59,11 +57,11 @@ pub fn start(chosen: Seed) {
   show(:desk)
 }
 
-// The moves were chosen for what this tab shows, so they're dropped if another tab has got ahead.
+// The moves were chosen for what this tab shows, so they're dropped if another tab has changed it.
 pub fn play(take made: List<Move>) {
   shown = @progress
   was_played = @saved.change(latest => {
-    if latest.position() != shown { return false }
+    if latest != shown { return false }
     latest.moves.extend(made)
     true
   })
