@@ -114,3 +114,16 @@ test "all season, an estimate with no label owes nothing to what the neighbours'
   // Labelling everything, or ignoring the neighbours, would pass the rest.
   expect unlabelled > 75 * 70 / 2 and moved > 0
 }
+
+// Ganesh Kamble waters on Mondays, and on day 21 his village has power only from 07:00 to 13:00.
+test "a message at noon doesn't undo the watering that a farmer did that morning" {
+  monsoon = Monsoon(254)
+  wait = Move.send(Draft { field: 7, advice: :wait, reason: :enough_water, is_borrowed: false })
+  to_noon = [Move.send_worker(:mogri), :move_on]
+  days: List<List<Move>> = [[wait] + to_noon, to_noon + [wait], to_noon]
+  ends = days.map(moves => {
+    Season(monsoon, moves: [Move.move_on; 7] + moves + [Move.move_on]).farms[7].days[21]
+  })
+
+  expect ends.map(end => (end.pumped_mm, end.is_wasted)) == [(0, false), (30, true), (30, true)]
+}
