@@ -1,5 +1,6 @@
 import ../rules/outbox { Advice, Draft }
 import ../rules/power { Hours }
+import ../rules/calendar
 
 const two_hours = Advice.irrigate(Hours { from: 7, to: 9 })
 
@@ -47,4 +48,43 @@ test "a reply says what really happened" {
   ignoring = Luck { replies: true, heeds_advice: false }
   expect play([none, none, two_hours], luck: ignoring).1 == :did_not_water
   expect play([some(:wait)], luck: Luck { replies: true, feels_soil: true }).1 == :soil_is(:damp)
+}
+
+// What a field's pump gives after a dry spell, if its farmer is sent these at dawn and at noon.
+fn pumped_mm(field: Field, day: calendar.Day, at_dawn: Advice?, at_noon: Advice?) -> Int {
+  var sent = Outbox(day), farm = Farm(field, 0)
+  for (told, hour) in [(at_dawn, calendar.Hour(6)), (at_noon, calendar.Hour(12))] {
+    advice = told else continue
+    draft = Draft { field: field.id, advice, reason: :advisers_call, is_borrowed: false }
+    sent.send(draft, hour) catch :no_power | :already_told {}
+  }
+
+  _ = farm.pass_day(drought, sent, Luck {})
+  farm.days[0].pumped_mm
+}
+
+const drought = Weather { rain: List.filled(30, List.filled(40, Size(0))), forecasts: [] }
+
+fn powered_hours(field: Field, day: Size, from: Int) -> Int {
+  List.filled_by(30 - from, i => from + i).count(hour => power.is_on(field.village(), day, hour))
+}
+
+// The rota repeats after three weeks.
+test "a pump runs only with power, and a message changes only what's pumped after it" {
+  var advices: List<Advice?> = [none, some(:wait)]
+  for (from, to) in [(7, 13), (12, 13), (13, 15), (22, 28)] {
+    advices.push(:irrigate(Hours { from, to }))
+  }
+
+  day = calendar.Day(each(0..21))
+  for field in district.all_fields {
+    for at_dawn in advices {
+      left_alone = pumped_mm(field, day, at_dawn, none)
+      for at_noon in advices {
+        mm = pumped_mm(field, day, at_dawn, at_noon)
+        expect mm <= 10 * powered_hours(field, day, 6)
+        expect (mm - left_alone).abs() <= 10 * powered_hours(field, day, 12)
+      }
+    }
+  }
 }

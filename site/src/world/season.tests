@@ -127,3 +127,30 @@ test "a message at noon doesn't undo the watering that a farmer did that morning
 
   expect ends.map(end => (end.pumped_mm, end.is_wasted)) == [(0, false), (30, true), (30, true)]
 }
+
+test "in a drought, the desk knows what each obedient farmer pumped, however late it advised them" {
+  var monsoon = Monsoon(254)
+  for edit fell in monsoon.weather.rain { fell.fill(0) }
+  for edit luck in monsoon.luck { luck.fill(Luck {}) }
+  monsoon.network = Network { breakdowns: [], dropped: List.filled(84, []) }
+  var season = Season(monsoon)
+  is_late = each(false, true)
+  for day in 14..35 {
+    if is_late {
+      for move in [Move.send_worker(:mogri), :move_on] { season.play(monsoon, move) }
+    }
+
+    _ = season.approve_until(monsoon, day + 1)
+  }
+
+  survey = Survey(season.logbook)
+  for field in 0..120 {
+    for day, real in season.farms[field].days {
+      expect survey.pumped(field, day).mm == real.pumped_mm
+
+      // It doesn't tell a farmer with enough water to wait, once the pump has run.
+      told = season.logbook.past[day].outbox.standing(field)
+      expect told?.draft.reason != :enough_water or real.pumped_mm == 0
+    }
+  }
+}
