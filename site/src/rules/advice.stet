@@ -66,7 +66,8 @@ pub fn situations(logbook: Logbook, survey: Survey, forecast: [Outlook]) -> List
     estimate: survey.estimate(field.id, day),
     outlook: forecast[Int(field.village())],
     // This goes by the least recent water, since a needless message costs less than a watering.
-    would_water_anyway: habits.watering_mm(field, day, survey.recent_mm(field, day).0) > 0,
+    would_water_anyway: habits.watering(field, day, survey.recent_mm(field, day).0) is some(hours)
+      and hours.from >= logbook.hour,
     standing: logbook.outbox.standing(field.id),
   })
 }

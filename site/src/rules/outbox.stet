@@ -72,10 +72,14 @@ pub fn Outbox.send(edit self, draft: Draft, now: Hour) {
   @messages.push(Message { draft, sent_at: now, is_correction: standing is not none })
 }
 
-// The hours when a farmer who does as they're told will pump. A correction stops them only if it
-// comes before those hours begin.
-pub fn Outbox.pump_hours(self, field: FieldId) -> Hours? {
-  var planned: Hours? = none
+// The hours when a farmer who does as they're told will pump, given those that they'd pick by
+// habit. A message changes their plan only if it comes before its hours begin.
+pub fn Outbox.pump_hours(self, field: FieldId, by_habit: Hours?) -> Hours? {
+  claim if result is some(hours) and result != by_habit {
+    every hour in hours.from..hours.to { power.is_on(district.village_of(field), @day, hour) }
+  }
+
+  var planned = by_habit
   for message in @messages {
     if message.draft.field != field { continue }
     if planned is some(hours) and hours.from < message.sent_at { break }

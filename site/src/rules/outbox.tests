@@ -37,6 +37,6 @@ test "a correction stops a pump only if it hasn't started" {
   for field in 0..2 { outbox.send(irrigate(field, 7, 10), 6) }
   outbox.send(wait(0), 6)
   outbox.send(wait(1), 12)
-  expect outbox.pump_hours(0) is none and outbox.pump_hours(2) is none
-  expect outbox.pump_hours(1) == Hours { from: 7, to: 10 }
+  expect outbox.pump_hours(0, none) is none and outbox.pump_hours(2, none) is none
+  expect outbox.pump_hours(1, none) == Hours { from: 7, to: 10 }
 }

@@ -166,19 +166,16 @@ fn Survey.guess_pumping(self, field: Field, closed: ClosedDay) -> Pumped {
     none => {}
   }
 
-  if closed.outbox.standing(field.id) is not none {
-    advised = closed.outbox.pump_hours(field.id)?.pumped_mm() else 0
-    return Pumped { mm: advised, most: advised }
-  }
-
-  day = closed.outbox.day
+  sent = closed.outbox
+  day = sent.day
   (least, likeliest) = @recent_mm(field, day)
+  could_be_habit =
+    sent.pump_hours(field.id, habits.watering(field, day, 0)) != sent.pump_hours(field.id, none)
   Pumped {
-    mm: habits.watering_mm(field, day, likeliest),
-    most: habits.watering_mm(field, day, least),
+    mm: sent.pump_hours(field.id, habits.watering(field, day, likeliest))?.pumped_mm() else 0,
+    most: sent.pump_hours(field.id, habits.watering(field, day, least))?.pumped_mm() else 0,
     // The guess looks back past a measurement or a filling that has cleared the field's label.
-    is_borrowed: day % 7 == habits.usual_weekday(field)
-      and @has_borrowed_lately(field.village(), day),
+    is_borrowed: could_be_habit and @has_borrowed_lately(field.village(), day),
   }
 }
 

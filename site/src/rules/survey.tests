@@ -85,6 +85,19 @@ test "a watering that's guessed from borrowed rain brings the label back after a
   expect not survey.estimate(1, 8).is_borrowed()
 }
 
+// Day 21 is field 0's usual day, and its power comes on at 07:00.
+test "a message settles the guess at a habit, and drops its label, only if it came in time" {
+  (is_late, borrowed_mm) = (each(false, true), Size(each(14, 15)))
+  var logbook = Logbook()
+  for _ in 0..20 { logbook.close_day([Reading { gauge: :ambodi, mm: 0 }], []) }
+  logbook.close_day([Reading { gauge: :jambhli, mm: borrowed_mm }], [])
+  if is_late { logbook.hear_workers([]) }
+  logbook.send(Draft { field: 0, advice: :wait, reason: :enough_water, is_borrowed: true })
+  logbook.close_day([], [])
+  mm = Size(if is_late and borrowed_mm == 14 { 30 } else { 0 })
+  expect Survey(logbook).pumped(0, 21) == Pumped { mm, most: mm, is_borrowed: is_late }
+}
+
 test "no reply clears the label, short of a watering that fills the field" (report: Report) {
   var logbook = first_day()
   logbook.close_day([Reading { gauge: :jambhli, mm: 10 }], [])

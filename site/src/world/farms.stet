@@ -5,6 +5,7 @@ import ../rules/habits
 import ../rules/logbook { Report }
 import ../rules/moisture { Feel }
 import ../rules/outbox { Outbox }
+import ../rules/power { Hours }
 import ./weather { Weather }
 
 // A watering is wasted if the crop would have gone this many days without thirst anyway.
@@ -40,7 +41,7 @@ pub fn Farm.morning_water(self, day: Int) -> Size {
 // Returns the farmer's reply, if there is one.
 pub fn Farm.pass_day(edit self, weather: Weather, outbox: Outbox, luck: Luck) -> Report? {
   day = outbox.day
-  pumped_mm = @choose_watering(outbox, luck)
+  pumped_mm = @choose_watering(outbox, luck)?.pumped_mm() else 0
   wetted_mm = pumped_mm + weather.fell(@field.village(), day)
   water = @water_after(day, @morning_water(day), wetted_mm)
   is_wasted = pumped_mm > 0 and @would_last_unwatered(weather, day)
@@ -49,17 +50,19 @@ pub fn Farm.pass_day(edit self, weather: Weather, outbox: Outbox, luck: Luck) ->
 
   if not luck.replies { return none }
   if pumped_mm > 0 { return :watered(pumped_mm) }
-  if outbox.pump_hours(@field.id) is not none { return :did_not_water }
+  if outbox.pump_hours(@field.id, none) is not none { return :did_not_water }
   if luck.feels_soil { :soil_is(@feel(water)) } else { none }
 }
 
-fn Farm.choose_watering(self, outbox: Outbox, luck: Luck) -> Size {
-  if luck.heeds_advice and outbox.standing(@field.id) is not none {
-    return outbox.pump_hours(@field.id)?.pumped_mm() else 0
+fn Farm.choose_watering(self, outbox: Outbox, luck: Luck) -> Hours? {
+  // A pump runs only while its village has power, whether or not the farmer heeds the desk.
+  claim if result is some(hours) {
+    every hour in hours.from..hours.to { power.is_on(@field.village(), outbox.day, hour) }
   }
 
   recent_mm = @days[max(0, @days.size - habits.memory_days)..].sum(outcome => outcome.wetted_mm)
-  habits.watering_mm(@field, outbox.day, recent_mm)
+  by_habit = habits.watering(@field, outbox.day, recent_mm)
+  if luck.heeds_advice { outbox.pump_hours(@field.id, by_habit) } else { by_habit }
 }
 
 fn Farm.water_after(self, day: Int, water: Int, added: Int) -> Size {

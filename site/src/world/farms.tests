@@ -52,7 +52,8 @@ test "a reply says what really happened" {
 
 // What a field's pump gives after a dry spell, if its farmer is sent these at dawn and at noon.
 fn pumped_mm(field: Field, day: calendar.Day, at_dawn: Advice?, at_noon: Advice?) -> Int {
-  var sent = Outbox(day), farm = Farm(field, 0)
+  var farm = Farm { field, quirk: 0, days: List.filled(day, Outcome { water: 0 }) }
+  var sent = Outbox(day)
   for (told, hour) in [(at_dawn, calendar.Hour(6)), (at_noon, calendar.Hour(12))] {
     advice = told else continue
     draft = Draft { field: field.id, advice, reason: :advisers_call, is_borrowed: false }
