@@ -66,3 +66,20 @@ test "waiting for noon warns of drafts that need the morning's power" {
   tab.click("Go on")
   expect not tab.has_text(css("#queue"), "07:00") and tab.has_text(css("#queue"), "12:00–13:00")
 }
+
+// Salma Shinde and Shobha Kale usually water today, and their power comes on at 07:00.
+test "waiting for noon warns of drafts to wait that will be too late by then" {
+  tab = open_tab("/")
+  for step in ["Send worker: Mogri", "Wait for noon"] { tab.click(step) }
+  expect tab.count(css("dialog"), showing: "2 drafts") == 1
+}
+
+test "dropping a correction warns that the farmer will go by the message that was wrong" {
+  tab = open_tab("/")
+  for step in ["Approve all", "Send worker: Mogri", "Wait for noon", "End the day"] {
+    tab.click(step)
+  }
+
+  expect tab.texts(css("dialog p"))
+    == ["1 draft will be dropped. A farmer who gets no correction goes by today's last message."]
+}
