@@ -1,4 +1,8 @@
+import json
 import test_tabs { BrowserTab, css, open_tab }
+import ../rules/district
+import ../rules/survey { Survey }
+import ../world/season { Monsoon, Move, Season }
 
 with test_tabs
 
@@ -82,4 +86,57 @@ test "dropping a correction warns that the farmer will go by the message that wa
 
   expect tab.texts(css("dialog p"))
     == ["1 draft will be dropped. A farmer who gets no correction goes by today's last message."]
+}
+
+// A morning with only first messages to send, with corrections too, or with only corrections.
+// Silencing every gauge changes the desk's mind about many fields.
+fn open_some_morning() -> BrowserTab {
+  monsoon = Monsoon(254)
+  var begun = Season(monsoon)
+  var moves = begun.approve_until(monsoon, each(23, 28, 36))
+  (has_firsts, has_corrections) = each((true, false), (true, true), (false, true))
+  if has_corrections {
+    moves += season.approvals(begun.situations(monsoon, Survey(begun.logbook)))
+    moves += district.gauged_villages.map(gauge => Move.silence(gauge))
+  }
+
+  if not has_firsts {
+    doubting = Season(monsoon, moves: moves)
+    situations = doubting.situations(monsoon, Survey(doubting.logbook))
+    moves += season.approvals(situations.filter(situation => situation.standing is none))
+  }
+
+  tab = open_tab("/")
+  tab.store(:local, "season", "\{\"seed\": 254, \"moves\": {json.encode(moves)}}")
+  expect unsent(tab).any(sms => sms.starts_with("CORRECTION")) == has_corrections
+  tab
+}
+
+fn unsent(tab: BrowserTab) -> List<Text> { tab.texts(css("#queue .sms:not(.sent)")) }
+
+test "the question before noon counts just the drafts that have gone or changed by then" {
+  tab = open_some_morning()
+
+  // Belkhed has no gauge, so a visit changes nothing but its own three fields.
+  tab.press_in(css("#map-belkhed"), "enter")
+  for step in ["Send worker: Belkhed", "Close Belkhed"] { tab.click(step) }
+  for field in 3..6 {
+    approve = css("#queued-{field} button", text: "Approve")
+    if tab.count(approve) == 1 { tab.click(approve) }
+  }
+
+  at_dawn = unsent(tab)
+  tab.click("Wait for noon")
+  warned = tab.texts(css("dialog p")).map(warning => Text(warning.cut(' ').0))
+  if not warned.is_empty() { tab.click("Go on") }
+  at_noon = unsent(tab)
+  expect warned == ["{at_dawn.count(sms => not at_noon.has(sms))}"]
+}
+
+test "the question at the day's end says what each farmer who's left out will go by" {
+  tab = open_some_morning()
+  are_corrections = unsent(tab).map(sms => sms.starts_with("CORRECTION"))
+  tab.click("End the day")
+  expect tab.has_text(css("dialog"), "goes by habit") == are_corrections.has(false)
+  expect tab.has_text(css("dialog"), "goes by today's last message") == are_corrections.has(true)
 }
