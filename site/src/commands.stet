@@ -51,16 +51,25 @@ fn show_new_day() {
 }
 
 fn warning_before_moving_on() -> Text? {
-  if session.log.workers_out.is_empty() {
-    if session.drafts.is_empty() { return none }
-    unsent = session.drafts.size.with_noun("draft", "drafts")
-    return "{unsent} will be dropped. A farmer who hears nothing goes by habit."
+  if session.log.workers_out.is_empty() { return warning_before_tomorrow() }
+  urgent = session.situations.count(situation => situation.lapses_by(calendar.noon))
+  if urgent == 0 { return none }
+  "{urgent.with_noun("draft is", "drafts are")} about this morning's power, which will be nearly over by noon."
+}
+
+fn warning_before_tomorrow() -> Text? {
+  left_out = session.situations.filter(situation => situation.draft() is not none)
+  if left_out.is_empty() { return none }
+  var warning = "{left_out.size.with_noun("draft", "drafts")} will be dropped."
+  if left_out.any(situation => situation.standing is none) {
+    warning.add(" A farmer who hears nothing goes by habit.")
   }
 
-  urgent =
-    session.drafts.count(draft => draft.advice is :irrigate(hours) and hours.from < calendar.noon)
-  if urgent == 0 { return none }
-  "{urgent.with_noun("draft needs", "drafts need")} this morning's power, which will be nearly over by noon."
+  if left_out.any(situation => situation.standing is not none) {
+    warning.add(" A farmer who gets no correction goes by today's last message.")
+  }
+
+  warning
 }
 
 // A yes doesn't count if another tab has moved the season on while the question was open.

@@ -18,14 +18,15 @@ pub table Outlook | label: Str {
   good_rain       | "Good rain"
 }
 
-// All that bears on one farmer's advice. `standing` is the last thing they were told today.
+// All that bears on one farmer's advice. `by_habit` is when they may water today if they're left
+// alone, and `standing` is the last thing they were told today.
 pub data Situation {
   field: Field,
   day: Day,
   hour: Hour,
   estimate: Estimate,
   outlook: Outlook,
-  would_water_anyway: Bool = false,
+  by_habit: Hours? = none,
   standing: Message? = none,
 }
 
@@ -66,13 +67,16 @@ pub fn situations(logbook: Logbook, survey: Survey, forecast: [Outlook]) -> List
     estimate: survey.estimate(field.id, day),
     outlook: forecast[Int(field.village())],
     // This goes by the least recent water, since a needless message costs less than a watering.
-    would_water_anyway: habits.watering(field, day, survey.recent_mm(field, day).0) is some(hours)
-      and hours.from >= logbook.hour,
+    by_habit: habits.watering(field, day, survey.recent_mm(field, day).0),
     standing: logbook.outbox.standing(field.id),
   })
 }
 
 pub fn Situation.days_left(self) -> Size { @field.planting.days_left(@estimate.best, @day) }
+
+pub fn Situation.would_water_anyway(self) -> Bool {
+  @by_habit is some(hours) and hours.from >= @hour
+}
 
 // The message that's waiting for the adviser's approval, if any.
 pub fn Situation.draft(self) -> Draft? {
@@ -90,10 +94,15 @@ pub fn Situation.draft(self) -> Draft? {
       and sent.draft.reason != :advisers_call
       and not @has_pump_started()
   } else {
-    best.reason != :enough_water or @would_water_anyway
+    best.reason != :enough_water or @would_water_anyway()
   }
 
   if is_needed { best } else { none }
+}
+
+// Whether it will be too late, by then, to send the draft as it is.
+pub fn Situation.lapses_by(self, hour: Hour) -> Bool {
+  @draft() is some(draft) and Situation { ..self, hour }.draft() != draft
 }
 
 // What the adviser can send on her own judgment, besides the draft.

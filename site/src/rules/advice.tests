@@ -32,7 +32,9 @@ test "a good forecast is worth waiting for, unless the crop is already thirsty" 
 }
 
 test "a farmer who would water a moist field from habit is told to wait" {
-  expect Situation { ..holding(50), would_water_anyway: true }.gist() == (:wait, :enough_water)
+  usual = Situation { ..holding(50), by_habit: Hours { from: 7, to: 10 } }
+  expect usual.gist() == (:wait, :enough_water)
+  expect Situation { ..usual, hour: 12 }.gist() is none
 }
 
 test "the desk corrects its own advice, but not the adviser's, and not too late" {

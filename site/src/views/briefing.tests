@@ -13,7 +13,7 @@ test "doubtful gauges are listed with their evidence, until a worker has been" {
   tab.click("Send worker: Vakodi")
   expect tab.has_text(css("#workers"), "1 is free.")
   tab.click("Send worker: Mogri")
-  tab.click("Wait for noon")
+  for step in ["Wait for noon", "Go on"] { tab.click(step) }
   expect tab.texts(css("#workers p")) == [
     "Vakodi: The fields were measured, and the gauge was sound.",
     "Mogri: The fields were measured. The gauge was clogged, and read zero. It's mended now.",

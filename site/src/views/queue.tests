@@ -64,7 +64,12 @@ test "ending the day asks first if drafts would be dropped" {
 test "waiting for noon warns of drafts that need the morning's power" {
   tab = open_tab("/")
   for step in ["Season", "Skip a week…", "Skip", "Send worker: Palsodi"] { tab.click(step) }
-  urgent = tab.texts(css(".sms")).count(sms => sms.contains("irrigate today, 07:00"))
+
+  // Hill and River have this week's mornings.
+  urgent = district.all_fields
+    .filter(field => field.village().feeder is :hill | :river)
+    .flat_map(field => tab.texts(css("#queued-{field.id}")))
+    .count(row => row.contains("irrigate today, 07:00") or row.contains("usually waters today"))
   tab.click("Wait for noon")
   expect urgent > 0 and tab.has_text(css("dialog"), "{urgent} draft")
   tab.click("Go on")
@@ -130,7 +135,8 @@ test "the question before noon counts just the drafts that have gone or changed 
   warned = tab.texts(css("dialog p")).map(warning => Text(warning.cut(' ').0))
   if not warned.is_empty() { tab.click("Go on") }
   at_noon = unsent(tab)
-  expect warned == ["{at_dawn.count(sms => not at_noon.has(sms))}"]
+  lapsed = at_dawn.count(sms => not at_noon.has(sms))
+  expect if lapsed == 0 { warned.is_empty() } else { warned == ["{lapsed}"] }
 }
 
 test "the question at the day's end says what each farmer who's left out will go by" {

@@ -54,7 +54,7 @@ test "a worker's report at noon brings a correction, in time for the night's pow
   tab.click(css("#field-75 button", text: "Approve"))
   tab.click(css("#village button", text: "Send worker"))
   expect tab.count(css("#map-mogri .worker")) == 1
-  tab.click("Wait for noon")
+  for step in ["Wait for noon", "Go on"] { tab.click(step) }
   expect tab.is_visible("12:00 · day 1 of 70")
     and tab.has_text(css("#rain"), "The gauge was clogged")
   expect tab.texts(css("#field-75 .estimate")) == ["54 of 60 mm. Measured this morning."]
@@ -95,7 +95,7 @@ test "advice for the morning can't be corrected at noon" {
   tab.click("Say irrigate: Salma Gaikwad")
   expect tab.is_visible("Correct to wait: Salma Gaikwad")
   tab.click(css("#village button", text: "Send worker"))
-  tab.click("Wait for noon")
+  for step in ["Wait for noon", "Go on"] { tab.click(step) }
   expect tab.has_text(css("#field-37"), "Too late to correct")
     and tab.count(css("#field-37 button")) == 0
 }
