@@ -57,3 +57,12 @@ test "a vague estimate is watered sooner, but by no more than 6 mm" {
   expect Situation { ..holding(33), estimate: Estimate { ..vague, best: 33, high: 33 } }.gist()
     is none
 }
+
+// Field 108 is thirsty below 52 mm on day 38. It flowers on day 39, which raises that to 65, and
+// its feeder is shut down then.
+test "a crop that will flower and be thirsty tomorrow is watered today" {
+  eve = Situation { ..holding(64, day: 38), field: district.all_fields[108] }
+  expect eve.field.planting.is_thirsty(64, 39)
+    and power.shift(eve.field.village().feeder, 39) is none
+  expect (eve.days_left(), eve.draft()?.reason) == (1, some(:running_dry))
+}
