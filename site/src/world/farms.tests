@@ -64,7 +64,7 @@ fn pumped_mm(field: Field, day: calendar.Day, at_dawn: Advice?, at_noon: Advice?
   farm.days[0].pumped_mm
 }
 
-const drought = Weather { rain: List.filled(30, List.filled(40, Size(0))), forecasts: [] }
+const drought = Weather { rain: List.filled(90, List.filled(40, Size(0))), forecasts: [] }
 
 fn powered_hours(field: Field, day: Size, from: Int) -> Int {
   List.filled_by(30 - from, i => from + i).count(hour => power.is_on(field.village(), day, hour))
@@ -88,4 +88,26 @@ test "a pump runs only with power, and a message changes only what's pumped afte
       }
     }
   }
+}
+
+// The desk judges thirst each morning and the review each evening, and either ends the count.
+test "with no rain or pump, a field lasts just as many days as the desk says" (
+  id: district.FieldId,
+  from: calendar.Day,
+  fullness: u8,
+) {
+  field = district.all_fields[id]
+  water = field.planting.soil.capacity * fullness / 255
+  var farm = Farm { field, quirk: 0, days: List.filled(from, Outcome { water }) }, lasted = 0
+  promised = field.planting.days_left(farm.morning_water(from), from)
+  for day in from..calendar.review_day {
+    if field.planting.is_thirsty(farm.morning_water(day), day) { break }
+    var sent = Outbox(day)
+    sent.send(Draft { field: id, advice: :wait, reason: :advisers_call, is_borrowed: false }, 6)
+    _ = farm.pass_day(drought, sent, Luck {})
+    lasted += 1
+    if farm.days[day].is_thirsty { break }
+  }
+
+  expect lasted == min(promised, calendar.review_day - from)
 }
