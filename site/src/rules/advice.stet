@@ -83,7 +83,8 @@ pub fn Situation.draft(self) -> Draft? {
   claim if result is some(draft) { @is_sendable(draft) }
 
   // A crop that's thought to be thirsty is never passed over while there's power to be had.
-  claim if @days_left() == 0 and @standing is none and @power_left() is not none {
+  spec is_thirsty = @field.planting.is_thirsty(@estimate.best, @day)
+  claim if is_thirsty and @standing is none and @power_left() is not none {
     result?.advice is some(:irrigate(_))
   }
 

@@ -57,9 +57,18 @@ pub fn Planting.water_after(self, day: Int, water: Int, added: Int) -> Size {
   (water + added - @daily_use(day)).clamp(0, @soil.capacity)
 }
 
-// In how many mornings the crop will be thirsty at today's rate, or 0 if it already is.
+// After how many days with no rain or pump the crop will be thirsty, or 0 if it already is.
 pub fn Planting.days_left(self, water: Int, day: Int) -> Size {
   claim (result == 0) == @is_thirsty(water, day)
 
-  if @is_thirsty(water, day) { 0 } else { (water - @thirst_line(day)) / @daily_use(day) + 1 }
+  var left = water, days: Size = 0
+  while not @is_thirsty(left, day + days) {
+    left -= @daily_use(day + days)
+
+    // A day that ends thirsty counts, even if the crop ripens and needs less by the morning.
+    if @is_thirsty(left, day + days) { return days + 1 }
+    days += 1
+  }
+
+  days
 }

@@ -41,11 +41,11 @@ test "the last day leads to a review of what really happened" {
   tab.click("Go on")
   expect tab.is_visible("The season's review") and not tab.is_visible("End the day")
   expect tab.texts(css(".measure strong")) == ["{wastes.sum()}", "{thirsts.sum()}"]
-  expect tab.texts(css("#waste dd")) == ["{wastes.sum()}", "151", "552"]
-  expect tab.texts(css("#thirst dd")) == ["{thirsts.sum()}", "219", "341"]
+  expect tab.texts(css("#waste dd")) == ["{wastes.sum()}", "152", "552"]
+  expect tab.texts(css("#thirst dd")) == ["{thirsts.sum()}", "230", "341"]
 
-  // 151 of 552 is 41 of the chart's 150.
-  expect (tab.attribute(css("#waste > svg .unchecked"), "d") else "").ends_with(" 500,109.0")
+  // 152 of 552 is 41 of the chart's 150.
+  expect (tab.attribute(css("#waste > svg .unchecked"), "d") else "").ends_with(" 500,108.7")
 
   waterings = ended.farms.map(farm => farm.days[14..].count(day => day.pumped_mm > 0))
   expect tab.texts(css(".span"))
