@@ -35,3 +35,9 @@ test "a worker's visit clears the doubt" {
   log.hear_workers([Visit { day: 1, village: :ambodi, water: [], mended: none }])
   expect status(log, :ambodi) == :reporting
 }
+
+test "a gauge that read a storm while its neighbours were silent isn't accused of reading zero" {
+  var log = after([(0, 20)])
+  log.close_day([Reading { gauge: :ambodi, mm: 25 }], [])
+  expect status(log, :ambodi) == :reporting
+}

@@ -1,4 +1,6 @@
+import json
 import test_tabs { css, open_tab }
+import ../world/season { Move }
 
 with test_tabs
 
@@ -48,4 +50,14 @@ test "a double click stops at noon, when a gauge with a new battery leaves the l
   tab.double_click(css(".onward"))
   expect tab.is_visible("12:00 · day 1 of 70") and tab.count(css("dialog")) == 0
   expect tab.count(css("#doubts p")) == 2
+}
+
+// In monsoon 2, Vakodi read 25 mm on day 44, when its neighbours were all silent.
+test "a gauge's total says so when it leaves out days that can't be compared" {
+  moves = List.filled(37, Move.move_on) + [Move.silence(:vakodi)]
+  tab = open_tab("/")
+  tab.store(:local, "season", "\{\"seed\": 2, \"moves\": {json.encode(moves)}}")
+  expect tab.texts(css("#doubts p", showing: "Vakodi")) == [
+    "Vakodi is silenced. It has lately read 0 mm, against 50 nearby, on the 6 days that can be compared.",
+  ]
 }
