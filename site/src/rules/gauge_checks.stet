@@ -9,11 +9,15 @@ pub type Status = reporting | silent(days: Int) | reads_zero | reads_high | sile
 // A gauge's rain against its neighbours', over the recent days on which both reported.
 pub data Comparison { days: Int = 0, own_mm: Int = 0, neighbours_mm: Int = 0 }
 
-pub fn compare(log: Logbook, gauge: Village) -> Comparison {
-  // A worker has vouched for the gauge, or mended it, up to the day of the last visit.
+// A worker has vouched for the gauge, or mended it, up to the day of the last visit.
+fn first_recent_day(log: Logbook, gauge: Village) -> Int {
   visited = log.visits.last_where(visit => visit.village == gauge)?.day else 0
+  max(visited, log.today() - logbook.doubted_days)
+}
+
+pub fn compare(log: Logbook, gauge: Village) -> Comparison {
   var totals = Comparison {}
-  for day in max(visited, log.today() - logbook.doubted_days)..log.today() {
+  for day in first_recent_day(log, gauge)..log.today() {
     own = log.reported(gauge, day) else continue
     borrowed = rain.borrow(gauge, log.trusted_readings(day)) else continue
     totals.days += 1
@@ -25,6 +29,13 @@ pub fn compare(log: Logbook, gauge: Village) -> Comparison {
 }
 
 pub fn status(log: Logbook, gauge: Village) -> Status {
+  // Whoever else was silent, a gauge that has lately read any rain isn't said to be stuck at zero.
+  claim if result == :reads_zero {
+    every day in first_recent_day(log, gauge)..log.today() {
+      log.reported(gauge, day) is none | some(0)
+    }
+  }
+
   if log.is_silenced(gauge) { return :silenced }
   silent_days = count_silent_days(log, gauge)
   if silent_days > 0 { return :silent(silent_days) }
