@@ -41,8 +41,16 @@ pub fn status(log: Logbook, gauge: Village) -> Status {
   if silent_days > 0 { return :silent(silent_days) }
 
   totals = compare(log, gauge)
-  if totals.own_mm == 0 and totals.neighbours_mm >= 15 { return :reads_zero }
+  if totals.neighbours_mm >= 15 and not has_read_rain(log, gauge) { return :reads_zero }
   if totals.own_mm >= 2 * totals.neighbours_mm + 20 { :reads_high } else { :reporting }
+}
+
+fn has_read_rain(log: Logbook, gauge: Village) -> Bool {
+  for day in first_recent_day(log, gauge)..log.today() {
+    if log.reported(gauge, day) is some(mm) and mm > 0 { return true }
+  }
+
+  false
 }
 
 fn count_silent_days(log: Logbook, gauge: Village) -> Int {

@@ -37,8 +37,12 @@ fn explain(gauge: Village, status: Status) -> Text {
 
   // With no readings to add up, a total of 0 mm would pass silence off as no rain.
   if totals.days == 0 { return "is silenced." }
-  figures = "has lately read {totals.own_mm} mm, against {totals.neighbours_mm} nearby."
-  if status == :silenced { "is silenced. It {figures}" } else { figures }
+  var figures = "has lately read {totals.own_mm} mm, against {totals.neighbours_mm} nearby"
+  if totals.days < logbook.doubted_days {
+    figures.add(", on the {totals.days.with_noun("day", "days")} that can be compared")
+  }
+
+  if status == :silenced { "is silenced. It {figures}." } else { "{figures}." }
 }
 
 view Workers() {
