@@ -84,3 +84,15 @@ test "the log has each message's whole text, beside its farmer's village" {
     "Baban Gaikwad: irrigate today, 13:00–17:00, while the power is on. Your field is running dry.",
   ]
 }
+
+test "with the oldest first, a correction comes after the message that it corrects" {
+  tab = open_tab("/")
+  for step in ["Approve for Baban Gaikwad", "Correct to wait: Baban Gaikwad", "Send it"] {
+    tab.click(step)
+  }
+
+  tab.click(role(:tab, "Sent"))
+  tab.click(css("th button", text: "Sent"))
+  expect tab.attribute(css("th:first-child"), "aria-sort") == "ascending"
+  expect tab.texts(css("tbody tr > :nth-child(3)")) == ["Irrigate", "Correction"]
+}
