@@ -1,4 +1,7 @@
+import json
 import test_tabs { css, open_tab, role }
+import ../rules/wording
+import ../world/season { Monsoon, Move, Season }
 
 with test_tabs
 
@@ -95,4 +98,21 @@ test "with the oldest first, a correction comes after the message that it correc
   tab.click(css("th button", text: "Sent"))
   expect tab.attribute(css("th:first-child"), "aria-sort") == "ascending"
   expect tab.texts(css("tbody tr > :nth-child(3)")) == ["Irrigate", "Correction"]
+}
+
+test "however it's sorted by time, the log has every message in the order that it went" {
+  monsoon = Monsoon(254)
+  opening = [Move.send_worker(:mogri)]
+  var played = Season(monsoon, moves: opening)
+  moves = opening + played.approve_until(monsoon, 18)
+  sent = played.logbook.past.flat_map(closed => closed.outbox.messages.map(it => wording.sms(it)))
+
+  tab = open_tab("/")
+  tab.store(:local, "season", "\{\"seed\": 254, \"moves\": {json.encode(moves)}}")
+  tab.click(role(:tab, "Sent"))
+  tab.type("Rows per page", "100")
+  for expected in [sent.reversed(), sent, sent.reversed()] {
+    expect tab.texts(css("tbody tr > :nth-child(4)")) == expected
+    tab.click(css("th button", text: "Sent"))
+  }
 }
