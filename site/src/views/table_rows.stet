@@ -46,6 +46,7 @@ pub fn FieldRow.figure(self, mm: Int) -> Text {
   if @is_borrowed { "≈ {mm}" } else { "{mm}" }
 }
 
+// Sorting by `id` puts messages in the order that they were sent.
 pub data MessageRow { id: Text, day: Day, time: Text, village: Text, kind: Text, sms: Text }
 pub MessageRow is fields.Fields
 
@@ -57,7 +58,7 @@ pub fn message_rows(sent: Outbox) -> List<MessageRow> {
   for i, message in sent.messages {
     gist = if message.draft.advice is :wait { "Wait" } else { "Irrigate" }
     rows.push(MessageRow {
-      id: "{sent.day}-{i}",
+      id: "{sent.day.zero_pad(2)}-{i.zero_pad(9)}",
       day: sent.day,
       time: calendar.clock(message.sent_at),
       village: district.village_of(message.draft.field).label,

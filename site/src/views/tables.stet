@@ -85,7 +85,7 @@ pub view MessageTable() {
   live earlier = session.log.past.flat_map(closed => message_rows(closed.outbox))
   live rows = (@earlier + message_rows(session.log.outbox)).reversed()
   live columns = [
-    column("day", "Sent", searchable: false),
+    column("id", "Sent", searchable: false),
     column("village", "Village"),
     column("kind", "Kind", filter: true),
     column("sms", "Message", sortable: false, cell_class: "wrap"),
@@ -95,7 +95,7 @@ pub view MessageTable() {
   <p class="muted lead">"Every message as it reached the farmer, with the newest first."</p>
   <DataTable table={@table} label="Every message" empty="Nothing has been sent yet.">
     view cell(row, name) {
-      if name == "day" {
+      if name == "id" {
         "{calendar.short_date(row.day)}, {row.time}"
       } else {
         "{@table.cell_text(row, name)}"
