@@ -116,3 +116,9 @@ test "however it's sorted by time, the log has every message in the order that i
     tab.click(css("th button", text: "Sent"))
   }
 }
+
+test "the dates of a gauge's readings can be read without a mouse" {
+  tab = open_tab("/")
+  tab.click(role(:tab, "Gauges"))
+  expect tab.has_text(css("thead"), "21 Jun") and tab.has_text(css("thead"), "4 Jul")
+}
