@@ -122,3 +122,19 @@ test "the dates of a gauge's readings can be read without a mouse" {
   tab.click(role(:tab, "Gauges"))
   expect tab.has_text(css("thead"), "21 Jun") and tab.has_text(css("thead"), "4 Jul")
 }
+
+test "every tooltip is on a button, or on a reading that has its date in the heading above" {
+  tab = open_tab("/")
+  for step in ["Season", "Skip a week…", "Skip"] { tab.click(step) }
+  tab.press_in(css("#map-mogri"), "enter")
+  for screen in ["Desk", "Fields", "Sent", "Review", "Gauges"] {
+    tab.click(role(:tab, screen))
+    expect tab.count(css("[data-tip]:not(button)")) == tab.count(css(".reported > *"))
+  }
+
+  dates = tab.texts(css("thead .days > *"))
+  expect dates.size == 14
+  for i, date in dates {
+    expect tab.count(css(".reported > :nth-child({i + 1})[data-tip^='{date}:']")) == 25
+  }
+}
