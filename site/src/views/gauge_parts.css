@@ -10,6 +10,7 @@ small { color: var(--muted-foreground); }
   line-height: 1.5rem;
 }
 .days > s { background-color: var(--secondary); text-decoration: line-through 2px var(--thirst); }
+.dates > small { justify-self: center; width: min-content; white-space: normal; line-height: 1.2; }
 .silent { outline: 1px dashed var(--input); outline-offset: -1px; }
 
 .buttons { --gap: 0.4rem; }

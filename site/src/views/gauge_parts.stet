@@ -28,6 +28,13 @@ pub view Reported(gauge: Village, days: Int) {
   </div>
 }
 
+// A heading for a column of `Reported`, whose tooltips need a mouse.
+pub view Dates(days: Int) {
+  <div class="days dates">
+    for day in session.today - days..session.today { <small>{calendar.short_date(day)}</small> }
+  </div>
+}
+
 // The last week's readings, over the rain that the estimates use.
 pub view RainWeek(village: Village) {
   <div class="rain-week">

@@ -38,7 +38,7 @@ pub view Guide(on.close) {
       </dd>
       <dt>"Gauges"</dt>
       <dd>
-        "Some clog and read zero, and some read far too high. But storms are patchy, so an odd gauge may be right. Silence one, and its last week is reworked from its neighbours."
+        "Some clog and read zero, and some read far too high. But storms are patchy, so an odd gauge may be right. Silence one, and its last week is reworked from its neighbours. The bars at the top of the page are each day's rain, by the trusted gauges."
       </dd>
       <dt>"Workers"</dt>
       <dd>

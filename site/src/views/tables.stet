@@ -5,7 +5,7 @@ import ../rules/calendar { Day }
 import ../rules/district { Village }
 import ../rules/gauge_checks
 import ../session
-import ./gauge_parts { GaugeButtons, Reported }
+import ./gauge_parts { Dates, GaugeButtons, Reported }
 import ./labels { Chip, VillageLink }
 import ./table_rows { FieldRow, message_rows }
 
@@ -64,21 +64,33 @@ pub view GaugeTable() {
   live table = data_table.table(@rows, row => row.village, @columns)
 
   <p class="muted lead">
-    "A dash is a day with no report. Silencing a gauge sets aside its last week, and all that it sends until you trust it again."
+    "A dash is a day with no report, and a figure that's struck out is set aside. "
+    "Silencing a gauge sets aside its last week, and all that it sends until you trust it again."
   </p>
-  <DataTable table={@table} label="Every gauge" cards={false}>
-    view cell(row, name) {
-      match name {
-        "village" => <VillageLink village={row.gauge}/>
-        "status" => <span class.badge={row.is_worrying} class.danger={row.is_worrying}>
-          {row.status}
-        </span>
-        "readings" => <Reported gauge={row.gauge} days={14}/>
-        "actions" => <GaugeButtons village={row.gauge}/>
-        else => "{@table.cell_text(row, name)}"
+  <div class="stack">
+    <data_table.Toolbar table={@table}/>
+    <data_table.Table table={@table} label="Every gauge" cards={false}>
+      view header(index, heading) {
+        if heading.field == "readings" {
+          <th scope="col">{heading.label}<Dates days={14}/></th>
+        } else {
+          <data_table.Header table={@table} index={index} column={heading}/>
+        }
       }
-    }
-  </DataTable>
+      view cell(row, name) {
+        match name {
+          "village" => <VillageLink village={row.gauge}/>
+          "status" => <span class.badge={row.is_worrying} class.danger={row.is_worrying}>
+            {row.status}
+          </span>
+          "readings" => <Reported gauge={row.gauge} days={14}/>
+          "actions" => <GaugeButtons village={row.gauge}/>
+          else => "{@table.cell_text(row, name)}"
+        }
+      }
+    </data_table.Table>
+    <data_table.Footer table={@table}/>
+  </div>
 }
 
 pub view MessageTable() {
