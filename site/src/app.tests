@@ -19,6 +19,15 @@ test "keys don't approve drafts that are out of sight, or act while searching" {
   expect tab.is_visible("5 to irrigate · 18 to wait · 0 sent")
 }
 
+test "the key that approves drafts does nothing once the season is over" {
+  tab = open_tab("/")
+  for step in ["Season", "Skip to the review…", "Skip"] { tab.click(step) }
+  finished = tab.stored(:local, "season")?.size
+  tab.click(role(:tab, "Desk"))
+  tab.press("shift+a")
+  expect tab.stored(:local, "season")?.size == finished
+}
+
 test "the guide opens and closes" {
   tab = open_tab("/")
   tab.click("How it works")
