@@ -19,13 +19,17 @@ test "keys don't approve drafts that are out of sight, or act while searching" {
   expect tab.is_visible("5 to irrigate · 18 to wait · 0 sent")
 }
 
-test "the key that approves drafts does nothing once the season is over" {
+test "no key, on any screen, changes what's saved once the season is over" {
   tab = open_tab("/")
   for step in ["Season", "Skip to the review…", "Skip"] { tab.click(step) }
-  finished = tab.stored(:local, "season")?.size
-  tab.click(role(:tab, "Desk"))
-  tab.press("shift+a")
-  expect tab.stored(:local, "season")?.size == finished
+  finished = tab.stored(:local, "season")
+  for screen in Screen.all {
+    tab.click(role(:tab, screen.label))
+    for command in help.keys {
+      for key in [command.keys[..], "escape"] { tab.press(key) }
+      expect tab.stored(:local, "season") == finished
+    }
+  }
 }
 
 test "the guide opens and closes" {
