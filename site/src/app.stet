@@ -14,12 +14,13 @@ import ./views/tables { FieldTable, GaugeTable, MessageTable }
 
 var shows_guide = false
 
+live shows_drafts =
+  session.screen == :desk and session.selected is none and not session.log.is_over()
+
 fn run(shortcut: Shortcut) {
   match shortcut {
     // A key never approves drafts that aren't on the screen.
-    :approve_all => if session.screen == :desk and session.selected is none {
-      commands.approve_all()
-    }
+    :approve_all => if @shows_drafts { commands.approve_all() }
     :move_on => if not session.log.is_over() { commands.move_on() }
     :help => @shows_guide = true
   }
