@@ -82,10 +82,25 @@ pub fn Situation.would_water_anyway(self) -> Bool {
 pub fn Situation.draft(self) -> Draft? {
   claim if result is some(draft) { @is_sendable(draft) }
 
-  // A crop that's thought to be thirsty is never passed over while there's power to be had.
+  // A crop that's thought to be thirsty is never passed over while there's power to be had, even if
+  // the desk has already told its farmer to wait.
   spec is_thirsty = @field.planting.is_thirsty(@estimate.best, @day)
-  claim if is_thirsty and @standing is none and @power_left() is not none {
+  spec is_open = match @standing {
+    none => true
+    some(sent) => sent.draft.advice is :wait and sent.draft.reason != :advisers_call
+  }
+
+  claim if is_thirsty and is_open and @power_left() is not none {
     result?.advice is some(:irrigate(_))
+  }
+
+  // A farmer is told that there's no power only if there's none.
+  claim every hour in calendar.dawn..calendar.dawn + 24 {
+    match result?.reason {
+      some(:no_power) => hour < @hour or not power.is_on(@field.village(), @day, hour)
+      some(:before_shutdown) => not power.is_on(@field.village(), @day + 1, hour)
+      else => true
+    }
   }
 
   best = @recommendation()

@@ -73,6 +73,10 @@ pub fn Logbook.today(self) -> Day { @outbox.day }
 pub fn Logbook.is_over(self) -> Bool { @today() == calendar.review_day }
 
 pub fn Logbook.send(edit self, draft: Draft) {
+  claim succeeds
+    == (outbox.can_be_followed(draft, @today(), @hour)
+      and old @outbox.standing(draft.field)?.draft.advice != draft.advice)
+
   // The outbox judges a message by the hour that it's given, so that has to be the real one.
   claim if succeeds {
     @outbox.messages.last() is some(sent) and sent.draft == draft and sent.sent_at == @hour

@@ -50,6 +50,9 @@ pub spec fn Network.is_silent(self, gauge: Village, day: Int, visits: [Visit]) -
 // What reaches the desk, given the rain that fell on each village.
 pub fn Network.readings(self, fell: [Size], day: Int, visits: [Visit]) -> List<Reading> {
   claim every reading in result { not @is_silent(reading.gauge, day, visits) }
+  claim every gauge in district.gauged_villages {
+    @is_silent(gauge, day, visits) or result.any(reading => reading.gauge == gauge)
+  }
 
   district.gauged_villages.filter_map(gauge => {
     if @dropped[day].has(gauge) { return none }
