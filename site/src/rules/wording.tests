@@ -15,6 +15,13 @@ test "a correction that rests on a borrowed estimate says both" {
       + " Good rain is forecast. (Estimate uses neighbours' gauges.)"
 }
 
+test "a text speaks of a power cut only for the two reasons that are proved to have one" {
+  expect Reason.all.filter(reason => explanation(reason).contains("power"))
+    == [:before_shutdown, :no_power]
+  expect explanation(:before_shutdown).ends_with("no power tomorrow.")
+  expect explanation(:no_power).ends_with("no power until tomorrow.")
+}
+
 fn digits(draft: Draft) -> List<u8> {
   sms(Message { draft, sent_at: 6, is_correction: true }).bytes.filter(byte => byte.is_digit())
 }
