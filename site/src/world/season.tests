@@ -154,3 +154,28 @@ test "in a drought, the desk knows what each obedient farmer pumped, however lat
     }
   }
 }
+
+// A saved season may hold any moves at all.
+test "after any moves in any monsoon, approving the drafts sends them all, and leaves none" (
+  seed: u16,
+  moves: List<Move>,
+) {
+  monsoon = Monsoon(seed)
+  var season = Season(monsoon, moves: moves)
+  if season.logbook.is_over() { return }
+  approved = approvals(season.situations(monsoon, Survey(season.logbook)))
+  sent_before = season.logbook.outbox.messages.size
+  for move in approved { season.play(monsoon, move) }
+  expect season.logbook.outbox.messages[sent_before..].map(sent => Move.send(sent.draft))
+    == approved
+  expect approvals(season.situations(monsoon, Survey(season.logbook))).is_empty()
+}
+
+test "each kind of move is read back as the page has been saving it" {
+  saved = `[{"silence":"mogri"},{"trust":"mogri"},{"send_worker":"mogri"},`
+    + `{"recall_worker":"mogri"},{"send":{"field":103,"advice":{"irrigate":{"from":13,"to":17}},`
+    + `"reason":"running_dry","is_borrowed":false}},{"send":{"field":103,"advice":"wait",`
+    + `"reason":"advisers_call","is_borrowed":false}},"move_on"]`
+  log = Season(Monsoon(254), moves: json.decode<List<Move>>(saved)).logbook
+  expect log.past[14].outbox.messages.map(sent => sent.is_correction) == [false, true]
+}
