@@ -133,3 +133,100 @@ test "each village's week of rain tells its own readings from borrowed and assum
 
   expect seen.has("0") and seen.has("≈0") and seen.has("5?")
 }
+
+// Each of these gauges is silenced on 5 July, which is day 14.
+fn open_silencing(gauges: [Village]) -> BrowserTab {
+  tab = open_tab("/")
+  tab.click(role(:tab, "Gauges"))
+  for gauge in gauges { tab.click("Silence gauge: {gauge.label}") }
+  tab.click(role(:tab, "Desk"))
+  tab
+}
+
+// A farmer's "Until thirsty", "Water" and "Doubt" on the Fields screen.
+fn look_up(tab: BrowserTab, farmer: Str) -> List<Text> {
+  tab.click(role(:tab, "Fields"))
+  tab.type(css("input[type=search]"), farmer)
+  cells = tab.texts(css("tbody tr > *"))
+  tab.click(role(:tab, "Desk"))
+  cells[3..6]
+}
+
+// Whether each morning on a field's chart lies under one kind of mark.
+fn marked_mornings(tab: BrowserTab, field: Int, mark: Str) -> List<Bool> {
+  mornings = strokes(tab.attribute(css("#field-{field} .water-chart .best"), "d"))[0]
+  marked = strokes(tab.attribute(css("#field-{field} .water-chart .{mark}"), "d"))
+  mornings.map(x => marked.any(ends => ends[0] <= x <= ends[1]))
+}
+
+const sunita_waits = "Sunita Pawar: wait, don't irrigate today. Your soil has enough water for now."
+
+// Jambhli has the only other gauge in Ambodi's reach.
+test "the map and the Fields screen mark a figure that rests on assumed rain" {
+  tab = open_silencing([:ambodi, :jambhli])
+  expect tab.texts(css("#map-ambodi .figure")) == ["2 days?"]
+  expect tab.count(css(".village .figure"), showing: "?") == 1
+  expect tab.name_of(css("#map-ambodi")) == "Ambodi: 2 days, assumed"
+  expect tab.count(css(".map .key li"), showing: "assumed rain") == 1
+  expect look_up(tab, "Sunita Pawar")[1] == "60?"
+}
+
+test "a figure that rests on both borrowed and assumed rain says both" {
+  tab = open_silencing([:gulvadi])
+  expect tab.texts(css("#map-gulvadi .figure")) == ["≈ 8 days?"]
+  expect tab.name_of(css("#map-gulvadi")) == "Gulvadi: 8 days, borrowed, assumed"
+  figures = look_up(tab, "Tukaram Gaikwad")
+  expect figures[0].ends_with(" left? assumed rain borrowed rain") and figures[1] == "≈ 54?"
+}
+
+test "a measurement clears the mark of assumed rain from today's figures" {
+  tab = open_silencing([:ambodi, :jambhli])
+  for step in ["Send worker: Ambodi", "Wait for noon", "Go on"] { tab.click(step) }
+  expect tab.texts(css("#map-ambodi .figure")) == ["2 days"]
+  expect look_up(tab, "Sunita Pawar")[1] == "39"
+}
+
+// The chart begins on 21 June, so 29 June is its ninth morning.
+test "a chart marks the mornings that rest on assumed rain, even once today's has been measured" {
+  tab = open_silencing([:ambodi, :jambhli])
+  tab.press_in(css("#map-ambodi"), "enter")
+  expect tab.has_text(css("#field-0 .water-chart"), "assumed rain")
+  expect marked_mornings(tab, 0, "assumed-days") == List.filled_by(15, day => day >= 8)
+  expect not marked_mornings(tab, 0, "borrowed-days").has(true)
+  tab.click(css("#village button", text: "Send worker"))
+  for step in ["Wait for noon", "Go on"] { tab.click(step) }
+  expect marked_mornings(tab, 0, "assumed-days") == List.filled_by(15, day => 8 <= day < 14)
+}
+
+test "a draft says that it assumes rain, and keeps those words once it's sent" {
+  sms = "{sunita_waits} (Estimate assumes some rain.)"
+  tab = open_silencing([:ambodi, :jambhli])
+  expect tab.texts(css("#queued-0 .sms")) == [sms]
+  tab.click("Approve for Sunita Pawar")
+  for step in ["Send worker: Ambodi", "Wait for noon", "Go on"] { tab.click(step) }
+  if each(false, true) { tab.reload() }
+  tab.press_in(css("#map-ambodi"), "enter")
+  expect tab.texts(css("#field-0 .estimate")) == ["39 of 60 mm. Measured this morning."]
+  expect tab.texts(css("#field-0 .sms.sent")) == [sms]
+  tab.click(role(:tab, "Sent"))
+  expect tab.texts(css("tbody tr > :nth-child(4)")) == [sms]
+}
+
+test "the adviser's own message has the note on assumed rain, and then the one on borrowed rain" {
+  tab = open_silencing([:gulvadi])
+  tab.press_in(css("#map-gulvadi"), "enter")
+  tab.click("Say wait: Tukaram Gaikwad")
+  expect tab.texts(css("#village .sms.sent")) == [
+    "Tukaram Gaikwad: wait, don't irrigate today. Your adviser has looked at your field's figures. (Estimate assumes some rain.) (Estimate uses neighbours' gauges.)",
+  ]
+}
+
+test "a season that was saved before messages had that note opens, and they don't gain it" {
+  saved = `{"seed":254,"moves":[{"silence":"ambodi"},{"silence":"jambhli"},`
+    + `{"send":{"field":0,"advice":"wait","reason":"enough_water","is_borrowed":false}}]}`
+  tab = open_tab("/")
+  tab.store(:local, "season", saved)
+  tab.reload()
+  expect tab.texts(css(".sms.sent")) == [sunita_waits]
+  expect tab.texts(css("#map-ambodi .figure")) == ["2 days?"]
+}
