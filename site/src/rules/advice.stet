@@ -8,6 +8,7 @@ import ./outbox { Advice, Draft, Message, Reason }
 import ./power { Hours }
 import ./provenance
 import ./survey { Survey }
+import ./wording
 
 const widest_margin_mm = 6
 
@@ -48,13 +49,24 @@ pub fn situations(logbook: Logbook, survey: Survey, forecast: [Outlook]) -> List
     }
   }
 
+  claim if survey.is_up_to_date(logbook) {
+    every situation in result {
+      situation.estimate.is_assumed()
+        or not provenance.needs_assumed_label(logbook, situation.field, logbook.today())
+    }
+  }
+
   day = logbook.today()
 
   // The survey's claims go by a field's position in the list, which is also its number.
   prove every id in 0..district.field_count {
-    if survey.is_up_to_date(logbook)
-        and provenance.needs_label(logbook, district.all_fields[id], day) {
-      survey.estimate(district.all_fields[id].id, day).is_borrowed()
+    if survey.is_up_to_date(logbook) {
+      provenance.is_fair_estimate(
+        survey.estimate(district.all_fields[id].id, day),
+        logbook,
+        district.all_fields[id],
+        day,
+      )
     }
   } by {
     district.each_field_is_in_the_village_that_lists_it(id, district.village_of(id))
@@ -147,6 +159,14 @@ spec fn Situation.is_sendable(self, draft: Draft) -> Bool {
     and outbox.can_be_followed(draft, @day, @hour)
     and @standing?.draft.advice != draft.advice
     and draft.is_borrowed == @estimate.is_borrowed()
+}
+
+// Whatever she sends, drafted or her own, tells the farmer if its estimate assumes rain.
+pub proof fn a_farmer_hears_of_assumed_rain(situation: Situation, draft: Draft) {
+  require situation.draft() == draft or situation.alternatives().has(draft)
+  claim if situation.estimate.is_assumed() {
+    wording.sms(situation.preview(draft)).contains("(Estimate assumes some rain.)")
+  }
 }
 
 // The message that a draft would become, if it were sent now.

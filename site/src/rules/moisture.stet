@@ -34,16 +34,19 @@ pub fn measured(water: Size) -> Estimate {
 
 pub fn Estimate.is_borrowed(self) -> Bool { @basis.borrowed_days > 0 or @basis.has_borrowed_guess }
 
+pub fn Estimate.is_assumed(self) -> Bool { @basis.assumed_days > 0 }
+
 // The estimate for the morning after `day`.
 pub fn Estimate.after(self, planting: Planting, day: Int, rain: Rain, pumped: Pumped) -> Estimate {
   claim result.best == planting.water_after(day, @best, rain.mm + pumped.mm)
   claim if rain.source is :borrowed(_) { result.is_borrowed() }
+  claim if rain.source is :assumed { result.is_assumed() }
 
-  // The label stays until the field is sure to be full, whatever fell on the borrowed days.
-  claim if (@is_borrowed() or pumped.is_borrowed) and not result.is_borrowed() {
-    rain.source is :own_gauge
-      and @basis.sure_water + rain.low + pumped.least >= planting.soil.capacity
-  }
+  // A label stays until the field is sure to be full, whatever fell on the days with no reading.
+  spec is_surely_full = rain.source is :own_gauge
+    and @basis.sure_water + rain.low + pumped.least >= planting.soil.capacity
+  claim if (@is_borrowed() or pumped.is_borrowed) and not result.is_borrowed() { is_surely_full }
+  claim if @is_assumed() and not result.is_assumed() { is_surely_full }
 
   // No crop drinks exactly as the tables say, so doubt grows even in dry weather.
   drift = if day % 2 == 0 { 0 } else { 1 }
@@ -86,6 +89,7 @@ fn Basis.after(
 // A farmer's word narrows an estimate that agrees with it, and replaces one that doesn't.
 pub fn Estimate.felt(self, soil: Soil, feel: Feel) -> Estimate {
   claim result.is_borrowed() == @is_borrowed()
+  claim result.is_assumed() == @is_assumed()
 
   (from, to) = (soil.capacity * feel.from_percent / 100, soil.capacity * feel.to_percent / 100)
   (low, best, high) = if from <= @best <= to {

@@ -17,6 +17,10 @@ pub spec fn had_to_borrow(log: Logbook, village: Village, day: Day) -> Bool {
   }
 }
 
+pub spec fn had_to_assume(log: Logbook, village: Village, day: Day) -> Bool {
+  own_mm(log, village, day) is none and not had_to_borrow(log, village, day)
+}
+
 // Rain is put down to the right source, and is nil only if a trusted gauge in reach said so.
 pub spec fn is_fair_rain(fell: Rain, log: Logbook, village: Village, day: Day) -> Bool {
   match fell.source {
@@ -26,8 +30,7 @@ pub spec fn is_fair_rain(fell: Rain, log: Logbook, village: Village, day: Day) -
         and not log.is_set_aside(said.gauge, day)
         and said.mm <= fell.mm
     }
-    :assumed =>
-      own_mm(log, village, day) is none and not had_to_borrow(log, village, day) and fell.mm > 0
+    :assumed => had_to_assume(log, village, day) and fell.mm > 0
   }
 }
 
@@ -63,11 +66,22 @@ pub spec fn needs_label(log: Logbook, field: Field, day: Day) -> Bool {
       and own_water(log, field, day) < field.planting.soil.capacity)
 }
 
+// So does a day of assumed rain, for a label of its own.
+pub spec fn needs_assumed_label(log: Logbook, field: Field, day: Day) -> Bool {
+  require day <= log.past.size
+
+  if day == 0 or measurement(log, field, day) is not none { return false }
+  had_to_assume(log, field.village(), day - 1)
+    or (needs_assumed_label(log, field, day - 1)
+      and own_water(log, field, day) < field.planting.soil.capacity)
+}
+
 pub spec fn is_fair_estimate(estimate: Estimate, log: Logbook, field: Field, day: Day) -> Bool {
   if day > 0 and measurement(log, field, day) is some(water) {
     return estimate == moisture.measured(water)
   }
 
   (estimate.is_borrowed() or not needs_label(log, field, day))
+    and (estimate.is_assumed() or not needs_assumed_label(log, field, day))
     and estimate.basis.sure_water <= own_water(log, field, day)
 }

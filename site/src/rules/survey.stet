@@ -59,6 +59,10 @@ pub proof fn figures_follow_the_logbook(
   claim if provenance.needs_label(logbook, district.all_fields[field], day) {
     survey.estimate(field, day).is_borrowed()
   }
+
+  claim if provenance.needs_assumed_label(logbook, district.all_fields[field], day) {
+    survey.estimate(field, day).is_assumed()
+  }
 }
 
 spec fn are_fair_rains(rains: [Rain], logbook: Logbook, day: Day) -> Bool {

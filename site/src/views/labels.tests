@@ -1,8 +1,9 @@
 // Reads every field's and village's labels off each screen, on a day when some estimates are the
-// village's own, some borrowed and some assumed.
+// village's own, some borrowed, some assumed and some both.
 import json
 import test_tabs { BrowserTab, css, open_tab, role }
 import ../rules/logbook { Logbook }
+import ../rules/moisture { Estimate }
 import ../rules/survey { Survey }
 import ../world/season { Monsoon, Move, Season }
 
@@ -20,16 +21,26 @@ fn open_midseason(day: Int = 30) -> (BrowserTab, Logbook) {
   (tab, Season(monsoon, moves: moves).logbook)
 }
 
-fn expect_chip(chip: Str, is_borrowed: Bool) {
+fn expect_chip(chip: Str, estimate: Estimate) {
+  (is_borrowed, is_assumed) = labels(estimate)
   expect chip.starts_with("≈") == is_borrowed and chip.ends_with("borrowed rain") == is_borrowed
+  expect chip.contains("? assumed rain") == is_assumed and chip.has('?') == is_assumed
+  expect chip.contains("assumed") == is_assumed
 }
 
-test "the Fields screen marks each figure of a borrowed estimate, and no others" {
+fn labels(estimate: Estimate) -> (Bool, Bool) {
+  (estimate.is_borrowed(), estimate.basis.assumed_days > 0)
+}
+
+// There are four kinds: with neither label, with either and with both.
+fn has_every_kind(seen: [(Bool, Bool)]) -> Bool { Set.of(seen).size == 4 }
+
+test "the Fields screen marks each figure of a borrowed or assumed estimate, and no others" {
   set_time_limit(120s)
   (tab, log) = open_midseason()
   survey = Survey(log)
   tab.click(role(:tab, "Fields"))
-  var marks = List<Bool>()
+  var seen = List<(Bool, Bool)>()
   for page in 1..=5 {
     if page > 1 { tab.click("Next page") }
     for row in tab.texts(css("tbody tr > *")).chunks(7) {
@@ -38,41 +49,73 @@ test "the Fields screen marks each figure of a borrowed estimate, and no others"
         district.all_fields.first_where(it => it.farmer == farmer) else panic("no such farmer")
       estimate = survey.estimate(field.id, 30)
       mark = if estimate.is_borrowed() { "≈ " } else { "" }
+      query = if basis.contains("assumed") { "?" } else { "" }
       expect village == field.village().label
-      expect water == "{mark}{estimate.best}" and doubt == "{mark}{estimate.high - estimate.low}"
+      expect water == "{mark}{estimate.best}{query}"
+      expect doubt == "{mark}{estimate.high - estimate.low}{query}"
       expect basis.contains("borrowed") == estimate.is_borrowed()
       expect basis.contains("assumed") == (estimate.basis.assumed_days > 0)
-      expect_chip(chip, estimate.is_borrowed())
-      marks.push(estimate.is_borrowed())
+      expect_chip(chip, estimate)
+      seen.push(labels(estimate))
     }
   }
 
-  expect marks.size == 120 and marks.has(true) and marks.has(false)
+  expect seen.size == 120 and has_every_kind(seen)
 }
 
-test "the map, the queue and each village's cards mark just the borrowed estimates" {
+test "the map, the queue and each village's cards mark just the borrowed and assumed estimates" {
   set_time_limit(120s)
   (tab, log) = open_midseason()
   survey = Survey(log)
   var queued = List<Bool>()
   for field in district.all_fields {
-    is_borrowed = survey.estimate(field.id, 30).is_borrowed()
+    estimate = survey.estimate(field.id, 30)
+    is_borrowed = estimate.is_borrowed()
     [sms] = tab.texts(css("#queued-{field.id} .sms")) else continue
     expect sms.ends_with("(Estimate uses neighbours' gauges.)") == is_borrowed
-    expect_chip(tab.texts(css("#queued-{field.id} .chip-figure"))[0], is_borrowed)
+    expect_chip(tab.texts(css("#queued-{field.id} .chip-figure"))[0], estimate)
     queued.push(is_borrowed)
   }
 
   expect queued.has(true) and queued.has(false)
   for village in Village.all {
-    marks = village.fields().map(field => survey.estimate(field.id, 30).is_borrowed())
+    estimates = village.fields().map(field => survey.estimate(field.id, 30))
+    marks = estimates.map(estimate => estimate.is_borrowed())
     expect tab.has_text(css("#map-{village.name} .figure"), "≈") == marks.has(true)
     expect (tab.count(css("#map-{village.name} .hatching")) == 1) == marks.has(true)
     tab.press_in(css("#map-{village.name}"), "enter")
     expect tab.texts(css("#village .estimate")).map(said => said.contains("borrowed")) == marks
     chips = tab.texts(css("#village .chip-figure"))
-    for i, is_borrowed in marks { expect_chip(chips[i], is_borrowed) }
+    for i, estimate in estimates { expect_chip(chips[i], estimate) }
+    is_assumed = tab.count(css("#village .estimate"), showing: "assumed") > 0
+    expect tab.texts(css("#map-{village.name} .figure"))[0].ends_with("?") == is_assumed
+    expect tab.name_of(css("#map-{village.name}")).contains("assumed") == is_assumed
   }
+}
+
+test "every message, drafted or her own, has the notes that its field's card calls for" {
+  set_time_limit(120s)
+  (tab, _) = open_midseason()
+  var seen = List<(Bool, Bool)>()
+  for village in [Village.gulvadi, :palsodi, :yelvan, :borvel, :nimsar, :ambodi] {
+    tab.press_in(css("#map-{village.name}"), "enter")
+    for field in village.fields() {
+      card = tab.texts(css("#field-{field.id} .estimate"))[0]
+      (is_borrowed, is_assumed) = (card.contains("borrowed"), card.contains("assumed"))
+      var notes = if is_assumed { " (Estimate assumes some rain.)" } else { "" }
+      if is_borrowed { notes.add(" (Estimate uses neighbours' gauges.)") }
+      var texts = tab.texts(css("#field-{field.id} .sms"))
+      tab.click(css("#field-{field.id} .choices .ghost:last-child"))
+      texts += tab.texts(css("#field-{field.id} .sms.sent"))
+      for sms in texts {
+        expect sms.ends_with(".{notes}")
+          and sms.bytes.count(it => it == '(') == notes.bytes.count(it => it == '(')
+        seen.push((is_borrowed, is_assumed))
+      }
+    }
+  }
+
+  expect has_every_kind(seen)
 }
 
 fn number(text: Str) -> F64 { text.to_float() else panic("a path has numbers") }
@@ -83,28 +126,39 @@ fn strokes(path: Text?) -> List<List<F64>> {
   drawn[1..].map(stroke => stroke.words().list().map(point => number(point.cut(',').0)))
 }
 
-test "every chart hatches just the mornings whose estimates were borrowed" {
+// Whether each morning on a field's chart lies under one kind of mark.
+fn marked_mornings(tab: BrowserTab, field: Int, mark: Str) -> List<Bool> {
+  mornings = strokes(tab.attribute(css("#field-{field} .water-chart .best"), "d"))[0]
+  marked = strokes(tab.attribute(css("#field-{field} .water-chart .{mark}"), "d"))
+  mornings.map(x => marked.any(ends => ends[0] <= x <= ends[1]))
+}
+
+test "every chart marks just the mornings whose estimates were borrowed, and just those assumed" {
   set_time_limit(120s)
   (first, last) = each((9, 30), (0, 84))
   (tab, log) = open_midseason(day: last)
   survey = Survey(log)
-  var mixed = 0
+  var mixed = 0, seen = List<(Bool, Bool)>()
   for village in Village.all {
     tab.press_in(css("#map-{village.name}"), "enter")
     for field in village.fields() {
-      marks =
-        List.filled_by(last - first + 1, i => survey.estimate(field.id, first + i).is_borrowed())
-      chart = "#field-{field.id} .water-chart"
-      expect tab.has_text(css(chart), "borrowed") == marks.has(true)
-      expect tab.name_of(css(chart)).contains("borrowed") == marks.has(true)
-      mornings = strokes(tab.attribute(css("{chart} .best"), "d"))[0]
-      hatched = strokes(tab.attribute(css("{chart} .borrowed-days"), "d"))
-      expect mornings.map(x => hatched.any(ends => ends[0] <= x <= ends[1])) == marks
-      if marks.has(true) and marks.has(false) { mixed += 1 }
+      mornings = List.filled_by(last - first + 1, i => labels(survey.estimate(field.id, first + i)))
+      chart = css("#field-{field.id} .water-chart")
+      for (kind, marks) in [
+        ("borrowed", mornings.map(it => it.0)),
+        ("assumed", mornings.map(it => it.1)),
+      ] {
+        expect tab.has_text(chart, kind) == marks.has(true)
+        expect tab.name_of(chart).contains(kind) == marks.has(true)
+        expect marked_mornings(tab, field.id, "{kind}-days") == marks
+      }
+
+      if mornings.any(it => it.0) and mornings.any(it => not it.0) { mixed += 1 }
+      seen.extend(mornings)
     }
   }
 
-  expect mixed > 0
+  expect mixed > 0 and has_every_kind(seen)
 }
 
 // What "Desk uses" should say, going by the readings. Only a borrowed amount is the survey's.
@@ -150,13 +204,6 @@ fn look_up(tab: BrowserTab, farmer: Str) -> List<Text> {
   cells = tab.texts(css("tbody tr > *"))
   tab.click(role(:tab, "Desk"))
   cells[3..6]
-}
-
-// Whether each morning on a field's chart lies under one kind of mark.
-fn marked_mornings(tab: BrowserTab, field: Int, mark: Str) -> List<Bool> {
-  mornings = strokes(tab.attribute(css("#field-{field} .water-chart .best"), "d"))[0]
-  marked = strokes(tab.attribute(css("#field-{field} .water-chart .{mark}"), "d"))
-  mornings.map(x => marked.any(ends => ends[0] <= x <= ends[1]))
 }
 
 const sunita_waits = "Sunita Pawar: wait, don't irrigate today. Your soil has enough water for now."

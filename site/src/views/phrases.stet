@@ -47,6 +47,8 @@ pub fn basis(of: Basis) -> Text {
     result.contains("borrowed")
   }
 
+  claim if of.days > 0 and of.assumed_days > 0 { result.contains("assumed") }
+
   if of.days == 0 { return "Measured this morning." }
   if of.borrowed_days > 0 or not of.has_borrowed_guess { return rain_basis(of) }
   "{rain_basis(of)} Whether the farmer watered is guessed from borrowed rain."

@@ -46,6 +46,10 @@ pub fn of_village(layer: Layer, fields: [Situation], yesterday: Rain) -> Shade {
     result.is_borrowed == fields.any(field => field.estimate.is_borrowed())
   }
 
+  claim if layer == :soil {
+    result.label().ends_with("?") == fields.any(field => field.estimate.is_assumed())
+  }
+
   claim if layer == :rain { result == of_rain(yesterday) }
 
   driest = fields.min_by(field => field.days_left()) else panic("every village has fields")
@@ -62,6 +66,7 @@ pub fn of_village(layer: Layer, fields: [Situation], yesterday: Rain) -> Shade {
 
 pub fn of_soil(situation: Situation) -> Shade {
   claim result.is_borrowed == situation.estimate.is_borrowed()
+  claim result.label().ends_with("?") == situation.estimate.is_assumed()
 
   days = situation.days_left()
   figure = if days == 0 { "Thirsty" } else { days.with_noun("day", "days") }
