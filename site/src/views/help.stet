@@ -30,7 +30,7 @@ pub view Guide(on.close) {
     <dl class="topics">
       <dt>"Estimates"</dt>
       <dd>
-        "Rain and pumps fill a field's soil, and the crop empties it, fastest while it flowers. Where a gauge is missing or silent, rain is borrowed from the nearest ones, and the figure is hatched and marked ≈."
+        "Rain and pumps fill a field's soil, and the crop empties it, fastest while it flowers. Where a gauge is missing or silent, rain is borrowed from the nearest ones, and the figure is hatched and marked ≈. With no gauge in reach, some rain is assumed, and the figure ends with a question mark."
       </dd>
       <dt>"Messages"</dt>
       <dd>

@@ -10,12 +10,8 @@ pub view Chip(situation: Situation) {
 
   <span class="chip-figure tone-{@shade.tone.name}" class.borrowed={@shade.is_borrowed}>
     {@shade.label()}
-    if situation.days_left() > 0 { " left" }
-    if @shade.is_borrowed {
-      <small>" borrowed rain"</small>
-    } else if situation.estimate.basis.assumed_days > 0 {
-      <small>" assumed rain"</small>
-    }
+    if @shade.is_assumed { <small>" assumed rain"</small> }
+    if @shade.is_borrowed { <small>" borrowed rain"</small> }
   </span>
 }
 

@@ -52,7 +52,7 @@ view Territory(village: Village) {
     class="village tone-{@shade.tone.name}"
     role="button"
     tabindex="0"
-    aria-label="{village.label}: {@shade.figure}{if @shade.is_borrowed { ", borrowed" } else { "" }}"
+    aria-label="{village.label}: {@shade.spoken()}"
     on.click={session.select(village)}
     on.keydown.enter={session.select(village)}
     on.keydown.space.prevent={session.select(village)}
@@ -70,7 +70,7 @@ view Territory(village: Village) {
       if session.log.workers_out.has(village) { <WorkerMark/> }
       <text class="name" y="-4">{village.label}</text>
       <text class="figure" y="5.5">{@shade.label()}</text>
-      // No other layer says whether these estimates are borrowed.
+      // No other layer says whether these estimates are borrowed or assumed.
       if @layer == :soil {
         for i, situation in @fields key i { <Tank situation={situation} x={i * 8 - 11}/> }
       }
@@ -134,6 +134,7 @@ view Key() {
         <span class="swatch tone-unknown borrowed"></span>"≈ Uses rain borrowed from neighbours"
       </li>
     }
+    if @layer == :soil { <li>"A figure that ends with ? rests on assumed rain"</li> }
   </ul>
   <ul class="key">
     for (status, label) in gauge_key key label {

@@ -4,6 +4,11 @@ import ../rules/logbook { Fault, Report, Visit }
 import ../rules/moisture { Basis }
 import ../rules/rain { Rain, Reading }
 
+// An estimate's figure, with the marks for the rain that it rests on.
+pub fn marked(figure: Str, is_borrowed: Bool, is_assumed: Bool) -> Text {
+  "{if is_borrowed { "≈ " } else { "" }}{figure}{if is_assumed { "?" } else { "" }}"
+}
+
 // The rain that the estimates use for one day. Only the village's own reading goes unmarked.
 pub fn desk_uses(fell: Rain) -> Text {
   claim result.contains("{fell.mm}")

@@ -2,6 +2,7 @@
 import ../rules/advice { Situation }
 import ../rules/power
 import ../rules/rain { Rain }
+import ./phrases
 
 pub table Layer | label: Str   | caption: Str {
   soil          | "Soil water" | "Days until the driest field is thirsty"
@@ -31,17 +32,22 @@ pub table Tone | layer: Layer | label: Str {
   shutdown     | :power       | "Shutdown"
 }
 
-pub data Shade { tone: Tone, figure: Text, is_borrowed: Bool = false }
+pub data Shade { tone: Tone, figure: Text, is_borrowed: Bool = false, is_assumed: Bool = false }
 
 pub fn Shade.label(self) -> Text {
   claim if @is_borrowed { result.starts_with("≈") }
 
-  if @is_borrowed { "≈ {@figure}" } else { @figure }
+  phrases.marked(@figure, is_borrowed: @is_borrowed, is_assumed: @is_assumed)
+}
+
+// The label for a screen reader, with words in place of the marks.
+pub fn Shade.spoken(self) -> Text {
+  "{@figure}{if @is_borrowed { ", borrowed" } else { "" }}{if @is_assumed { ", assumed" } else { "" }}"
 }
 
 // `fields` are those of one village.
 pub fn of_village(layer: Layer, fields: [Situation], yesterday: Rain) -> Shade {
-  // The map draws every field's water, so any one of them brings the label.
+  // The map draws every field's water, so any one of them brings a label.
   claim if layer == :soil {
     result.is_borrowed == fields.any(field => field.estimate.is_borrowed())
   }
@@ -55,8 +61,9 @@ pub fn of_village(layer: Layer, fields: [Situation], yesterday: Rain) -> Shade {
   driest = fields.min_by(field => field.days_left()) else panic("every village has fields")
   match layer {
     :soil => Shade {
-      ..of_soil(driest),
+      ..of_days_left(driest.days_left(), ""),
       is_borrowed: fields.any(field => field.estimate.is_borrowed()),
+      is_assumed: fields.any(field => field.estimate.is_assumed()),
     }
     :rain => of_rain(yesterday)
     :forecast => Shade { tone: outlook_tone(driest.outlook), figure: driest.outlook.label }
@@ -68,9 +75,16 @@ pub fn of_soil(situation: Situation) -> Shade {
   claim result.is_borrowed == situation.estimate.is_borrowed()
   claim result.label().ends_with("?") == situation.estimate.is_assumed()
 
-  days = situation.days_left()
-  figure = if days == 0 { "Thirsty" } else { days.with_noun("day", "days") }
-  Shade { tone: soil_tone(days), figure, is_borrowed: situation.estimate.is_borrowed() }
+  Shade {
+    ..of_days_left(situation.days_left(), " left"),
+    is_borrowed: situation.estimate.is_borrowed(),
+    is_assumed: situation.estimate.is_assumed(),
+  }
+}
+
+fn of_days_left(days: Size, ending: Str) -> Shade {
+  figure = if days == 0 { "Thirsty" } else { "{days.with_noun("day", "days")}{ending}" }
+  Shade { tone: soil_tone(days), figure }
 }
 
 pub fn of_rain(fell: Rain) -> Shade {

@@ -17,6 +17,7 @@ pub data FieldRow {
   doubt: Int,
   basis: Text,
   is_borrowed: Bool,
+  is_assumed: Bool,
 }
 
 pub FieldRow is fields.Fields
@@ -37,6 +38,7 @@ pub fn FieldRow.new(situation: Situation) -> FieldRow {
     doubt: estimate.high - estimate.low,
     basis: phrases.basis(estimate.basis),
     is_borrowed: estimate.is_borrowed(),
+    is_assumed: estimate.is_assumed(),
   }
 }
 
@@ -44,7 +46,7 @@ pub fn FieldRow.new(situation: Situation) -> FieldRow {
 pub fn FieldRow.figure(self, mm: Int) -> Text {
   claim result.starts_with("≈") == @is_borrowed
 
-  if @is_borrowed { "≈ {mm}" } else { "{mm}" }
+  phrases.marked("{mm}", is_borrowed: @is_borrowed, is_assumed: @is_assumed)
 }
 
 // Sorting by `id` puts messages in the order that they were sent.

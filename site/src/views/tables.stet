@@ -24,6 +24,7 @@ pub view FieldTable() {
 
   <p class="muted lead">
     "A figure marked ≈ uses rain borrowed from neighbours. "
+    "One that ends with ? rests on assumed rain, with no gauge in reach. "
     "Doubt is the width of an estimate's range. A worker does most good where it's widest."
   </p>
   <DataTable table={@table} label="Every field">
