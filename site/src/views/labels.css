@@ -1,5 +1,6 @@
 .chip-figure {
   display: inline-grid;
+  flex: none;
   min-width: 6rem;
   padding: 0.2rem 0.55rem;
   border-radius: 0.45rem;
