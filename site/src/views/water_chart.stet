@@ -6,6 +6,7 @@ import ../session
 const width = 420
 const soil_top = 8
 const soil_height = 60
+const caption_height = 12
 
 // The mornings that are drawn, and the soil that they're drawn against.
 data Frame { first: Int, last: Int, capacity: Int }
@@ -39,6 +40,13 @@ fn Frame.spans(self, is_chosen: fn(Int) -> Bool) -> Text {
   path
 }
 
+fn captions(borrowed_days: Str, assumed_days: Str) -> List<Text> {
+  var lines = List<Text>()
+  if not borrowed_days.is_empty() { lines.push("≈ Hatched estimates use borrowed rain") }
+  if not assumed_days.is_empty() { lines.push("Dotted estimates use assumed rain") }
+  lines
+}
+
 pub view WaterChart(field: Field) {
   live frame = Frame {
     first: if session.log.is_over() { 0 } else { max(0, session.today - 21) },
@@ -49,15 +57,16 @@ pub view WaterChart(field: Field) {
   live estimates =
     List.filled_by(session.today + 1, day => session.surveyed.estimate(field.id, day))
 
-  // Today's label doesn't cover earlier mornings, since a measurement or a filling clears it.
+  // Today's labels don't cover earlier mornings, since a measurement or a filling clears them.
   live borrowed_days = @frame.spans(day => @estimates[day].is_borrowed())
-  live note = if @borrowed_days.is_empty() { "" } else { "≈ Hatched estimates use borrowed rain" }
+  live assumed_days = @frame.spans(day => @estimates[day].is_assumed())
+  live notes = captions(@borrowed_days, @assumed_days)
 
   <svg
     class="water-chart"
-    viewBox="-4 0 {width + 8} 82"
+    viewBox="-4 0 {width + 8} {70 + caption_height * max(1, @notes.size)}"
     role="img"
-    aria-label="The water in {field.farmer}'s field {@note}"
+    aria-label="The water in {field.farmer}'s field {@notes.join(". ")}"
   >
     <defs>
       <pattern
@@ -69,12 +78,21 @@ pub view WaterChart(field: Field) {
       >
         <rect class="hatch-line" width="1" height="5"/>
       </pattern>
+      <pattern id="dots-{field.id}" width="6" height="6" patternUnits="userSpaceOnUse">
+        <circle class="dot" cx="3" cy="1" r="1"/>
+      </pattern>
     </defs>
     <rect class="soil" y={soil_top} width={width} height={soil_height}/>
     <path
       class="borrowed-days"
       d={@borrowed_days}
       stroke="url(#hatch-{field.id})"
+      stroke-width={soil_height}
+    />
+    <path
+      class="assumed-days"
+      d={@assumed_days}
+      stroke="url(#dots-{field.id})"
       stroke-width={soil_height}
     />
     <path class="thirst" d={@frame.band(_ => 0, day => field.planting.thirst_line(day))}/>
@@ -99,7 +117,9 @@ pub view WaterChart(field: Field) {
       }
     }
     <text y="80">{calendar.short_date(@frame.first)}</text>
-    <text y="80" x={width / 2} text-anchor="middle">{@note}</text>
+    for i, note in @notes key i {
+      <text y={80 + caption_height * i} x={width / 2} text-anchor="middle">{note}</text>
+    }
     <text y="80" x={width} text-anchor="end">{calendar.short_date(@frame.last)}</text>
   </svg>
 }
