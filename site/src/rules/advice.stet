@@ -159,6 +159,7 @@ spec fn Situation.is_sendable(self, draft: Draft) -> Bool {
     and outbox.can_be_followed(draft, @day, @hour)
     and @standing?.draft.advice != draft.advice
     and draft.is_borrowed == @estimate.is_borrowed()
+    and draft.is_assumed == @estimate.is_assumed()
 }
 
 // Whatever she sends, drafted or her own, tells the farmer if its estimate assumes rain.
@@ -203,5 +204,11 @@ fn Situation.refill(self) -> Hours? {
 }
 
 fn Situation.write(self, advice: Advice, reason: Reason) -> Draft {
-  Draft { field: @field.id, advice, reason, is_borrowed: @estimate.is_borrowed() }
+  Draft {
+    field: @field.id,
+    advice,
+    reason,
+    is_borrowed: @estimate.is_borrowed(),
+    is_assumed: @estimate.is_assumed(),
+  }
 }

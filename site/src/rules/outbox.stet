@@ -15,8 +15,15 @@ pub type Reason =
   | enough_water
   | advisers_call  // She chose it herself, and the desk didn't draft it.
 
-// `is_borrowed` says that the estimate behind it drew on neighbours' gauges.
-pub data Draft { field: FieldId, advice: Advice, reason: Reason, is_borrowed: Bool }
+// `is_borrowed` says that the estimate behind it drew on neighbours' gauges, and `is_assumed` that
+// it rested on assumed rain. Older saves lack that field, and their messages went without its note.
+pub data Draft {
+  field: FieldId,
+  advice: Advice,
+  reason: Reason,
+  is_borrowed: Bool,
+  is_assumed: Bool = false,
+}
 
 Advice is Json
 Reason is Json

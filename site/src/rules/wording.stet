@@ -11,12 +11,19 @@ pub fn sms(message: Message) -> Text {
   claim if message.draft.advice is :wait { result.contains("wait, don't irrigate today.") }
   claim result.contains(district.all_fields[message.draft.field].farmer)
   claim if message.draft.is_borrowed { result.ends_with("(Estimate uses neighbours' gauges.)") }
+  claim match (message.draft.is_assumed, message.draft.is_borrowed) {
+    (true, false) => result.ends_with("(Estimate assumes some rain.)")
+    (true, true) =>
+      result.ends_with("(Estimate assumes some rain.) (Estimate uses neighbours' gauges.)")
+    else => true
+  }
 
   draft = message.draft
   mark = if message.is_correction { "CORRECTION to today's last message. " } else { "" }
-  label = if draft.is_borrowed { " (Estimate uses neighbours' gauges.)" } else { "" }
+  assumed = if draft.is_assumed { " (Estimate assumes some rain.)" } else { "" }
+  borrowed = if draft.is_borrowed { " (Estimate uses neighbours' gauges.)" } else { "" }
   farmer = district.all_fields[draft.field].farmer
-  "{mark}{farmer}: {instruction(draft.advice)} {explanation(draft.reason)}{label}"
+  "{mark}{farmer}: {instruction(draft.advice)} {explanation(draft.reason)}{assumed}{borrowed}"
 }
 
 // A farmer who goes by the digits in a message never finds the power off. `from` and `to` are any

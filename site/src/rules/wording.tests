@@ -30,7 +30,7 @@ test "the only digits in a message are those of the hours to irrigate" {
   on_the_clock = "06 07 08 09 10 11 12 13 14 15 16 17 18 19 20 21 22 23 00 01 02 03 04 05 06"
   written = on_the_clock.words().list()
   for reason in Reason.all {
-    waiting = Draft { field: 0, advice: :wait, reason, is_borrowed: true }
+    waiting = Draft { field: 0, advice: :wait, reason, is_borrowed: true, is_assumed: true }
     expect digits(waiting).is_empty()
     for from in 6..30 {
       for to in from + 1..=30 {

@@ -25,7 +25,9 @@ pub FieldRow is fields.Fields
 pub fn FieldRow.new(situation: Situation) -> FieldRow {
   claim result.id == situation.field.id and result.water == situation.estimate.best
   claim result.is_borrowed == situation.estimate.is_borrowed()
-  claim every mm: Int { result.figure(mm).ends_with("?") == situation.estimate.is_assumed() }
+  claim every mm: Int {
+    result.figure(mm).ends_with("?") == situation.estimate.is_assumed()
+  }
 
   (field, estimate) = (situation.field, situation.estimate)
   FieldRow {
