@@ -1,6 +1,6 @@
 import json
-import test_tabs { BrowserTab, css, open_tab }
-import ../rules/district
+import test_tabs { BrowserTab, css, open_tab, role }
+import ../rules/district { Village }
 import ../rules/survey { Survey }
 import ../world/season { Monsoon, Move, Season }
 
@@ -145,4 +145,57 @@ test "the question at the day's end says what each farmer who's left out will go
   tab.click("End the day")
   expect tab.has_text(css("dialog"), "goes by habit") == are_corrections.has(false)
   expect tab.has_text(css("dialog"), "goes by today's last message") == are_corrections.has(true)
+}
+
+// She tells Baban, whose crop is thought to be thirsty, to wait, and hears from a worker at noon.
+fn overrule_baban(checked: Village) -> BrowserTab {
+  tab = open_tab("/")
+  tab.click("Say wait instead: Baban Gaikwad")
+  expect for_baban(tab).is_empty()
+  tab.click("Approve all")
+  tab.press_in(css("#map-{checked.name}"), "enter")
+  for step in ["Send worker: {checked.label}", "Close {checked.label}", "Wait for noon"] {
+    tab.click(step)
+  }
+
+  expect tab.is_visible("12:00 · day 1 of 70")
+  tab
+}
+
+fn for_baban(tab: BrowserTab) -> List<Text> { tab.texts(css("#queued-103 .sms:not(.sent)")) }
+
+const babans_correction = "CORRECTION to today's last message. Baban Gaikwad: irrigate today,"
+  + " 13:00–17:00, while the power is on. Your field is running dry."
+
+test "a worker who finds a crop thirsty brings a correction to her wait, but she has the last word" {
+  tab = overrule_baban(:anjvel)
+  expect for_baban(tab) == [babans_correction]
+  tab.press_in(css("#map-anjvel"), "enter")
+  expect tab.texts(css("#field-103 .estimate")) == ["16 of 60 mm. Measured this morning."]
+  for step in ["Close Anjvel", "Approve for Baban Gaikwad"] { tab.click(step) }
+  expect tab.texts(css("#queued-103 .sms.sent"))[1] == babans_correction
+  for step in ["Correct to wait: Baban Gaikwad", "Send it"] { tab.click(step) }
+  expect tab.count(css("#queued-103 .sms.sent")) == 3 and for_baban(tab).is_empty()
+}
+
+test "a crop that's only thought to be thirsty brings no correction to her wait" {
+  tab = overrule_baban(:ghotvi)
+  expect tab.texts(css("#queued-103 .chip-figure")) == ["Thirsty"] and for_baban(tab).is_empty()
+}
+
+test "the day doesn't end without a warning that a correction to her wait will be dropped" {
+  tab = overrule_baban(:anjvel)
+  tab.click("End the day")
+  expect tab.texts(css("dialog p"))
+    == ["1 draft will be dropped. A farmer who gets no correction goes by today's last message."]
+}
+
+test "skipping ahead sends a correction to her wait" {
+  tab = overrule_baban(:anjvel)
+  for step in ["Season", "Skip a week…", "Skip"] { tab.click(step) }
+  tab.click(role(:tab, "Sent"))
+  tab.type(css("input[type=search]"), "Baban Gaikwad")
+  expect tab.texts(css("tbody tr > *"))
+    .chunks(4)
+    .any(row => row == ["5 Jul, 12:00", "Anjvel", "Correction", babans_correction])
 }
