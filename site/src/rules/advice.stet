@@ -1,8 +1,8 @@
 // What the desk would tell each farmer today. It only proposes, and the outbox has the last word.
 import ./calendar { Day, Hour }
-import ./district { Field }
+import ./district { Field, FieldId }
 import ./habits
-import ./logbook { Logbook }
+import ./logbook { Logbook, found_in }
 import ./moisture { Estimate }
 import ./outbox { Advice, Draft, Message, Reason }
 import ./power { Hours }
@@ -20,7 +20,8 @@ pub table Outlook | label: Str {
 }
 
 // All that bears on one farmer's advice. `by_habit` is when they may water today if they're left
-// alone, and `standing` is the last thing they were told today.
+// alone, and `standing` is the last thing they were told today. `is_measured` says that a worker
+// has measured the field today.
 pub data Situation {
   field: Field,
   day: Day,
@@ -29,6 +30,7 @@ pub data Situation {
   outlook: Outlook,
   by_habit: Hours? = none,
   standing: Message? = none,
+  is_measured: Bool = false,
 }
 
 // `forecast` has an outlook for each village.
@@ -39,6 +41,8 @@ pub fn situations(logbook: Logbook, survey: Survey, forecast: [Outlook]) -> List
       and (situation.day, situation.hour) == (logbook.today(), logbook.hour)
       and situation.standing == logbook.outbox.standing(situation.field.id)
       and situation.estimate == survey.estimate(situation.field.id, logbook.today())
+      and situation.is_measured
+        == (provenance.measurement(logbook, situation.field, logbook.today()) is not none)
   }
 
   // Every screen and draft takes its estimate from here, so this ties their labels to the readings.
@@ -57,6 +61,7 @@ pub fn situations(logbook: Logbook, survey: Survey, forecast: [Outlook]) -> List
   }
 
   day = logbook.today()
+  visits = logbook.visits_on(day)
 
   // The survey's claims go by a field's position in the list, which is also its number.
   prove every id in 0..district.field_count {
@@ -81,6 +86,7 @@ pub fn situations(logbook: Logbook, survey: Survey, forecast: [Outlook]) -> List
     // This goes by the least recent water, since a needless message costs less than a watering.
     by_habit: habits.watering(field, day, survey.recent_mm(field, day).0),
     standing: logbook.outbox.standing(field.id),
+    is_measured: found_in(field, visits) is not none,
   })
 }
 
@@ -106,6 +112,17 @@ pub fn Situation.draft(self) -> Draft? {
     result?.advice is some(:irrigate(_))
   }
 
+  // It argues with the adviser just when a worker has found a crop thirsty since she said to wait,
+  // and there's power left.
+  claim if @standing is some(sent) and sent.draft.reason == :advisers_call {
+    (result is not none)
+      == (sent.draft.advice is :wait
+        and sent.sent_at < calendar.noon
+        and @is_measured
+        and is_thirsty
+        and @has_power_to_come())
+  }
+
   // A farmer is told that there's no power only if there's none.
   claim every hour in calendar.dawn..calendar.dawn + 24 {
     match result?.reason {
@@ -126,6 +143,40 @@ pub fn Situation.draft(self) -> Draft? {
   }
 
   if is_needed { best } else { none }
+}
+
+// A correction for a thirsty crop is just what its farmer would have been sent as a first message.
+pub proof fn a_thirsty_crop_is_corrected_as_it_would_be_advised(situation: Situation) {
+  require situation.field.planting.is_thirsty(situation.estimate.best, situation.day)
+  claim if situation.draft() is some(draft) {
+    Situation { ..situation, standing: none }.draft() == draft
+  }
+}
+
+// Whoever told a farmer at dawn to wait, the desk doesn't keep quiet once the logbook shows that
+// their crop is thirsty, while it could still be watered.
+pub proof fn a_crop_that_is_found_thirsty_gets_a_draft(
+  log: Logbook,
+  survey: Survey,
+  forecast: [Outlook],
+  id: FieldId,
+  hour: Int,
+) {
+  spec field = district.all_fields[id]
+
+  require survey.is_up_to_date(log) and log.today() >= calendar.first_advice_day
+  require log.outbox.standing(id) is some(sent)
+    and sent.draft.advice is :wait
+    and sent.sent_at < calendar.noon
+  require provenance.measurement(log, field, log.today()) is some(water)
+    and field.planting.is_thirsty(water, log.today())
+  require hour >= log.hour and power.is_on(field.village(), log.today(), hour)
+
+  claim if situations(log, survey, forecast) returns all {
+    all[id].draft()?.advice is some(:irrigate(_))
+  }
+
+  district.each_field_is_in_the_village_that_lists_it(id, field.village())
 }
 
 // Whether it will be too late, by then, to send the draft as it is.
@@ -151,6 +202,11 @@ pub fn Situation.alternatives(self) -> List<Draft> {
   }
 
   choices
+}
+
+// This goes by the rota, and not by `power_left`, so that a slip there shows.
+spec fn Situation.has_power_to_come(self) -> Bool {
+  any hour in @hour..calendar.dawn + 24 { power.is_on(@field.village(), @day, hour) }
 }
 
 // The outbox will take it, and it's labelled just when its estimate is.

@@ -155,6 +155,41 @@ test "in a drought, the desk knows what each obedient farmer pumped, however lat
   }
 }
 
+// She gives every farmer that she can the same advice, and her workers go round the district.
+test "day after day, the desk argues only with a dawn wait for a crop that a worker finds thirsty" {
+  set_time_limit(120s)
+  monsoon = Monsoon(254)
+  (says_wait, is_late) = each((true, false), (true, true), (false, false))
+  var season = Season(monsoon), corrected = 0
+  for day in 14..44 {
+    visited = [Village.all[day * 2 % 40], Village.all[day * 2 % 40 + 1]]
+    for village in visited { season.play(monsoon, :send_worker(village)) }
+    if is_late { season.play(monsoon, :move_on) }
+    for situation in season.situations(monsoon, Survey(season.logbook)) {
+      choices = situation.alternatives() + [situation.draft()].filter_map(draft => draft)
+      chosen = choices.first_where(draft => (draft.advice is :wait) == says_wait) else continue
+      season.play(monsoon, :send(Draft { ..chosen, reason: :advisers_call }))
+    }
+
+    if not is_late { season.play(monsoon, :move_on) }
+    for situation in season.situations(monsoon, Survey(season.logbook)) {
+      if situation.standing is none { continue }
+      field = situation.field
+      is_due = says_wait
+        and not is_late
+        and visited.has(field.village())
+        and field.planting.is_thirsty(season.farms[field.id].morning_water(day), day)
+        and power.shift(field.village().feeder, day) is not none
+      expect situation.draft()?.reason == if is_due { some(:running_dry) } else { none }
+      if is_due { corrected += 1 }
+    }
+
+    season.play(monsoon, :move_on)
+  }
+
+  expect (corrected > 0) == (says_wait and not is_late)
+}
+
 // A saved season may hold any moves at all.
 test "after any moves in any monsoon, approving the drafts sends them all, and leaves none" (
   seed: u16,
