@@ -134,9 +134,9 @@ pub fn Situation.draft(self) -> Draft? {
 
   best = @recommendation()
   is_needed = if @standing is some(sent) {
-    // The desk corrects itself when it changes its mind, but doesn't argue with the adviser.
+    // The desk corrects itself when it changes its mind, but the adviser only on a worker's word.
     (best.advice is :wait) != (sent.draft.advice is :wait)
-      and sent.draft.reason != :advisers_call
+      and (sent.draft.reason != :advisers_call or @is_disproved(sent))
       and not @has_pump_started()
   } else {
     best.reason != :enough_water or @would_water_anyway()
@@ -233,6 +233,11 @@ pub fn Situation.preview(self, draft: Draft) -> Message {
 
 pub fn Situation.has_pump_started(self) -> Bool {
   @standing?.draft.advice is some(:irrigate(hours)) and hours.from < @hour
+}
+
+// Whether it said to wait, and a worker has since found the crop thirsty. Workers call at noon.
+fn Situation.is_disproved(self, sent: Message) -> Bool {
+  sent.draft.advice is :wait and sent.sent_at < calendar.noon and @is_measured and @days_left() == 0
 }
 
 // Thirst can't be undone, so the vaguer an estimate is, the sooner the desk waters.

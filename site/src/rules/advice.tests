@@ -46,6 +46,14 @@ test "the desk corrects its own advice, but not the adviser's, and not too late"
   expect too_late.gist() is none and too_late.alternatives().is_empty()
 }
 
+test "her wait is corrected for a crop that's measured thirsty, unless there's no power left" {
+  at_noon = Situation { ..holding(23).told(:wait, :advisers_call), hour: 12, is_measured: true }
+  expect at_noon.gist() == (irrigate(12, 13), :running_dry)
+  expect Situation { ..at_noon, outlook: :good_rain }.gist() == at_noon.gist()
+  expect Situation { ..at_noon, estimate: moisture.measured(24) }.gist() is none
+  expect Situation { ..at_noon, day: 1 }.gist() is none
+}
+
 test "the adviser can say whatever isn't drafted or standing" {
   expect holding(50).alternatives().map(draft => draft.advice) == [irrigate(7, 8), :wait]
   expect holding(10).alternatives().map(draft => draft.advice) == [:wait]

@@ -42,7 +42,7 @@ pub view Guide(on.close) {
       </dd>
       <dt>"Workers"</dt>
       <dd>
-        "You have two, every morning. Each measures one village's fields, mends its gauge and calls at noon. By then the morning's power is nearly over, so send what's urgent first."
+        "You have two, every morning. Each measures one village's fields, mends its gauge and calls at noon. By then the morning's power is nearly over, so send what's urgent first. If one finds a crop thirsty after you said to wait, the desk drafts a correction."
       </dd>
       <dt>"The review"</dt>
       <dd>
