@@ -186,7 +186,20 @@ pub fn Situation.lapses_by(self, hour: Hour) -> Bool {
 
 // What the adviser can send on her own judgment, besides the draft.
 pub fn Situation.alternatives(self) -> List<Draft> {
-  claim every draft in result { @is_sendable(draft) }
+  claim every draft in result { @is_sendable(draft) and draft.reason == :advisers_call }
+
+  // Until the hours that a message named have begun, she's offered whichever of "wait" and
+  // "irrigate" is neither drafted nor standing, and "irrigate" only while power is left.
+  spec standing = @standing?.draft.advice
+  spec proposed = @draft()?.advice
+  spec is_in_time = not (standing is some(:irrigate(hours)) and hours.from < @hour)
+  claim result.any(draft => draft.advice is :wait)
+    == (is_in_time and standing is not some(:wait) and proposed is not some(:wait))
+  claim result.any(draft => draft.advice is :irrigate(_))
+    == (is_in_time
+      and standing is not some(:irrigate(_))
+      and proposed is not some(:irrigate(_))
+      and @has_power_to_come())
 
   var choices = List<Draft>()
   if @has_pump_started() { return choices }
@@ -216,6 +229,16 @@ spec fn Situation.is_sendable(self, draft: Draft) -> Bool {
     and @standing?.draft.advice != draft.advice
     and draft.is_borrowed == @estimate.is_borrowed()
     and draft.is_assumed == @estimate.is_assumed()
+}
+
+// Nothing that the desk drafts leaves her stuck with it. Either she can send the opposite, or the
+// farmer has already been told that.
+pub proof fn she_can_overrule_any_draft(situation: Situation, draft: Draft) {
+  require situation.draft() == draft
+  require draft.advice is :irrigate(_) or situation.has_power_to_come()
+  claim (situation.standing is some(sent)
+      and (sent.draft.advice is :wait) != (draft.advice is :wait))
+    or situation.alternatives().any(own => (own.advice is :wait) != (draft.advice is :wait))
 }
 
 // Whatever she sends, drafted or her own, tells the farmer if its estimate assumes rain.

@@ -1,4 +1,9 @@
-import test_tabs { css, open_tab }
+import json
+import test_tabs { BrowserTab, css, open_tab }
+import ../rules/district { Field, Village }
+import ../rules/outbox { Draft }
+import ../rules/power
+import ../world/season { Monsoon, Move, Season }
 
 with test_tabs
 
@@ -17,4 +22,94 @@ test "at noon she can still correct her wait, or advise a farmer who has heard n
   for step in ["Send it", "Say irrigate: Usha Rathod"] { tab.click(step) }
   expect tab.has_text(css("#field-63 .sms.correction"), "irrigate today, 13:00–16:00,")
   expect tab.has_text(css("#field-64 .sms.sent"), "irrigate today, 13:00–14:00,")
+}
+
+// On 6 July, Hill has no power, Temple has the morning, Market the afternoon and River the night.
+// A third of the farmers have been told to wait, and a third to irrigate if they have power.
+fn open_6_july(hour: Int) -> BrowserTab {
+  var moves: List<Move> = [:move_on]
+  for field in district.all_fields {
+    advice = match (field.place(), power.shift(field.village().feeder, 15)) {
+      (1, _) => Advice.wait
+      (2, some(shift)) => :irrigate(shift.hours())
+      else => continue
+    }
+
+    moves.push(:send(Draft { field: field.id, advice, reason: :advisers_call, is_borrowed: false }))
+  }
+
+  if hour == 12 {
+    moves += [Move.send_worker(:anjvel), :send_worker(:mogri), :move_on]
+  }
+
+  tab = open_tab("/")
+  tab.store(:local, "season", "\{\"seed\": 254, \"moves\": {json.encode(moves)}}")
+  tab
+}
+
+fn gist(sms: Str) -> Text {
+  if sms.contains(": wait,") { "wait" } else { "irrigate" }
+}
+
+// Going by just the messages that it shows, a card or a row has the buttons that she's due. Returns
+// what they offer.
+fn expect_choices(tab: BrowserTab, place: Str, field: Field, hour: Int) -> List<Text> {
+  standing = tab.texts(css("{place} .sms.sent")).last() else ""
+  drafted = tab.texts(css("{place} .sms:not(.sent)"))
+  taken = (drafted + [standing]).filter(sms => sms != "").map(sms => gist(sms))
+  has_begun = hour == 12 and standing.contains("irrigate today, 07:00")
+  possible: List<Text> = if field.village().feeder == :hill {
+    ["wait"]
+  } else {
+    ["irrigate", "wait"]
+  }
+
+  due = possible.filter(word => not has_begun and not taken.has(word))
+  offered = tab.texts(css("{place} .choices .ghost:not([disabled])"))
+  expect offered.size == due.size
+  for i, word in due { expect offered[i].contains(word) }
+  expect tab.count(css("{place} button:not([disabled])", text: "Approve")) == drafted.size
+  due
+}
+
+test "every card and row offers whatever isn't drafted or standing, until the hours have begun" {
+  set_time_limit(120s)
+  hour = each(6, 12)
+  tab = open_6_july(hour)
+  var seen = Set<List<Text>>()
+  for field in district.all_fields {
+    row = "#queued-{field.id}"
+    if tab.count(css(row)) == 1 { seen.add(expect_choices(tab, row, field, hour)) }
+  }
+
+  for village in Village.all {
+    tab.press_in(css("#map-{village.name}"), "enter")
+    for field in village.fields() {
+      seen.add(expect_choices(tab, "#field-{field.id}", field, hour))
+    }
+  }
+
+  // Neither, either and both.
+  expect seen.size == 4
+}
+
+// There's a village here from each feeder.
+test "each choice that she's offered is sent, and she can then change her mind again" {
+  set_time_limit(120s)
+  hour = each(6, 12)
+  tab = open_6_july(hour)
+  for village in [Village.ambodi, :palsodi, :anjvel, :mogri] {
+    tab.press_in(css("#map-{village.name}"), "enter")
+    for field in village.fields() {
+      card = "#field-{field.id}"
+      for _ in 0..2 {
+        due = expect_choices(tab, card, field, hour)
+        chosen = due.last() else break
+        before = tab.count(css("{card} .sms.sent"))
+        tab.click(css("{card} .choices .ghost:last-child"))
+        if before > 0 { tab.click("Send it") }
+        expect tab.texts(css("{card} .sms.sent"))[before..].map(sms => gist(sms)) == [chosen]
+      }
+    }
+  }
 }
