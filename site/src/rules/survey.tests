@@ -107,3 +107,15 @@ test "no reply clears the label, short of a watering that fills the field" (repo
   is_filled = report is :watered(mm) and mm >= 25
   expect Survey(logbook).estimate(0, 2).is_borrowed() == not is_filled
 }
+
+// Day 7 is field 0's usual day, and the 15 mm assumed for the three days before is enough to skip
+// it.
+test "a watering that's guessed from assumed rain doesn't bring that label back" {
+  var logbook = Logbook()
+  for _ in 0..7 { logbook.close_day([], []) }
+  expect Survey(logbook).estimate(0, 7).is_assumed()
+  logbook.hear_workers([Visit { day: 7, village: :ambodi, water: [20, 20, 20], mended: none }])
+  logbook.close_day([Reading { gauge: :ambodi, mm: 0 }], [])
+  estimate = Survey(logbook).estimate(0, 8)
+  expect (estimate.best, estimate.high) == (17, 48) and not estimate.is_assumed()
+}

@@ -27,6 +27,7 @@ test "skipping the whole season is the same as approving every draft unchecked" 
   expect tab.texts(css(".verdict")) == [
     "You did better than giving no advice, and did just the same as approving every draft unchecked.",
   ]
+  expect tab.texts(css(".measure strong")) == ["152", "230"]
   tab.click("Play again")
   tab.click("Start")
   expect tab.is_visible("5 to irrigate · 18 to wait · 0 sent")
