@@ -3,7 +3,7 @@
 
 .soil { fill: var(--muted); }
 .hatch-line { fill: var(--foreground); opacity: 0.2; }
-.dot { fill: light-dark(#6b4aa3, #c3a6f0); opacity: 0.6; }
+.dot { fill: light-dark(#8a2bb8, #d9a6f5); opacity: 0.8; }
 .thirst { fill: #e8794c; opacity: 0.25; }
 .range { fill: var(--water); opacity: 0.18; }
 .best { fill: none; stroke: var(--water); stroke-width: 1.8; stroke-linejoin: round; }

@@ -78,8 +78,8 @@ pub view WaterChart(field: Field) {
       >
         <rect class="hatch-line" width="1" height="5"/>
       </pattern>
-      <pattern id="dots-{field.id}" width="6" height="6" patternUnits="userSpaceOnUse">
-        <circle class="dot" cx="3" cy="1" r="1"/>
+      <pattern id="dots-{field.id}" width="5" height="7.5" patternUnits="userSpaceOnUse">
+        <circle class="dot" cx="2.5" cy="4" r="1.15"/>
       </pattern>
     </defs>
     <rect class="soil" y={soil_top} width={width} height={soil_height}/>
