@@ -4,6 +4,7 @@ import ./calendar { Day, Hour }
 import ./district { Field, FieldId, Village }
 import ./moisture { Feel }
 import ./outbox { Draft, Outbox }
+import ./questions { Questions }
 import ./rain { Reading }
 
 pub const worker_count = 2
@@ -34,7 +35,12 @@ pub fn found_in(field: Field, visits: [Visit]) -> Size? {
 }
 
 // `readings` has all that the gauges sent, whether or not they're trusted.
-pub data ClosedDay { outbox: Outbox, readings: List<Reading>, replies: List<Reply> }
+pub data ClosedDay {
+  outbox: Outbox,
+  questions: Questions,
+  readings: List<Reading>,
+  replies: List<Reply>,
+}
 
 pub fn ClosedDay.report(self, field: FieldId) -> Report? {
   @replies.first_where(reply => reply.field == field)?.report
@@ -45,6 +51,7 @@ data Silence { gauge: Village, began: Day, ended: Day? = none }
 pub type Logbook {
   pub readonly past: List<ClosedDay> = [],
   pub readonly outbox: Outbox,
+  pub readonly questions: Questions,
   pub readonly hour: Hour = calendar.dawn,
   pub readonly workers_out: List<Village> = [],
   pub readonly visits: List<Visit> = [],
@@ -66,7 +73,7 @@ pub type Logbook {
   claim @hour == calendar.dawn or @hour == calendar.noon
   claim @workers_out.size <= worker_count
 
-pub fn Logbook.new() -> Logbook { Logbook { outbox: Outbox(0) } }
+pub fn Logbook.new() -> Logbook { Logbook { outbox: Outbox(0), questions: Questions() } }
 
 pub fn Logbook.today(self) -> Day { @outbox.day }
 
@@ -87,10 +94,17 @@ pub fn Logbook.send(edit self, draft: Draft) {
 
 pub fn Logbook.close_day(edit self, take readings: List<Reading>, take replies: List<Reply>) {
   require not @is_over()
-  claim @past == old @past + [ClosedDay { outbox: old @outbox, readings, replies }]
+  claim @past
+    == old @past + [ClosedDay { outbox: old @outbox, questions: old @questions, readings, replies }]
 
   tomorrow = Outbox(@today() + 1)
-  @past.push(ClosedDay { outbox: replace(edit @outbox, tomorrow), readings, replies })
+  @past.push(ClosedDay {
+    outbox: replace(edit @outbox, tomorrow),
+    questions: replace(edit @questions, Questions()),
+    readings,
+    replies,
+  })
+
   @hour = calendar.dawn
 }
 
@@ -169,4 +183,25 @@ pub fn Logbook.hear_workers(edit self, visits: [Visit]) {
   @visits.extend(visits)
   @workers_out.clear()
   @hour = calendar.noon
+}
+
+// Questions go at dawn, so that the answers can come by noon.
+pub fn Logbook.can_ask(self, field: FieldId) -> Bool {
+  @hour == calendar.dawn and @questions.has_room_for(field)
+}
+
+pub fn Logbook.ask(edit self, field: FieldId) {
+  if @can_ask(field) { @questions.ask(field, @outbox.messages.size) }
+}
+
+pub fn Logbook.hear_answers(edit self, answers: [Feel?]) {
+  require answers.size == @questions.asked.size
+
+  @questions.hear(answers)
+  @hour = calendar.noon
+}
+
+// Whether a worker's call or a farmer's answer is still to come today.
+pub fn Logbook.awaits_noon(self) -> Bool {
+  not @workers_out.is_empty() or (@hour == calendar.dawn and not @questions.asked.is_empty())
 }

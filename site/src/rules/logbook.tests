@@ -52,3 +52,27 @@ test "two workers go to two villages, and only at dawn" {
   logbook.pass_days(1)
   expect logbook.has_free_worker()
 }
+
+fn Logbook.asked_fields(self) -> List<FieldId> { @questions.asked.map(question => question.field) }
+
+test "six farmers can be asked in a day, once each, and unused questions lapse" {
+  var logbook = Logbook()
+  logbook.ask(9)
+  logbook.pass_days(1)
+  for field in [FieldId(9), 3, 9, 119, 0, 4, 5, 6] { logbook.ask(field) }
+  expect logbook.asked_fields() == [9, 3, 119, 0, 4, 5] and logbook.questions.left() == 0
+  logbook.pass_days(1)
+  expect logbook.questions.left() == 6 and logbook.past[1].questions.left() == 0
+}
+
+test "a question holds the day until noon, when no more can be asked" {
+  var logbook = Logbook()
+  logbook.send_worker(:mogri)
+  for field in [FieldId(9), 3] { logbook.ask(field) }
+  logbook.recall_worker(:mogri)
+  expect logbook.awaits_noon()
+  logbook.hear_answers([none, some(:wet)])
+  logbook.ask(4)
+  expect logbook.asked_fields() == [9, 3] and not logbook.awaits_noon()
+  expect logbook.questions.to(3)?.answer == :wet and logbook.questions.to(9)?.answer is none
+}

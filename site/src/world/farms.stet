@@ -54,6 +54,11 @@ pub fn Farm.pass_day(edit self, weather: Weather, outbox: Outbox, luck: Luck) ->
   if luck.feels_soil { :soil_is(@feel(water)) } else { none }
 }
 
+// What the farmer says if they're asked about their soil that morning.
+pub fn Farm.answer(self, day: Int, luck: Luck) -> Feel? {
+  if luck.replies { @feel(@morning_water(day)) } else { none }
+}
+
 fn Farm.choose_watering(self, outbox: Outbox, luck: Luck) -> Hours? {
   // A pump runs only while its village has power, whether or not the farmer heeds the desk.
   claim if result is some(hours) {

@@ -3,7 +3,7 @@ import json { Json }
 import random
 import ../rules/advice { Situation }
 import ../rules/calendar
-import ../rules/district { Village }
+import ../rules/district { FieldId, Village }
 import ../rules/logbook { Logbook, Reply, Visit }
 import ../rules/outbox { Draft }
 import ../rules/survey { Survey }
@@ -33,7 +33,8 @@ pub type Move =
   | trust(Village)
   | send_worker(Village)
   | recall_worker(Village)
-  | move_on  // To noon if any workers are out, and otherwise to the next dawn.
+  | ask(FieldId)
+  | move_on  // To noon if any workers or questions are out, and otherwise to the next dawn.
 
 Move is Json
 
@@ -60,10 +61,19 @@ pub fn Season.play(edit self, monsoon: Monsoon, move: Move) {
     :trust(gauge) => @logbook.trust(gauge)
     :send_worker(village) => @logbook.send_worker(village)
     :recall_worker(village) => @logbook.recall_worker(village)
-    :move_on if @logbook.workers_out.is_empty() => @end_day(monsoon)
-    :move_on =>
-      @logbook.hear_workers(@logbook.workers_out.map(village => @inspect(monsoon, village)))
+    :ask(field) => @logbook.ask(field)
+    :move_on if @logbook.awaits_noon() => @reach_noon(monsoon)
+    :move_on => @end_day(monsoon)
   }
+}
+
+fn Season.reach_noon(edit self, monsoon: Monsoon) {
+  day = @logbook.today()
+  @logbook.hear_workers(@logbook.workers_out.map(village => @inspect(monsoon, village)))
+  answers = @logbook.questions.asked.map(
+    question => @farms[question.field].answer(day, monsoon.luck[day][question.field])
+  )
+  @logbook.hear_answers(answers)
 }
 
 fn Season.inspect(self, monsoon: Monsoon, village: Village) -> Visit {

@@ -214,3 +214,43 @@ test "each kind of move is read back as the page has been saving it" {
   log = Season(Monsoon(254), moves: json.decode<List<Move>>(saved)).logbook
   expect log.past[14].outbox.messages.map(sent => sent.is_correction) == [false, true]
 }
+
+test "a question is read back as the page saves it" {
+  log = Season(Monsoon(254), moves: json.decode<List<Move>>(`[{"ask":75},"move_on"]`)).logbook
+  expect log.hour == 12 and log.questions.to(75)?.answer == :wet
+}
+
+// Six farmers are asked each day, so everyone has a turn in twenty days.
+test "a farmer answers by the real water at dawn, on just the days that they'd report a watering" {
+  monsoon = Monsoon(each(254, 1))
+  var season = Season(monsoon), heard = List<Text>()
+  for day in 14..84 {
+    for i in 0..6 { season.play(monsoon, :ask((day * 6 + i) % 120)) }
+    season.play(monsoon, :move_on)
+    for question in season.logbook.questions.asked {
+      water = season.farms[question.field].days[day - 1].water
+      full = district.all_fields[question.field].planting.soil.capacity
+      word = if water * 100 < full * 45 {
+        "dry"
+      } else if water * 4 < full * 3 {
+        "damp"
+      } else {
+        "wet"
+      }
+
+      said = question.answer?.name else "nothing"
+      expect said == if monsoon.luck[day][question.field].replies { word } else { "nothing" }
+      heard.push(said)
+    }
+
+    season.play(monsoon, :move_on)
+  }
+
+  expect heard.size == 420 and Set.of(heard).size == 4
+
+  // Asking changed nobody's pumping, and nobody's replies at night.
+  unasked = Season(monsoon, moves: [Move.move_on; 70])
+  expect season.farms == unasked.farms
+  expect season.logbook.past.map(closed => closed.replies)
+    == unasked.logbook.past.map(closed => closed.replies)
+}
