@@ -205,3 +205,11 @@ pub fn Logbook.hear_answers(edit self, answers: [Feel?]) {
 pub fn Logbook.awaits_noon(self) -> Bool {
   not @workers_out.is_empty() or (@hour == calendar.dawn and not @questions.asked.is_empty())
 }
+
+// What a farmer said of their soil that morning, if they were asked and have answered.
+pub fn Logbook.answer(self, field: FieldId, day: Day) -> Feel? {
+  require day <= @today()
+
+  question = if day == @today() { @questions.to(field) } else { @past[day].questions.to(field) }
+  question?.answer
+}

@@ -138,7 +138,7 @@ fn Survey.next_mornings(self, logbook: Logbook, day: Day) -> List<Estimate> {
     proof district.each_field_is_in_the_village_that_lists_it(done, field.village())
     estimate = match found_in(field, visits) {
       some(water) => moisture.measured(water)
-      none => @next_morning(field, logbook, day)
+      none => with_answer(@next_morning(field, logbook, day), field, logbook, day + 1)
     }
 
     estimates.push(estimate)
@@ -208,4 +208,12 @@ fn Survey.next_morning(self, field: Field, logbook: Logbook, day: Day) -> Estima
   after = before.after(field.planting, day, @rain(field.village(), day), @pumped(field.id, day))
   some(:soil_is(feel)) = logbook.past[day].report(field.id) else return after
   after.felt(field.planting.soil, feel)
+}
+
+// An answer at noon is about the soil at dawn, so it comes after last night's reply.
+fn with_answer(estimate: Estimate, field: Field, logbook: Logbook, day: Day) -> Estimate {
+  require day <= logbook.today()
+
+  feel = logbook.answer(field.id, day) else return estimate
+  estimate.felt(field.planting.soil, feel)
 }

@@ -1,4 +1,5 @@
 import ./logbook { Reply, Report, Visit }
+import ./moisture { Feel }
 import ./outbox { Draft }
 import ./power { Hours }
 import ./rain { Reading }
@@ -118,4 +119,64 @@ test "a watering that's guessed from assumed rain doesn't bring that label back"
   logbook.close_day([Reading { gauge: :ambodi, mm: 0 }], [])
   estimate = Survey(logbook).estimate(0, 8)
   expect (estimate.best, estimate.high) == (17, 48) and not estimate.is_assumed()
+}
+
+fn figures(logbook: Logbook, field: FieldId) -> (Int, Int, Int) {
+  estimate = Survey(logbook).estimate(field, logbook.today())
+  (estimate.low, estimate.best, estimate.high)
+}
+
+// In 60 mm of soil, dry is up to 27 mm, and wet is from 45.
+test "an answer comes after last night's reply, and later days build on it" {
+  var logbook = first_day()
+  logbook.close_day(
+    [Reading { gauge: :ambodi, mm: 0 }],
+    [Reply { field: 0, report: :soil_is(:wet) }],
+  )
+  logbook.ask(0)
+  expect figures(logbook, 0) == (45, 52, 60)
+  logbook.hear_answers([some(:dry)])
+  expect figures(logbook, 0) == (0, 13, 27)
+  logbook.close_day([Reading { gauge: :ambodi, mm: 10 }], [])
+  expect figures(logbook, 0) == (5, 20, 36)  // The rain and the day each add 1 mm of doubt.
+}
+
+test "a worker's measurement outranks the same day's answer, but not the next day's" {
+  var logbook = first_day()
+  logbook.close_day([], [])
+  logbook.ask(0)
+  logbook.hear_workers([Visit { day: 1, village: :ambodi, water: [30, 30, 30], mended: none }])
+  logbook.hear_answers([some(:wet)])
+  expect Survey(logbook).estimate(0, 1) == moisture.measured(30)
+  logbook.close_day([Reading { gauge: :ambodi, mm: 0 }], [])
+  logbook.ask(0)
+  logbook.hear_answers([some(:wet)])
+  expect figures(logbook, 0) == (45, 52, 60)
+}
+
+test "an answer clears neither mark" {
+  var logbook = first_day()
+  logbook.close_day([Reading { gauge: :jambhli, mm: 10 }], [])
+  logbook.close_day([], [])
+  logbook.ask(0)
+  logbook.hear_answers([some(each(Feel.dry, Feel.damp, Feel.wet))])
+  estimate = Survey(logbook).estimate(0, 2)
+  expect estimate.is_borrowed() and estimate.is_assumed()
+}
+
+// Jambhli's 15 mm would make it 54 on the morning of the answer, and 51 on the next.
+test "an earlier day's answer still counts once a silence or a mended gauge reworks that day" {
+  var logbook = first_day()
+  logbook.close_day([Reading { gauge: :ambodi, mm: 0 }, Reading { gauge: :jambhli, mm: 15 }], [])
+  logbook.ask(0)
+  logbook.hear_answers([some(:damp)])
+  logbook.close_day([Reading { gauge: :ambodi, mm: 0 }, Reading { gauge: :jambhli, mm: 0 }], [])
+  expect Survey(logbook).estimate(0, 1).best == 39
+  if each(false, true) {
+    logbook.silence(:ambodi)
+  } else {
+    logbook.hear_workers([Visit { day: 2, village: :ambodi, water: [9, 9, 9], mended: :clogged }])
+  }
+
+  expect Survey(logbook).estimate(0, 1).best == 36
 }

@@ -254,3 +254,61 @@ test "a farmer answers by the real water at dawn, on just the days that they'd r
   expect season.logbook.past.map(closed => closed.replies)
     == unasked.logbook.past.map(closed => closed.replies)
 }
+
+test "all season, questions that get no answer change no estimate, mark or message" {
+  set_time_limit(120s)
+  monsoon = Monsoon(each(254, 1))
+  opening = [Move.silence(:gulvadi), :silence(:yelvan), :send_worker(:mogri)]
+  var asking = Season(monsoon, moves: opening), unasked = Season(monsoon, moves: opening)
+  for day in 14..84 {
+    for i in 0..120 {
+      field = (day * 17 + i) % 120
+      if not monsoon.luck[day][field].replies { asking.play(monsoon, :ask(field)) }
+    }
+
+    _ = asking.approve_until(monsoon, day + 1)
+  }
+
+  _ = unasked.approve_until(monsoon, 84)
+  expect asking.logbook.past.sum(closed => closed.questions.asked.size) == 420
+  expect Survey(asking.logbook) == Survey(unasked.logbook)
+  expect asking.logbook.past.map(closed => closed.outbox)
+    == unasked.logbook.past.map(closed => closed.outbox)
+}
+
+test "skipping ahead from a question sends what approving at dawn, at noon and each day would" {
+  monsoon = Monsoon(254)
+  var at_once = Season(monsoon, moves: [:ask(75)])
+  var daily = copy at_once
+  _ = at_once.approve_until(monsoon, 21)
+  while daily.logbook.today() < 21 {
+    for move in approvals(daily.situations(monsoon, Survey(daily.logbook))) + [Move.move_on] {
+      daily.play(monsoon, move)
+    }
+  }
+
+  expect at_once == daily and at_once.logbook.past[14].outbox.standing(75)?.is_correction == true
+}
+
+test "day after day, no answer makes the desk argue with her" {
+  set_time_limit(120s)
+  monsoon = Monsoon(254)
+  var season = Season(monsoon), thirsty = 0
+  for day in 14..44 {
+    for field in 0..120 {
+      draft = Draft { field, advice: :wait, reason: :advisers_call, is_borrowed: false }
+      season.play(monsoon, :send(draft))
+    }
+
+    for i in 0..6 { season.play(monsoon, :ask((day * 6 + i) % 120)) }
+    season.play(monsoon, :move_on)
+    situations = season.situations(monsoon, Survey(season.logbook))
+    expect approvals(situations).is_empty()
+    thirsty += season.logbook.questions.asked.count(
+      question => question.answer == :dry and situations[question.field].days_left() == 0
+    )
+    season.play(monsoon, :move_on)
+  }
+
+  expect thirsty > 0
+}
