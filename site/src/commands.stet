@@ -51,7 +51,7 @@ fn show_new_day() {
 }
 
 fn warning_before_moving_on() -> Text? {
-  if session.log.workers_out.is_empty() { return warning_before_tomorrow() }
+  if not session.log.awaits_noon() { return warning_before_tomorrow() }
   urgent = session.situations.count(situation => situation.lapses_by(calendar.noon))
   if urgent == 0 { return none }
   "{urgent.with_noun("draft is", "drafts are")} about this morning's power, which will be nearly over by noon."

@@ -94,3 +94,18 @@ test "a click or a yes changes the saved season just when it's the one that it w
   expect (tab.stored(:local, "season") != json.encode(latest)) == (shown == latest)
   expect tab.count(css(".toast"), showing: "another tab") == if shown == latest { 0 } else { 1 }
 }
+
+test "two tabs share the day's six questions" {
+  (first, second) = (open_tab("/"), open_tab("/"))
+  for (tab, village) in [(first, "ambodi"), (second, "mogri")] {
+    tab.press_in(css("#map-{village}"), "enter")
+  }
+
+  for place in 0..3 {
+    first.click(css("#field-{place} .asking button"))
+    second.click(css("#field-{75 + place} .asking button"))
+  }
+
+  first.press_in(css("#map-anjvel"), "enter")
+  expect first.is_disabled("Ask about the soil: Baban Gaikwad")
+}

@@ -4,7 +4,7 @@ import ./calendar { Day, Hour }
 import ./district { Field, FieldId, Village }
 import ./moisture { Feel }
 import ./outbox { Draft, Outbox }
-import ./questions { Questions }
+import ./questions { Question, Questions }
 import ./rain { Reading }
 
 pub const worker_count = 2
@@ -212,4 +212,11 @@ pub fn Logbook.answer(self, field: FieldId, day: Day) -> Feel? {
 
   question = if day == @today() { @questions.to(field) } else { @past[day].questions.to(field) }
   question?.answer
+}
+
+// The last question that a farmer was asked, and its day.
+pub fn Logbook.latest_question(self, field: FieldId) -> (Day, Question)? {
+  if @questions.to(field) is some(question) { return (@today(), question) }
+  closed = try @past.last_where(day => day.questions.to(field) is not none)
+  (closed.outbox.day, try closed.questions.to(field))
 }

@@ -1,7 +1,7 @@
 // The text that arrives on a farmer's phone. The outbox's rules are no use if the words leave out
 // what they guarantee, so the claims go on to here.
 import ./calendar
-import ./district
+import ./district { FieldId }
 import ./outbox { Advice, Message, Outbox, Reason }
 import ./power
 
@@ -38,6 +38,10 @@ pub proof fn the_digits_name_hours_with_power(sent: Outbox, message: Message, fr
         power.is_on(district.village_of(message.draft.field), sent.day, hour)
       }
   }
+}
+
+pub fn question(field: FieldId) -> Text {
+  "{district.all_fields[field].farmer}: how is your soil this morning? Reply dry, damp or wet."
 }
 
 fn instruction(advice: Advice) -> Text {

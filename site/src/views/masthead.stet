@@ -18,7 +18,7 @@ pub view Masthead() {
     if not session.log.is_over() {
       // A double click mustn't run through noon and on into tomorrow.
       <button class="onward" on.click={if event.click_count < 2 { commands.move_on() }}>
-        if session.log.workers_out.is_empty() { "End the day" } else { "Wait for noon" }
+        if session.log.awaits_noon() { "Wait for noon" } else { "End the day" }
         <Icon name={icons.arrow_right}/>
       </button>
     } else {

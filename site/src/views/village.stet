@@ -7,6 +7,7 @@ import ../rules/gauge_checks
 import ../rules/habits
 import ../rules/power
 import ../session
+import ./asking { FieldQuestion }
 import ./gauge_parts { GaugeButtons, RainWeek }
 import ./labels { Chip }
 import ./messages { Conversation }
@@ -99,6 +100,7 @@ view FieldCard(situation: Situation) {
     </small>
     if latest_reply(@field.id) is some(reply) { <small class="muted reply">{reply}</small> }
     if not session.log.is_over() { <Conversation situation={situation}/> }
+    <FieldQuestion field={@field}/>
   </article>
 }
 
