@@ -4,6 +4,7 @@ import ../rules/advice { Situation }
 import ../rules/calendar { Day }
 import ../rules/district { FieldId }
 import ../rules/outbox { Message, Outbox }
+import ../rules/questions { Questions }
 import ../rules/wording
 import ./phrases
 
@@ -51,7 +52,7 @@ pub fn FieldRow.figure(self, mm: Int) -> Text {
   phrases.marked("{mm}", is_borrowed: @is_borrowed, is_assumed: @is_assumed)
 }
 
-// Sorting by `id` puts messages in the order that they were sent.
+// Sorting by `id` puts messages and questions in the order that they were sent.
 pub data MessageRow { id: Text, day: Day, time: Text, village: Text, kind: Text, sms: Text }
 pub MessageRow is fields.Fields
 
@@ -63,7 +64,7 @@ pub fn message_rows(sent: Outbox) -> List<MessageRow> {
   for i, message in sent.messages {
     gist = if message.draft.advice is :wait { "Wait" } else { "Irrigate" }
     rows.push(MessageRow {
-      id: "{sent.day.zero_pad(2)}-{i.zero_pad(9)}",
+      id: place_in_log(sent.day, i + 1),
       day: sent.day,
       time: calendar.clock(message.sent_at),
       village: district.village_of(message.draft.field).label,
@@ -73,6 +74,31 @@ pub fn message_rows(sent: Outbox) -> List<MessageRow> {
   }
 
   rows
+}
+
+pub fn question_rows(questions: Questions, day: Day) -> List<MessageRow> {
+  var rows = List<MessageRow>()
+  for i, question in questions.asked {
+    rows.push(MessageRow {
+      id: "{place_in_log(day, question.messages_before)}-{i}",
+      day,
+      time: calendar.clock(calendar.dawn),
+      village: district.village_of(question.field).label,
+      kind: "Question",
+      sms: wording.question(question.field),
+    })
+  }
+
+  rows
+}
+
+fn place_in_log(day: Day, messages_sent: Int) -> Text {
+  "{day.zero_pad(2)}-{messages_sent.zero_pad(9)}"
+}
+
+// One day's rows for the Sent screen, with the oldest first.
+pub fn sent_rows(sent: Outbox, questions: Questions) -> List<MessageRow> {
+  (message_rows(sent) + question_rows(questions, sent.day)).sorted_by(row => row.id[..])
 }
 
 // The row has the farmer's own text and village. Either column alone shows that it's a correction.

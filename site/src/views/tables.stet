@@ -7,7 +7,7 @@ import ../rules/gauge_checks
 import ../session
 import ./gauge_parts { Dates, GaugeButtons, Reported }
 import ./labels { Chip, VillageLink }
-import ./table_rows { FieldRow, message_rows }
+import ./table_rows { FieldRow, sent_rows }
 
 pub view FieldTable() {
   live rows = session.situations.map(situation => FieldRow(situation))
@@ -95,8 +95,8 @@ pub view GaugeTable() {
 }
 
 pub view MessageTable() {
-  live earlier = session.log.past.flat_map(closed => message_rows(closed.outbox))
-  live rows = (@earlier + message_rows(session.log.outbox)).reversed()
+  live earlier = session.log.past.flat_map(closed => sent_rows(closed.outbox, closed.questions))
+  live rows = (@earlier + sent_rows(session.log.outbox, session.log.questions)).reversed()
   live columns = [
     column("id", "Sent", searchable: false),
     column("village", "Village"),

@@ -1,7 +1,9 @@
 import json
 import test_tabs { css, open_tab, role }
+import ../rules/outbox { Draft }
 import ../rules/wording
 import ../world/season { Monsoon, Move, Season }
+import ./helpers { ask_from_card, go_on_to_noon }
 
 with test_tabs
 
@@ -136,5 +138,49 @@ test "every tooltip is on a button, or on a reading that has its date in the hea
   expect dates.size == 14
   for i, date in dates {
     expect tab.count(css(".reported > :nth-child({i + 1})[data-tip^='{date}:']")) == 25
+  }
+}
+
+test "a question has its own row, between a message and its correction" {
+  tab = open_tab("/")
+  tab.click("Approve for Lata Rathod")
+  ask_from_card(tab, "mogri", "Lata Rathod")
+  go_on_to_noon(tab)
+  tab.click(css("#field-75 button", text: "Approve"))
+  if each(false, true) {
+    for step in ["End the day", "Go on"] { tab.click(step) }
+  }
+
+  tab.click(role(:tab, "Sent"))
+  expect tab.texts(css("tbody tr > *")).chunks(4).map(row => row.join(" | ")) == [
+    "5 Jul, 12:00 | Mogri | Correction | CORRECTION to today's last message. Lata Rathod: wait, don't irrigate today. Your soil has enough water for now.",
+    "5 Jul, 06:00 | Mogri | Question | Lata Rathod: how is your soil this morning? Reply dry, damp or wet.",
+    "5 Jul, 06:00 | Mogri | Irrigate | Lata Rathod: irrigate today, 22:00–00:00, while the power is on. Your field is running dry.",
+  ]
+}
+
+fn say_wait(field: district.FieldId) -> Move {
+  :send(Draft { field, advice: :wait, reason: :advisers_call, is_borrowed: false })
+}
+
+test "however it's sorted by time, the log has questions among messages just as they went" {
+  day = [Move.ask(9), :ask(2), say_wait(9), :ask(5)]
+    + List.filled_by(9, i => say_wait(20 + i))
+    + [Move.ask(1), say_wait(3), :ask(0), :move_on, say_wait(0)]
+  moves = day + [Move.move_on] + day
+  sent = moves.filter_map(move => match move {
+    :ask(field) => some("{district.all_fields[field].farmer}: how")
+    :send(draft) => some("{district.all_fields[draft.field].farmer}: wait,")
+    else => none
+  })
+
+  tab = open_tab("/")
+  tab.store(:local, "season", "\{\"seed\": 254, \"moves\": {json.encode(moves)}}")
+  tab.click(role(:tab, "Sent"))
+  tab.type("Rows per page", "100")
+  for expected in [sent.reversed(), sent, sent.reversed()] {
+    shown = tab.texts(css("tbody tr > :nth-child(4)"))
+    expect shown.map(sms => sms.words().list()[..3].join(" ")) == expected
+    tab.click(css("th button", text: "Sent"))
   }
 }
