@@ -1,8 +1,9 @@
-// What has come in since yesterday: doubtful gauges, the workers' calls and the farmers' replies.
+// What has come in since yesterday: doubtful gauges and fields, and word from workers and farmers.
 import ../rules/district { Village }
 import ../rules/gauge_checks { Status }
 import ../rules/logbook
 import ../session
+import ./doubt_list { DoubtList, TodaysQuestions }
 import ./gauge_parts { GaugeButtons }
 import ./labels { VillageLink }
 import ./phrases
@@ -27,6 +28,8 @@ pub view Briefing() {
       }
     </section>
     <Workers/>
+    <DoubtList/>
+    <TodaysQuestions/>
     <Replies/>
   </div>
 }
@@ -59,6 +62,8 @@ view Workers() {
       <p class="muted">
         "{free.with_noun("is", "are")} free. Send one to any village, to measure its fields and mend its gauge."
       </p>
+    } else if session.log.workers_out.is_empty() and session.noon_calls.is_empty() {
+      <p class="muted">"None went out today."</p>
     }
   </section>
 }

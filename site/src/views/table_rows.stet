@@ -52,6 +52,20 @@ pub fn FieldRow.figure(self, mm: Int) -> Text {
   phrases.marked("{mm}", is_borrowed: @is_borrowed, is_assumed: @is_assumed)
 }
 
+pub data DoubtRow { id: FieldId, farmer: Text, water: Text, range: Text }
+pub DoubtRow is fields.Fields
+
+pub fn DoubtRow.new(situation: Situation) -> DoubtRow {
+  estimate = situation.estimate
+  (is_borrowed, is_assumed) = (estimate.is_borrowed(), estimate.is_assumed())
+  DoubtRow {
+    id: situation.field.id,
+    farmer: situation.field.farmer,
+    water: phrases.marked("{estimate.best}", is_borrowed, is_assumed),
+    range: phrases.marked("{estimate.low} to {estimate.high}", is_borrowed, is_assumed),
+  }
+}
+
 // Sorting by `id` puts messages and questions in the order that they were sent.
 pub data MessageRow { id: Text, day: Day, time: Text, village: Text, kind: Text, sms: Text }
 pub MessageRow is fields.Fields
