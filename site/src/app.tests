@@ -35,7 +35,7 @@ test "no key, on any screen, changes what's saved once the season is over" {
 test "the guide opens and closes" {
   tab = open_tab("/")
   tab.click("How it works")
-  expect tab.is_visible("Estimates")
+  expect tab.is_visible("Estimates") and tab.has_text(css(".guide"), "ask up to six farmers")
   tab.click("Close")
   expect not tab.is_visible("Estimates")
 }

@@ -37,7 +37,7 @@ pub action move_on() {
 pub action skip_to(day: Day) {
   skip if running
 
-  detail = "Until then, every draft goes out unread, and no more workers are sent."
+  detail = "Until then, every draft goes out unread, and no more workers or questions are sent."
   if not await ask("Skip to {calendar.long_date(day)}?", detail, "Skip") { return }
   var ahead = copy session.played
   session.play(ahead.approve_until(session.monsoon, day))

@@ -44,6 +44,10 @@ pub view Guide(on.close) {
       <dd>
         "You have two, every morning. Each measures one village's fields, mends its gauge and calls at noon. By then the morning's power is nearly over, so send what's urgent first. If one finds a crop thirsty after you said to wait, the desk drafts a correction."
       </dd>
+      <dt>"Questions"</dt>
+      <dd>
+        "At 06:00 you can ask up to six farmers how their soil is, once each, from a field's card or from the fields in doubt. Those could be thirsty, at the low end of their range, and have no advice to irrigate. The day then stops at noon, when about two in three answer dry, damp or wet. An answer moves the estimate, and the desk may correct its own advice, but never yours. It clears no mark, and a worker's measurement outranks it. A question isn't advice, and can't be withdrawn."
+      </dd>
       <dt>"The review"</dt>
       <dd>
         "It counts wasted waterings and days of thirsty crops. Can you beat an adviser who approves everything unread, on both?"

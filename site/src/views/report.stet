@@ -53,6 +53,7 @@ pub view Report() {
       <p class="empty">
         "A watering can only be judged after {farms.hindsight_days} days. Come back then."
       </p>
+      <QuestionCounts/>
     } else {
       total = @yours[@days]
       <hgroup>
@@ -68,6 +69,7 @@ pub view Report() {
           "{calendar.short_date(calendar.first_advice_day + @days - 1)} · "
           "{total.waterings.with_noun("watering", "waterings")} in all"
         </p>
+        <QuestionCounts/>
       </hgroup>
       <div class="measures">
         for measure in Measure.all { <MeasureCard measure={measure} lines={series(measure)}/> }
@@ -75,6 +77,16 @@ pub view Report() {
       if session.log.is_over() { <Hindsight/> }
     }
   </div>
+}
+
+view QuestionCounts() {
+  (asked, answered) = review.question_counts(session.played)
+
+  <p class="questions muted">
+    "{asked.with_noun("question", "questions")} asked and {answered} answered"
+    if session.log.is_over() { "." } else { ", up to today." }
+    " The two yardsticks ask none."
+  </p>
 }
 
 fn Series.total(self) -> Int { @counts[@counts.size - 1] }

@@ -2,6 +2,7 @@ import json
 import test_tabs { BrowserTab, css, open_tab, role }
 import ../rules/district { Village }
 import ../world/season { Monsoon, Move, Season }
+import ./helpers { go_on_to_noon }
 
 with test_tabs
 
@@ -62,4 +63,27 @@ test "the last day leads to a review of what really happened" {
   tab.click(css("#faults button", text: "Mogri"))
   expect (tab.attribute(css("#field-75 .truth"), "d") else "").contains(" 70,14.0 ")
   expect tab.count(css("#village article button")) == 0
+}
+
+// Anil Gaikwad doesn't answer, and Lata Rathod does.
+test "skipping to the review hears the answer that's due, and asks nothing more" {
+  (field, answered, wasted) =
+    each((district.FieldId(59), 0, "152"), (district.FieldId(75), 1, "149"))
+  tab = open_after([:ask(field)])
+  for step in ["Season", "Skip to the review…", "Skip"] { tab.click(step) }
+  expect tab.texts(css(".questions"))
+    == ["1 question asked and {answered} answered. The two yardsticks ask none."]
+  expect tab.texts(css("#waste dd")) == [wasted, "152", "552"]
+  expect tab.texts(css("#thirst dd")) == ["230", "230", "341"]
+}
+
+test "the review counts today's questions, though it can't judge today's waterings" {
+  tab = open_tab("/")
+  tab.click("Ask the top of the list")
+  tab.click(role(:tab, "Review"))
+  expect tab.texts(css(".questions"))[0]
+    .starts_with("6 questions asked and 0 answered, up to today.")
+  go_on_to_noon(tab)
+  expect tab.texts(css(".questions"))[0]
+    .starts_with("6 questions asked and 4 answered, up to today.")
 }

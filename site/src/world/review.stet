@@ -33,6 +33,14 @@ pub fn village_total(played: Season, village: Village) -> Tally {
   total
 }
 
+// How many questions have been asked so far, and how many answered. They give nothing away, so
+// these counts don't run behind.
+pub fn question_counts(played: Season) -> (Int, Int) {
+  log = played.logbook
+  asked = log.past.flat_map(closed => closed.questions.asked) + log.questions.asked
+  (asked.size, asked.count(question => question.answer is not none))
+}
+
 // How many of the adviser's days can be shown. Whether a watering was wasted depends on the days
 // after it, so showing the latest would give away rain that hasn't fallen yet.
 pub fn judged_days(today: calendar.Day) -> Int {
