@@ -28,6 +28,8 @@ main > .toolbar [role="tablist"] { flex: 1 0 auto; }
   align-items: start;
 }
 
+.jumps { display: none; }
+
 /* What's beside the map: a heading that stays, and articles that scroll under it. */
 .panel {
   position: sticky;
@@ -44,7 +46,7 @@ main > .toolbar [role="tablist"] { flex: 1 0 auto; }
 }
 .panel[hidden] { display: none; }
 .panel header { display: flex; align-items: center; justify-content: space-between; gap: 0.75rem; }
-.panel > header { padding: 0.8rem 1rem; border-bottom: 1px solid var(--border); }
+.panel > header { padding: 0.8rem 1rem; border-bottom: 1px solid var(--border); outline: none; }
 .panel > footer { padding: 0.5rem 1rem; border-top: 1px solid var(--border); }
 .panel :is(h2, h3, p) { margin: 0; }
 .panel h2 { font-size: 1.45rem; }
@@ -88,4 +90,9 @@ main > .toolbar [role="tablist"] { flex: 1 0 auto; }
   .console > main { padding-inline: 0.75rem; }
   .desk { grid-template-columns: minmax(0, 1fr); }
   .panel { position: static; grid-area: auto; max-height: none; }
+  .jumps { display: flex; flex-wrap: wrap; gap: 0.4rem; margin-bottom: 0.75rem; }
+  .jumps button { flex: 1 0 auto; min-height: 2.5rem; padding-inline: 0.5rem; }
+
+  /* A jump stops short of the masthead, which stays on the screen. */
+  #drafts, #doubts, #shortlist { scroll-margin-top: 6rem; }
 }

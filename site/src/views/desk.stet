@@ -6,6 +6,7 @@ import ./queue { Queue }
 import ./village { VillagePanel }
 
 pub view Desk() {
+  if not session.log.is_over() { <Jumps/> }
   <div class="desk">
     <DistrictMap/>
     if session.selected is some(open) { <VillagePanel key={open} village={open}/> }
@@ -18,4 +19,20 @@ pub view Desk() {
       </p>
     }
   </div>
+}
+
+// Where the columns stack, the day's work is a long way under the map.
+view Jumps() {
+  fn jump(id: Str) {
+    // An open village hides the drafts.
+    if id == "drafts" { session.close_village() }
+    Window.focus(id)
+    Window.scroll_to(id)
+  }
+
+  <nav class="jumps" aria-label="On the Desk">
+    <button on.click={jump("drafts")}>"Drafts"</button>
+    <button on.click={jump("doubts")}>"Gauges to check"</button>
+    <button on.click={jump("shortlist")}>"Fields in doubt"</button>
+  </nav>
 }

@@ -25,7 +25,7 @@ pub view Queue() {
     aria-label="Today's messages"
     hidden={session.selected is not none}
   >
-    <header>
+    <header id="drafts" tabindex="-1">
       <hgroup>
         <h2>"Today's messages"</h2>
         <p role="status">{summary()}</p>

@@ -1,0 +1,34 @@
+import test_tabs { css, open_tab }
+
+with test_tabs
+
+test "on a phone, the drafts, the gauges and the fields in doubt are each one tap from the top" {
+  set_time_limit(120s)
+  tab = open_tab("/")
+  tab.resize(375, 740)
+  for is_village_open in [false, true] {
+    for (label, id) in [
+      ("Fields in doubt", "shortlist"),
+      ("Gauges to check", "doubts"),
+      ("Drafts", "drafts"),
+    ] {
+      tab.reload()
+      if is_village_open { tab.press_in(css("#map-mogri"), "enter") }
+      tab.scroll_by(css("html"), 0.0, -20000.0)
+      button = css(".jumps button", text: label)
+      bar = tab.bounding_box(css(".masthead")).height
+      expect bar <= tab.bounding_box(button).y < 300.0
+      tab.click(button)
+      expect bar <= tab.bounding_box(css("#{id} h2")).y < 200.0 and tab.is_focused(css("#{id}"))
+    }
+  }
+}
+
+test "on a phone, a row of the fields in doubt has its button on the screen" {
+  set_time_limit(120s)
+  tab = open_tab("/")
+  tab.resize(360, 740)
+  for step in ["Season", "Skip a week…", "Skip"] { tab.click(step) }
+  buttons = tab.bounding_boxes(css("#shortlist td:last-child button"))
+  expect buttons.size == 6 and buttons.all(box => box.x + box.width <= 348.0)
+}
