@@ -5,7 +5,7 @@ import ../rules/district { Village }
 import ../rules/gauge_checks { Status }
 import ../session
 import ./outlines
-import ./shading { Layer, Tone }
+import ./shading { Layer, Shade, Tone }
 
 var layer = Layer.soil
 
@@ -19,7 +19,7 @@ pub view DistrictMap() {
       </div>
       <p class="muted">{@layer.caption}</p>
     </header>
-    <Zoomable label="Forty villages" most={4.0}>
+    <Zoomable class="frame" label="Forty villages" most={4.0}>
       <svg class="district" viewBox="-6 -1 492 353">
         <defs>
           <pattern
@@ -32,20 +32,36 @@ pub view DistrictMap() {
             <rect class="hatch-line" width="1.3" height="4"/>
           </pattern>
         </defs>
-        for village in Village.all { <Territory village={village}/> }
-        if session.selected is some(village) {
-          <path class="selection" d={outlines.borders[Int(village)]}/>
-        }
+        <g class="sheet">
+          // All the land is drawn first, so that none covers the end of a neighbour's figure.
+          for village in Village.all {
+            <path
+              class="land tone-{shade_of(village).tone.name}"
+              d={outlines.borders[Int(village)]}
+            />
+          }
+          for village in Village.all { <Territory village={village}/> }
+          if session.selected is some(village) {
+            <path class="selection" d={outlines.borders[Int(village)]}/>
+          }
+        </g>
       </svg>
     </Zoomable>
     <Key/>
   </section>
 }
 
+fn fields_of(village: Village) -> List<Situation> {
+  village.fields().map(field => session.situations[field.id])
+}
+
+fn shade_of(village: Village) -> Shade {
+  shading.of_village(@layer, fields_of(village), session.surveyed.rain(village, session.today - 1))
+}
+
 view Territory(village: Village) {
-  live fields = village.fields().map(field => session.situations[field.id])
-  live shade =
-    shading.of_village(@layer, @fields, session.surveyed.rain(village, session.today - 1))
+  live fields = fields_of(village)
+  live shade = shade_of(village)
 
   <g
     id="map-{village.name}"
@@ -57,23 +73,25 @@ view Territory(village: Village) {
     on.keydown.enter={session.select(village)}
     on.keydown.space.prevent={session.select(village)}
   >
-    <path class="land" d={outlines.borders[Int(village)]}/>
+    <path class="border" d={outlines.borders[Int(village)]}/>
     if @shade.is_borrowed {
       <path class="hatching" fill="url(#hatch)" d={outlines.borders[Int(village)]}/>
     }
     <g transform="translate({village.x} {village.y})">
-      if village.has_gauge {
-        <g transform="translate(0 -17)">
-          <GaugeMark status={gauge_checks.status(session.log, village)}/>
-        </g>
-      }
-      if session.log.workers_out.has(village) { <WorkerMark/> }
-      <text class="name" y="-4">{village.label}</text>
-      <text class="figure" y="5.5">{@shade.label()}</text>
-      // No other layer says whether these estimates are borrowed or assumed.
-      if @layer == :soil {
-        for i, situation in @fields key i { <Tank situation={situation} x={i * 8 - 11}/> }
-      }
+      <g class="upright">
+        if village.has_gauge {
+          <g transform="translate(0 -17)">
+            <GaugeMark status={gauge_checks.status(session.log, village)}/>
+          </g>
+        }
+        if session.log.workers_out.has(village) { <WorkerMark/> }
+        <text class="name" y="-4">{village.label}</text>
+        <text class="figure" class.hours={@layer == :power} y="5.5">{@shade.label()}</text>
+        // No other layer says whether these estimates are borrowed or assumed.
+        if @layer == :soil {
+          for i, situation in @fields key i { <Tank situation={situation} x={i * 8 - 11}/> }
+        }
+      </g>
     </g>
   </g>
 }

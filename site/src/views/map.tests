@@ -1,6 +1,6 @@
 // Page tests play monsoon 254, which the page opens with. On its first morning, Mogri's gauge is
 // clogged and Palsodi's has been silent for two days.
-import test_tabs { BrowserTab, css, open_tab, role }
+import test_tabs { BoundingBox, BrowserTab, css, open_tab, role }
 
 with test_tabs
 
@@ -55,4 +55,51 @@ test "the tanks and the rain bars are drawn to scale" {
   expect tab.attribute(css("#map-ambodi .water[x='-11']"), "height")?.to_float() == 7.0
   expect tab.attribute(css("#map-ambodi .water[x='-3']"), "height")?.to_float() == 8.0
   expect (tab.attribute(css(".fell[x='13']"), "height") else "").starts_with("16.3")
+}
+
+test "each village's land has the colour of its figure" {
+  tab = open_tab("/")
+  for layer in Layer.all {
+    tab.click(layer.label)
+    for i, village in Village.all {
+      land = css(".land:nth-child({i + 1})")
+      tone = (tab.attribute(land, "class") else "").words()
+        .list()
+        .first_where(it => it.starts_with("tone-"))
+      expect tab.count(css("#map-{village.name}.{tone else "none"}")) == 1
+      expect tab.attribute(land, "d") == tab.attribute(css("#map-{village.name} .border"), "d")
+    }
+  }
+}
+
+// A line's box has some room above and below its letters, which a neighbour may share.
+fn collide(a: BoundingBox, b: BoundingBox) -> Bool {
+  min(a.x + a.width, b.x + b.width) - max(a.x, b.x) > 2.0
+    and min(a.y + a.height, b.y + b.height) - max(a.y, b.y) > 6.0
+}
+
+// Silencing gauges makes the soil's figures as long as they get. Letters of 11 px have a box of 12.
+test "on a phone, every name and figure is large enough to read, on the screen and in the clear" {
+  set_time_limit(120s)
+  tab = open_tab("/")
+  tab.click(role(:tab, "Gauges"))
+  for gauge in district.gauged_villages[..14] { tab.click("Silence gauge: {gauge.label}") }
+  tab.click(role(:tab, "Desk"))
+  for (width, height) in [(360, 740), (430, 900), (667, 375)] {
+    tab.resize(width, height)
+    for layer in Layer.all {
+      tab.click(layer.label)
+      words = tab.bounding_boxes(css(".village .name, .village .figure"))
+      expect words.size == 80 and not tab.overflows_horizontally(css("html"))
+      for i, box in words {
+        expect box.height >= 12.0 and box.x >= 0.0 and box.x + box.width <= F64(width)
+        other = words[..i].find_where(earlier => collide(box, earlier)) else continue
+        panic("at {width} px, {Village.all[i / 2].label} runs into {Village.all[other / 2].label}")
+      }
+    }
+  }
+
+  tab.resize(360, 740)
+  tab.click(css("#map-mogri .name"))
+  expect tab.texts(css("#village h2")) == ["Mogri"]
 }
