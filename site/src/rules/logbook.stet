@@ -72,6 +72,19 @@ pub type Logbook {
   claim every method { @outbox.day > old @outbox.day or @hour >= old @hour }
   claim @hour == calendar.dawn or @hour == calendar.noon
   claim @workers_out.size <= worker_count
+  // No question is withdrawn during a day, which would make room for a seventh or a second.
+  claim every method {
+    @outbox.day > old @outbox.day
+      or (@questions.asked.size >= old @questions.asked.size
+        and every i, question in old @questions.asked {
+          @questions.asked[i].field == question.field
+        })
+  }
+  // None is asked at noon, and none is answered before then.
+  claim every method {
+    old @hour == calendar.dawn or @questions.asked.size <= old @questions.asked.size
+  }
+  claim @hour == calendar.noon or every question in @questions.asked { question.answer is none }
 
 pub fn Logbook.new() -> Logbook { Logbook { outbox: Outbox(0), questions: Questions() } }
 
@@ -94,6 +107,7 @@ pub fn Logbook.send(edit self, draft: Draft) {
 
 pub fn Logbook.close_day(edit self, take readings: List<Reading>, take replies: List<Reply>) {
   require not @is_over()
+  claim @questions.asked.is_empty()
   claim @past
     == old @past + [ClosedDay { outbox: old @outbox, questions: old @questions, readings, replies }]
 
@@ -191,11 +205,23 @@ pub fn Logbook.can_ask(self, field: FieldId) -> Bool {
 }
 
 pub fn Logbook.ask(edit self, field: FieldId) {
+  // At dawn, anyone can be asked who hasn't been, until six have.
+  spec was = old @questions.asked
+  claim (@questions.to(field) is not none)
+    == (was.any(question => question.field == field) or (@hour == calendar.dawn and was.size < 6))
+
+  // It isn't advice, and the outbox never hears of it.
+  claim identical(self, Logbook { ..old self, questions: @questions })
+
   if @can_ask(field) { @questions.ask(field, @outbox.messages.size) }
 }
 
 pub fn Logbook.hear_answers(edit self, answers: [Feel?]) {
   require answers.size == @questions.asked.size
+  claim identical(self, Logbook { ..old self, questions: @questions, hour: calendar.noon })
+  claim every i, question in old @questions.asked {
+    @answer(question.field, @today()) == answers[i]
+  }
 
   @questions.hear(answers)
   @hour = calendar.noon
@@ -209,6 +235,10 @@ pub fn Logbook.awaits_noon(self) -> Bool {
 // What a farmer said of their soil that morning, if they were asked and have answered.
 pub fn Logbook.answer(self, field: FieldId, day: Day) -> Feel? {
   require day <= @today()
+  spec asked = if day < @past.size { @past[day].questions.asked } else { @questions.asked }
+  claim every feel: Feel {
+    (result == feel) == any it in asked { it.field == field and it.answer == feel }
+  }
 
   question = if day == @today() { @questions.to(field) } else { @past[day].questions.to(field) }
   question?.answer

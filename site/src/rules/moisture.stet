@@ -91,6 +91,10 @@ pub fn Estimate.felt(self, soil: Soil, feel: Feel) -> Estimate {
   claim result.is_borrowed() == @is_borrowed()
   claim result.is_assumed() == @is_assumed()
 
+  // Afterwards the whole range is what the farmer said, in whole millimetres.
+  claim result.low * 100 + 100 > soil.capacity * feel.from_percent
+  claim result.high * 100 <= soil.capacity * feel.to_percent
+
   (from, to) = (soil.capacity * feel.from_percent / 100, soil.capacity * feel.to_percent / 100)
   (low, best, high) = if from <= @best <= to {
     (max(@low, from), @best, min(@high, to))

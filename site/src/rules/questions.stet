@@ -26,12 +26,18 @@ pub fn Questions.to(self, field: FieldId) -> Question? {
 pub fn Questions.has_room_for(self, field: FieldId) -> Bool { @left() > 0 and @to(field) is none }
 
 pub fn Questions.ask(edit self, field: FieldId, messages_before: Size) {
+  spec was = old @asked
+  spec is_allowed = was.size < 6 and every question in was { question.field != field }
+  claim @asked == if is_allowed { was + [Question { field, messages_before }] } else { was }
+
   if @has_room_for(field) { @asked.push(Question { field, messages_before }) }
 }
 
 // `answers` has what each farmer who was asked said, if anything, in the order of asking.
 pub fn Questions.hear(edit self, answers: [Feel?]) {
   require answers.size == @asked.size
+  claim @asked.size == answers.size
+  claim every i, answer in answers { @asked[i] == Question { ..old @asked[i], answer } }
 
   for i, answer in answers { @asked[i].answer = answer }
 }

@@ -126,6 +126,20 @@ fn Survey.next_mornings(self, logbook: Logbook, day: Day) -> List<Estimate> {
     and are_fair_pumps(@pumps[day], logbook.past[day])
   claim if is_ready { are_fair_estimates(result, logbook, day + 1) }
 
+  // A measurement outranks an answer, and with neither, a field's estimate is as the night left it.
+  claim result.size == district.field_count
+  claim every id, field in district.all_fields {
+    result[id]
+      == match (
+        provenance.measurement(logbook, field, day + 1),
+        logbook.answer(field.id, day + 1),
+      ) {
+        (some(water), _) => moisture.measured(water)
+        (none, some(feel)) => @next_morning(field, logbook, day).felt(field.planting.soil, feel)
+        (none, none) => @next_morning(field, logbook, day)
+      }
+  }
+
   visits = logbook.visits_on(day + 1)
   var estimates = List<Estimate>()
   for done, field in district.all_fields {
@@ -216,4 +230,29 @@ fn with_answer(estimate: Estimate, field: Field, logbook: Logbook, day: Day) -> 
 
   feel = logbook.answer(field.id, day) else return estimate
   estimate.felt(field.planting.soil, feel)
+}
+
+// Take two desks whose logbooks differ only in questions that a farmer didn't answer. From the same
+// estimates, they reach the same for that field the next morning, marks and all.
+pub proof fn an_unanswered_question_changes_no_estimate(
+  survey: Survey,
+  ours: Logbook,
+  theirs: Logbook,
+  id: FieldId,
+  day: Day,
+) {
+  require day < ours.today() and day < theirs.today()
+  require ours.visits == theirs.visits
+  require ours.past[day] == ClosedDay { ..theirs.past[day], questions: ours.past[day].questions }
+  require ours.answer(id, day + 1) == theirs.answer(id, day + 1)
+
+  spec field = district.all_fields[id]
+  claim survey.guess_pumping(field, ours.past[day]) == survey.guess_pumping(field, theirs.past[day])
+  claim if survey.next_morning(field, ours, day) returns _
+      and survey.next_morning(field, theirs, day) returns _
+      and survey.next_mornings(ours, day) returns asked {
+    if survey.next_mornings(theirs, day) returns unasked { asked[id] == unasked[id] }
+  }
+
+  district.each_field_is_in_the_village_that_lists_it(id, field.village())
 }

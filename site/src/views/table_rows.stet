@@ -56,6 +56,11 @@ pub data DoubtRow { id: FieldId, farmer: Text, water: Text, range: Text }
 pub DoubtRow is fields.Fields
 
 pub fn DoubtRow.new(situation: Situation) -> DoubtRow {
+  claim result.water.starts_with("≈") == situation.estimate.is_borrowed()
+  claim result.range.starts_with("≈") == situation.estimate.is_borrowed()
+  claim result.water.ends_with("?") == situation.estimate.is_assumed()
+  claim result.range.ends_with("?") == situation.estimate.is_assumed()
+
   estimate = situation.estimate
   (is_borrowed, is_assumed) = (estimate.is_borrowed(), estimate.is_assumed())
   DoubtRow {
@@ -91,6 +96,11 @@ pub fn message_rows(sent: Outbox) -> List<MessageRow> {
 }
 
 pub fn question_rows(questions: Questions, day: Day) -> List<MessageRow> {
+  claim result.size == questions.asked.size
+  claim every i, question in questions.asked {
+    result[i].kind == "Question" and result[i].sms == wording.question(question.field)
+  }
+
   var rows = List<MessageRow>()
   for i, question in questions.asked {
     rows.push(MessageRow {
@@ -112,6 +122,18 @@ fn place_in_log(day: Day, messages_sent: Int) -> Text {
 
 // One day's rows for the Sent screen, with the oldest first.
 pub fn sent_rows(sent: Outbox, questions: Questions) -> List<MessageRow> {
+  // No question takes the place of a message, so none hides a correction.
+  claim result.size == sent.messages.size + questions.asked.size
+  claim every message in sent.messages {
+    any row in result { row.records(message, sent.day) }
+  }
+
+  claim every question in questions.asked {
+    any row in result {
+      row.kind == "Question" and row.sms == wording.question(question.field)
+    }
+  }
+
   (message_rows(sent) + question_rows(questions, sent.day)).sorted_by(row => row.id[..])
 }
 
