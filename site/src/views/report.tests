@@ -87,3 +87,25 @@ test "the review counts today's questions, though it can't judge today's waterin
   expect tab.texts(css(".questions"))[0]
     .starts_with("6 questions asked and 4 answered, up to today.")
 }
+
+// The longest season: every day she asks six farmers, sends both workers and stops at noon.
+test "a season with every question asked opens, with all of them in the review and the log" {
+  set_time_limit(120s)
+  monsoon = Monsoon(254)
+  var played = Season(monsoon), moves = List<Move>(), answered = 0
+  for day in 14..84 {
+    fields = List.filled_by(6, i => district.FieldId((day * 6 + i) % 120))
+    answered += fields.count(field => monsoon.luck[day][field].replies)
+    workers = [Village.all[day % 40], Village.all[(day + 20) % 40]]
+    morning = fields.map(field => Move.ask(field)) + workers.map(to => Move.send_worker(to))
+    for move in morning { played.play(monsoon, move) }
+    moves += morning + played.approve_until(monsoon, day + 1)
+  }
+
+  tab = open_after(moves)
+  tab.click(role(:tab, "Review"))
+  expect tab.texts(css(".questions"))[0].starts_with("420 questions asked and {answered} answered.")
+  tab.click(role(:tab, "Sent"))
+  tab.type(css("input[type=search]"), "how is your soil this morning")
+  expect tab.has_text(css("main"), "of 420")
+}

@@ -46,3 +46,16 @@ test "a verdict weighs both counts" {
   expect counts.map(((wasted, thirsty_days)) => Tally { wasted, thirsty_days }.against(other))
     == [:level, :better, :worse, :less_waste_more_thirst, :less_thirst_more_waste]
 }
+
+// These counts are from the release before farmers could be asked.
+test "a season with workers, a silence and no questions has the counts that it always had" {
+  monsoon = Monsoon(254)
+  var played = Season(monsoon)
+  for day in 14..84 {
+    played.play(monsoon, :send_worker(Village.all[day % 40]))
+    if day == 20 { played.play(monsoon, :silence(:yelvan)) }
+    _ = played.approve_until(monsoon, day + 1)
+  }
+
+  expect running_totals(played)[70] == Tally { waterings: 438, wasted: 131, thirsty_days: 173 }
+}
