@@ -1,6 +1,7 @@
 .report { display: grid; grid-template-columns: minmax(0, 1fr); gap: 1.75rem; max-width: 68rem; margin: 1rem auto; }
 h2 { font-size: 2.2rem; }
 .verdict { color: var(--foreground); font: 1.3rem/1.4 var(--font-heading); }
+.empty + .questions { text-align: center; }
 
 .measures { display: grid; grid-template-columns: repeat(auto-fit, minmax(min(22rem, 100%), 1fr)); gap: 1.25rem; }
 .measure { display: grid; gap: 1rem; }
