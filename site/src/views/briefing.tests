@@ -1,6 +1,7 @@
 import json
-import test_tabs { css, open_tab }
+import test_tabs { css, open_tab, role }
 import ../world/season { Move }
+import ./helpers { ask_from_card, go_on_to_noon }
 
 with test_tabs
 
@@ -60,4 +61,30 @@ test "a gauge's total says so when it leaves out days that can't be compared" {
   expect tab.texts(css("#doubts p", showing: "Vakodi")) == [
     "Vakodi is silenced. It has lately read 0 mm, against 50 nearby, on the 6 days that can be compared.",
   ]
+}
+
+test "at noon it's too late to send a worker, and at dawn they can both be out" {
+  tab = open_tab("/")
+  ask_from_card(tab, "mogri", "Lata Rathod")
+  go_on_to_noon(tab)
+  buttons = css("#doubts .buttons > :first-child")
+  expect tab.texts(buttons) == ["Too late today"; 3] and tab.is_visible("None went out today.")
+  for gauge in ["Palsodi", "Mogri", "Vakodi"] {
+    expect tab.is_disabled(css("#doubts [aria-label='Too late today: {gauge}']"))
+  }
+
+  for step in ["End the day", "Go on"] { tab.click(step) }
+  expect tab.texts(buttons) == ["Send worker"; 3]
+  for step in ["Send worker: Palsodi", "Send worker: Mogri"] { tab.click(step) }
+  expect tab.texts(buttons) == ["Recall worker", "Recall worker", "No worker free"]
+}
+
+test "once the workers have called, it's too late in an open village and on the Gauges screen" {
+  tab = open_tab("/")
+  for step in ["Send worker: Palsodi", "Send worker: Mogri"] { tab.click(step) }
+  go_on_to_noon(tab)
+  tab.press_in(css("#map-mogri"), "enter")
+  expect tab.is_disabled(css("#village button", text: "Too late today"))
+  tab.click(role(:tab, "Gauges"))
+  expect tab.texts(css("tbody .buttons > :first-child")) == ["Too late today"; 25]
 }

@@ -90,6 +90,8 @@ view WorkerButton(village: Village) {
     "Recall worker"
   } else if @is_free {
     "Send worker"
+  } else if session.log.hour >= calendar.noon {
+    "Too late today"
   } else {
     "No worker free"
   }
