@@ -69,6 +69,10 @@ main > .toolbar [role="tablist"] { flex: 1 0 auto; }
 .tone-steady_rain, .tone-good_rain { --tone: #73aed6; }
 .tone-heavy_rain { --tone: #28569b; --on-tone: #fff; }
 .tone-unknown, .tone-shutdown { --tone: #b9b4aa; }
+.tone-brief_spell { --tone: #ead9af; }
+.tone-short_spell { --tone: #e0b470; }
+.tone-long_spell { --tone: #c9884a; }
+.tone-drought { --tone: #74391b; --on-tone: #fff; }
 .tone-morning { --tone: #f6dc83; }
 .tone-afternoon { --tone: #efa46c; }
 .tone-night { --tone: #474b85; --on-tone: #fff; }

@@ -4,6 +4,7 @@ import json { Json }
 import storage
 import widgets/toasts
 import ./rules/district { Village }
+import ./rules/dry_spell
 import ./rules/survey { Survey }
 import ./world/season { Monsoon, Move, Season }
 
@@ -39,6 +40,7 @@ pub live log = @played.logbook
 pub live today = @log.today()
 pub live noon_calls = @log.visits_on(@today)
 pub live surveyed = Survey(@log)
+pub live dry_spells = Village.all.map(village => dry_spell.of_village(@surveyed, village, @today))
 pub live situations = @played.situations(@monsoon, @surveyed)
 pub live drafts = @situations.filter_map(situation => situation.draft())
 

@@ -43,6 +43,12 @@ text { fill: var(--on-tone); text-anchor: middle; user-select: none; }
   .map .district { padding-bottom: 2rem; }
 }
 
+/* The five layers share the screen's width, and take a second row if the letters are enlarged. */
+@media (max-width: 40rem) {
+  .map .segmented { flex: 1 1 100%; flex-wrap: wrap; }
+  .map .segmented button { flex: 1 0 auto; padding-inline: 0.25rem; }
+}
+
 /* Seven villages abreast leave no room for words, so the map is turned to run down a narrow screen,
    from edge to edge. The figures come from its viewBox. */
 @media (max-width: 40rem) {

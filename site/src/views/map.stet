@@ -56,7 +56,8 @@ fn fields_of(village: Village) -> List<Situation> {
 }
 
 fn shade_of(village: Village) -> Shade {
-  shading.of_village(@layer, fields_of(village), session.surveyed.rain(village, session.today - 1))
+  yesterday = session.surveyed.rain(village, session.today - 1)
+  shading.of_village(@layer, fields_of(village), yesterday, session.dry_spells[Int(village)])
 }
 
 view Territory(village: Village) {
@@ -147,12 +148,12 @@ view Key() {
     for tone in Tone.all if tone.layer == @layer {
       <li><span class="swatch tone-{tone.name}"></span>{tone.label}</li>
     }
-    if @layer is :soil | :rain {
+    if @layer is :soil | :rain | :dry_spell {
       <li>
         <span class="swatch tone-unknown borrowed"></span>"≈ Uses rain borrowed from neighbours"
       </li>
     }
-    if @layer == :soil { <li>"A figure that ends with ? rests on assumed rain"</li> }
+    if @layer is :soil | :dry_spell { <li>"A figure that ends with ? rests on assumed rain"</li> }
   </ul>
   <ul class="key">
     for (status, label) in gauge_key key label {

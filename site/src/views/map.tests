@@ -1,6 +1,8 @@
 // Page tests play monsoon 254, which the page opens with. On its first morning, Mogri's gauge is
 // clogged and Palsodi's has been silent for two days.
+import json
 import test_tabs { BoundingBox, BrowserTab, css, open_tab, role }
+import ../world/season { Move }
 
 with test_tabs
 
@@ -78,7 +80,18 @@ fn collide(a: BoundingBox, b: BoundingBox) -> Bool {
     and min(a.y + a.height, b.y + b.height) - max(a.y, b.y) > 6.0
 }
 
-// Silencing gauges makes the soil's figures as long as they get. Letters of 11 px have a box of 12.
+// Letters of 11 px have a box of 12.
+fn expect_readable(tab: BrowserTab, width: Int) {
+  words = tab.bounding_boxes(css(".village .name, .village .figure"))
+  expect words.size == 80 and not tab.overflows_horizontally(css("html"))
+  for i, box in words {
+    expect box.height >= 12.0 and box.x >= 0.0 and box.x + box.width <= F64(width)
+    other = words[..i].find_where(earlier => collide(box, earlier)) else continue
+    panic("at {width} px, {Village.all[i / 2].label} runs into {Village.all[other / 2].label}")
+  }
+}
+
+// Silencing gauges makes the soil's figures as long as they get.
 test "on a phone, every name and figure is large enough to read, on the screen and in the clear" {
   set_time_limit(120s)
   tab = open_tab("/")
@@ -89,17 +102,40 @@ test "on a phone, every name and figure is large enough to read, on the screen a
     tab.resize(width, height)
     for layer in Layer.all {
       tab.click(layer.label)
-      words = tab.bounding_boxes(css(".village .name, .village .figure"))
-      expect words.size == 80 and not tab.overflows_horizontally(css("html"))
-      for i, box in words {
-        expect box.height >= 12.0 and box.x >= 0.0 and box.x + box.width <= F64(width)
-        other = words[..i].find_where(earlier => collide(box, earlier)) else continue
-        panic("at {width} px, {Village.all[i / 2].label} runs into {Village.all[other / 2].label}")
-      }
+      expect_readable(tab, width)
     }
   }
 
   tab.resize(360, 740)
   tab.click(css("#map-mogri .name"))
   expect tab.texts(css("#village h2")) == ["Mogri"]
+}
+
+// Monsoon 24 has a long break up to day 72. Every gauge is silenced as it begins, for one day.
+test "on a phone, the longest dry spells can be read too, with both of their marks" {
+  set_time_limit(120s)
+  moves = List.filled(46, Move.move_on)
+    + district.gauged_villages.map(gauge => Move.silence(gauge))
+    + [Move.move_on]
+    + district.gauged_villages.map(gauge => Move.trust(gauge))
+    + [Move.move_on; 11]
+  tab = open_tab("/")
+  tab.store(:local, "season", "\{\"seed\": 24, \"moves\": {json.encode(moves)}}")
+  tab.click("Dry spell")
+  expect tab.count(css(".village .figure"), showing: "≈ 11 days?") >= 15
+  for (width, height) in [(360, 740), (430, 900), (667, 375)] {
+    tab.resize(width, height)
+    expect_readable(tab, width)
+  }
+}
+
+test "on a phone, the five layers' buttons fit in one row" {
+  set_time_limit(120s)
+  tab = open_tab("/")
+  for width in [320, 360, 430] {
+    tab.resize(width, 740)
+    buttons = tab.bounding_boxes(css(".map .segmented button"))
+    expect buttons.size == 5 and not tab.overflows_horizontally(css("html"))
+    expect buttons.all(box => box.y == buttons[0].y and box.x + box.width <= F64(width))
+  }
 }

@@ -1,5 +1,6 @@
 // How each layer of the map colours and labels a village.
 import ../rules/advice { Situation }
+import ../rules/dry_spell { DrySpell }
 import ../rules/power
 import ../rules/rain { Rain }
 import ./phrases
@@ -7,6 +8,7 @@ import ./phrases
 pub table Layer | label: Str   | caption: Str {
   soil          | "Soil water" | "Days until the driest field is thirsty"
   rain          | "Rain"       | "Yesterday's rain"
+  dry_spell     | "Dry spell"  | "Days since the last rainy day, of 3 mm or more"
   forecast      | "Forecast"   | "Today and tomorrow"
   power         | "Power"      | "Today's hours for pumps"
 }
@@ -23,6 +25,10 @@ pub table Tone | layer: Layer | label: Str {
   steady_rain  | :rain        | "10–24"
   heavy_rain   | :rain        | "25 or more"
   unknown      | :rain        | "No reading in reach"
+  brief_spell  | :dry_spell   | "0–2"
+  short_spell  | :dry_spell   | "3–6"
+  long_spell   | :dry_spell   | "7–13"
+  drought      | :dry_spell   | "14 or more"
   dry          | :forecast    | "Dry"
   showers      | :forecast    | "Showers"
   good_rain    | :forecast    | "Good rain"
@@ -46,7 +52,7 @@ pub fn Shade.spoken(self) -> Text {
 }
 
 // `fields` are those of one village.
-pub fn of_village(layer: Layer, fields: [Situation], yesterday: Rain) -> Shade {
+pub fn of_village(layer: Layer, fields: [Situation], yesterday: Rain, spell: DrySpell) -> Shade {
   // The map draws every field's water, so any one of them brings a label.
   claim if layer == :soil {
     result.is_borrowed == fields.any(field => field.estimate.is_borrowed())
@@ -66,6 +72,7 @@ pub fn of_village(layer: Layer, fields: [Situation], yesterday: Rain) -> Shade {
       is_assumed: fields.any(field => field.estimate.is_assumed()),
     }
     :rain => of_rain(yesterday)
+    :dry_spell => of_dry_spell(spell)
     :forecast => Shade { tone: outlook_tone(driest.outlook), figure: driest.outlook.label }
     :power => of_power(power.shift(driest.field.village().feeder, driest.day))
   }
@@ -101,6 +108,15 @@ pub fn of_rain(fell: Rain) -> Shade {
   }
 }
 
+fn of_dry_spell(spell: DrySpell) -> Shade {
+  Shade {
+    tone: spell_tone(spell.days),
+    figure: spell.days.with_noun("day", "days"),
+    is_borrowed: spell.is_borrowed,
+    is_assumed: spell.is_assumed(),
+  }
+}
+
 pub fn of_power(shift: power.Shift?) -> Shade {
   today = shift else return Shade { tone: :shutdown, figure: "No power" }
   Shade { tone: shift_tone(today), figure: today.hours().label() }
@@ -119,6 +135,13 @@ pub table rain_tone(mm: Int) -> Tone {
   1..=9   => :light_rain
   10..=24 => :steady_rain
   else    => :heavy_rain
+}
+
+table spell_tone(days: Size) -> Tone {
+  0..=2  => :brief_spell
+  3..=6  => :short_spell
+  7..=13 => :long_spell
+  else   => :drought
 }
 
 table outlook_tone(outlook: advice.Outlook) -> Tone {

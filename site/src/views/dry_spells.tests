@@ -1,0 +1,116 @@
+// Dry spells as the page shows them, in monsoon 254.
+import test_tabs { BrowserTab, css, open_tab, role }
+import ../rules/district
+import ./helpers { ask_from_card, go_on_to_noon }
+
+with test_tabs
+
+fn open_layer() -> BrowserTab {
+  tab = open_tab("/")
+  tab.click("Dry spell")
+  tab
+}
+
+fn figure(tab: BrowserTab, village: Str) -> Text { tab.texts(css("#map-{village} .figure"))[0] }
+
+// What the key says of a village's colour.
+fn shade(tab: BrowserTab, village: Str) -> Text {
+  classes = tab.attribute(css("#map-{village}"), "class") else panic("a village has classes")
+  tone = classes.words().list().first_where(it => it.starts_with("tone-")) else panic("no tone")
+  tab.texts(css(".map .key li:has(.{tone})"))[0]
+}
+
+fn skip(tab: BrowserTab, how_far: Str) {
+  for step in ["Season", "Skip {how_far}…", "Skip"] { tab.click(step) }
+}
+
+test "the layer comes after the rain, with its caption and its key" {
+  tab = open_layer()
+  expect tab.texts(css(".map .segmented button"))
+    == ["Soil water", "Rain", "Dry spell", "Forecast", "Power"]
+  expect tab.is_visible("Days since the last rainy day, of 3 mm or more")
+  expect tab.texts(css(".map .key li"))[..6] == [
+    "0–2",
+    "3–6",
+    "7–13",
+    "14 or more",
+    "≈ Uses rain borrowed from neighbours",
+    "A figure that ends with ? rests on assumed rain",
+  ]
+}
+
+test "a village shows the days since its last rainy day" {
+  tab = open_layer()
+  expect figure(tab, "ranjni") == "7 days" and shade(tab, "ranjni") == "7–13"
+  expect figure(tab, "chinchur") == "0 days"
+}
+
+// Mogri's gauge is clogged, but the desk hasn't been told so.
+test "with no rainy day the spell is the whole record, which is one more than after 21 June" {
+  tab = open_layer()
+  expect figure(tab, "ambodi") == "14 days" and shade(tab, "ambodi") == "14 or more"
+  expect figure(tab, "mogri") == "13 days" and shade(tab, "mogri") == "7–13"
+}
+
+test "a day of 3 mm is rainy, and one of 2 mm lengthens the spell" {
+  tab = open_layer()
+  expect figure(tab, "sonvadi") == "0 days" and figure(tab, "anjvel") == "7 days"
+  for step in ["Approve all", "End the day"] { tab.click(step) }
+  expect ["sonvadi", "ambodi", "anjvel"].map(village => figure(tab, village))
+    == ["1 day", "0 days", "8 days"]
+}
+
+// Both will have had rain by tomorrow morning.
+test "at noon, a spell still ends with yesterday" {
+  tab = open_layer()
+  ask_from_card(tab, "mogri", "Lata Rathod")
+  go_on_to_noon(tab)
+  expect figure(tab, "ambodi") == "14 days" and figure(tab, "ranjni") == "7 days"
+}
+
+test "spells follow a skip, and are the same after a reload" {
+  tab = open_layer()
+  for _ in 0..2 { skip(tab, "a week") }
+  expect figure(tab, "mogri") == "27 days"
+  expect figure(tab, "yelvan") == "2 days" and shade(tab, "yelvan") == "0–2"
+  expect figure(tab, "takvel") == "3 days" and shade(tab, "takvel") == "3–6"
+  before = tab.texts(css(".village .figure"))
+  tab.reload()
+  tab.click("Dry spell")
+  expect before.size == 40 and tab.texts(css(".village .figure")) == before
+}
+
+// Nandvel's gauge has been clogged for weeks, which the review gives away and the map doesn't.
+test "the review's counts are as they were, and the spells outlast the season" {
+  tab = open_layer()
+  skip(tab, "to the review")
+  expect tab.texts(css(".measure strong")) == ["152", "230"]
+  tab.click(role(:tab, "Desk"))
+  expect figure(tab, "bhendol") == "24 days" and figure(tab, "nandvel") == "23 days"
+}
+
+// Dahivel's gauge sent nothing on 28 June and 3 July. Devtala's only gap was before its last rain.
+test "a spell that uses borrowed rain is marked and hatched" {
+  tab = open_layer()
+  expect ["hivrani", "palsodi", "dahivel", "devtala"].map(village => figure(tab, village))
+    == ["≈ 7 days", "≈ 0 days", "≈ 13 days", "0 days"]
+  expect tab.name_of(css("#map-dahivel")) == "Dahivel: 13 days, borrowed"
+  expect tab.count(css("#map-dahivel .hatching")) == 1 and tab.count(css(".hatching")) == 15 + 2
+}
+
+test "a spell is reworked when its gauge is silenced, and when it's trusted again" {
+  tab = open_layer()
+  tab.click("Silence gauge: Mogri")
+  expect figure(tab, "mogri") == "≈ 0 days"
+  tab.click("Trust gauge: Mogri")
+  expect figure(tab, "mogri") == "13 days"
+}
+
+test "with every gauge silenced, no village is said to have been dry" {
+  tab = open_layer()
+  tab.click(role(:tab, "Gauges"))
+  for gauge in district.gauged_villages { tab.click("Silence gauge: {gauge.label}") }
+  tab.click(role(:tab, "Desk"))
+  expect tab.texts(css(".village .figure")) == ["0 days?"; 40]
+  expect tab.name_of(css("#map-ambodi")) == "Ambodi: 0 days, assumed"
+}
