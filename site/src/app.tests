@@ -36,6 +36,7 @@ test "the guide opens and closes" {
   tab = open_tab("/")
   tab.click("How it works")
   expect tab.is_visible("Estimates") and tab.has_text(css(".guide"), "ask up to six farmers")
+  expect tab.has_text(css(".guide"), "dry spell is the days since it last had 3 mm or more")
   tab.click("Close")
   expect not tab.is_visible("Estimates")
 }

@@ -1,6 +1,11 @@
 // Dry spells as the page shows them, in monsoon 254.
+import json
 import test_tabs { BrowserTab, css, open_tab, role }
-import ../rules/district
+import ../rules/calendar
+import ../rules/district { Village }
+import ../rules/logbook { Logbook }
+import ../rules/rain
+import ../world/season { Monsoon, Move, Season }
 import ./helpers { ask_from_card, go_on_to_noon }
 
 with test_tabs
@@ -18,6 +23,12 @@ fn shade(tab: BrowserTab, village: Str) -> Text {
   classes = tab.attribute(css("#map-{village}"), "class") else panic("a village has classes")
   tone = classes.words().list().first_where(it => it.starts_with("tone-")) else panic("no tone")
   tab.texts(css(".map .key li:has(.{tone})"))[0]
+}
+
+// Opens a village, and reads the line under its week of rain.
+fn line(tab: BrowserTab, village: Str) -> Text {
+  tab.press_in(css("#map-{village}"), "enter")
+  tab.texts(css("#village .rain-week + .spell"))[0]
 }
 
 fn skip(tab: BrowserTab, how_far: Str) {
@@ -42,14 +53,20 @@ test "the layer comes after the rain, with its caption and its key" {
 test "a village shows the days since its last rainy day" {
   tab = open_layer()
   expect figure(tab, "ranjni") == "7 days" and shade(tab, "ranjni") == "7–13"
+  expect line(tab, "ranjni") == "Dry spell: 7 days. Last rainy day: 27 Jun, 16 mm."
   expect figure(tab, "chinchur") == "0 days"
+  tab.click("Power")
+  expect tab.is_visible("Dry spell: 7 days. Last rainy day: 27 Jun, 16 mm.")
+  expect line(tab, "chinchur") == "Dry spell: 0 days. Last rainy day: 4 Jul, 24 mm."
 }
 
 // Mogri's gauge is clogged, but the desk hasn't been told so.
 test "with no rainy day the spell is the whole record, which is one more than after 21 June" {
   tab = open_layer()
   expect figure(tab, "ambodi") == "14 days" and shade(tab, "ambodi") == "14 or more"
+  expect line(tab, "ambodi") == "Dry spell: 14 days. No rainy day on record."
   expect figure(tab, "mogri") == "13 days" and shade(tab, "mogri") == "7–13"
+  expect line(tab, "mogri") == "Dry spell: 13 days. Last rainy day: 21 Jun, 8 mm."
 }
 
 test "a day of 3 mm is rainy, and one of 2 mm lengthens the spell" {
@@ -58,6 +75,7 @@ test "a day of 3 mm is rainy, and one of 2 mm lengthens the spell" {
   for step in ["Approve all", "End the day"] { tab.click(step) }
   expect ["sonvadi", "ambodi", "anjvel"].map(village => figure(tab, village))
     == ["1 day", "0 days", "8 days"]
+  expect line(tab, "sonvadi") == "Dry spell: 1 day. Last rainy day: 4 Jul, 3 mm."
 }
 
 // Both will have had rain by tomorrow morning.
@@ -87,6 +105,7 @@ test "the review's counts are as they were, and the spells outlast the season" {
   expect tab.texts(css(".measure strong")) == ["152", "230"]
   tab.click(role(:tab, "Desk"))
   expect figure(tab, "bhendol") == "24 days" and figure(tab, "nandvel") == "23 days"
+  expect line(tab, "bhendol") == "Dry spell: 24 days. Last rainy day: 19 Aug, 9 mm."
 }
 
 // Dahivel's gauge sent nothing on 28 June and 3 July. Devtala's only gap was before its last rain.
@@ -96,6 +115,10 @@ test "a spell that uses borrowed rain is marked and hatched" {
     == ["≈ 7 days", "≈ 0 days", "≈ 13 days", "0 days"]
   expect tab.name_of(css("#map-dahivel")) == "Dahivel: 13 days, borrowed"
   expect tab.count(css("#map-dahivel .hatching")) == 1 and tab.count(css(".hatching")) == 15 + 2
+  expect line(tab, "dahivel")
+    == "Dry spell: ≈ 13 days. Last rainy day: 21 Jun, 12 mm. Uses rain borrowed from neighbours."
+  expect line(tab, "palsodi")
+    == "Dry spell: ≈ 0 days. Last rainy day: 4 Jul, ≈ 14 mm. Uses rain borrowed from neighbours."
 }
 
 test "a spell is reworked when its gauge is silenced, and when it's trusted again" {
@@ -113,4 +136,62 @@ test "with every gauge silenced, no village is said to have been dry" {
   tab.click(role(:tab, "Desk"))
   expect tab.texts(css(".village .figure")) == ["0 days?"; 40]
   expect tab.name_of(css("#map-ambodi")) == "Ambodi: 0 days, assumed"
+}
+
+test "a spell that ends at assumed rain says that it may be longer" {
+  tab = open_layer()
+  tab.click(role(:tab, "Gauges"))
+  for step in ["Silence gauge: Jambhli", "Silence gauge: Ambodi", "Ambodi"] { tab.click(step) }
+  expect figure(tab, "ambodi") == "0 days?"
+  expect line(tab, "ambodi")
+    == "Dry spell: 0 days? Last rainy day: 4 Jul, 5 mm assumed. No trusted gauge in reach reported that day, so the spell may be longer."
+}
+
+// A plain version, which counts forwards from 21 June and doesn't use the survey.
+fn counted(log: Logbook, village: Village) -> (Int, Text, Text) {
+  var days = 0, mark = "", query = "", last = "No rainy day on record."
+  for day in 0..log.today() {
+    fell = rain.estimate(village, log.trusted_readings(day))
+    days += 1
+    if fell.mm > 2 {
+      days = 0
+      mark = ""
+      query = if fell.source is :assumed { "?" } else { "" }
+      last = "Last rainy day: {calendar.short_date(day)}, "
+    }
+
+    if fell.source is :borrowed(_) { mark = "≈ " }
+  }
+
+  (days, "{mark}{days} {if days == 1 { "day" } else { "days" }}{query}", last)
+}
+
+// Three gauges are silenced and then trusted again, which leaves the north-east a gap. It's noon,
+// and a worker has just found Mogri's gauge clogged.
+test "every village's spell is the same on the map, in its panel and counted from the logbook" {
+  set_time_limit(120s)
+
+  // Only while Palsodi's battery is flat does a spell have both marks.
+  (days_played, kinds_of_mark) = each((14, 4), (20, 3))
+  gauges = [Village.gulvadi, :palsodi, :yelvan]
+  moves = List.filled(days_played, Move.move_on)
+    + gauges.map(gauge => Move.silence(gauge))
+    + [Move.move_on]
+    + gauges.map(gauge => Move.trust(gauge))
+    + [Move.move_on, :move_on, :send_worker(:mogri), :move_on]
+  log = Season(Monsoon(254), moves: moves).logbook
+  tab = open_layer()
+  tab.store(:local, "season", "\{\"seed\": 254, \"moves\": {json.encode(moves)}}")
+  var marks = Set<(Bool, Bool)>()
+  for village in Village.all {
+    (days, length, last) = counted(log, village)
+    expect figure(tab, village.name) == length
+    band = [3, 7, 14].count(least => days >= least)
+    expect shade(tab, village.name) == ["0–2", "3–6", "7–13", "14 or more"][band]
+    stop = if length.ends_with("?") { "" } else { "." }
+    expect line(tab, village.name).starts_with("Dry spell: {length}{stop} {last}")
+    _ = marks.add((length.starts_with("≈"), length.ends_with("?")))
+  }
+
+  expect marks.size == kinds_of_mark
 }

@@ -32,6 +32,10 @@ pub view Guide(on.close) {
       <dd>
         "Rain and pumps fill a field's soil, and the crop empties it, fastest while it flowers. Where a gauge is missing or silent, rain is borrowed from the nearest ones, and the figure is hatched and marked ≈. With no gauge in reach, some rain is assumed, and the figure ends with a question mark."
       </dd>
+      <dt>"Dry spells"</dt>
+      <dd>
+        "A village's dry spell is the days since it last had 3 mm or more, up to and including yesterday, or every day since 21 June if it hasn't. It goes by the rain that the desk uses, so it's marked ≈ if any was borrowed, and a day with no gauge in reach ends it with a question mark."
+      </dd>
       <dt>"Messages"</dt>
       <dd>
         "Left alone, a farmer waters once a week unless it has just rained. Most follow your advice, and some reply. Advice to irrigate names hours when the village has power. If you change your mind, the second message is marked as a correction."

@@ -1,5 +1,7 @@
 // The sentences that tell the adviser where a figure came from.
+import ../rules/calendar
 import ../rules/district { Village }
+import ../rules/dry_spell { DrySpell }
 import ../rules/logbook { Fault, Report, Visit }
 import ../rules/moisture { Basis }
 import ../rules/rain { Rain, Reading }
@@ -45,6 +47,26 @@ pub fn rain_source(fell: Rain) -> Text {
     }
     :assumed => "No trusted gauge within {rain.reach_km} km reported yesterday, so a usual {fell.mm} mm is assumed."
   }
+}
+
+pub fn spell_line(spell: DrySpell) -> Text {
+  days = spell.days.with_noun("day", "days")
+  length = marked(days, is_borrowed: spell.is_borrowed, is_assumed: spell.is_assumed())
+  stop = if spell.is_assumed() { "" } else { "." }
+  note = if spell.is_borrowed { " Uses rain borrowed from neighbours." } else { "" }
+  "Dry spell: {length}{stop} {last_rainy_day(spell)}{note}"
+}
+
+fn last_rainy_day(spell: DrySpell) -> Text {
+  rainy = spell.last_rainy else return "No rainy day on record."
+  amount = match rainy.fell.source {
+    :own_gauge => "{rainy.fell.mm} mm."
+    :borrowed(_) => "≈ {rainy.fell.mm} mm."
+    :assumed =>
+      "{rainy.fell.mm} mm assumed. No trusted gauge in reach reported that day, so the spell may be longer."
+  }
+
+  "Last rainy day: {calendar.short_date(rainy.day)}, {amount}"
 }
 
 pub fn basis(of: Basis) -> Text {

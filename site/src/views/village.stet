@@ -66,6 +66,7 @@ view RainCard(village: Village, forecast: Str) {
       <small class="muted">"Forecast: {forecast}"</small>
     </header>
     <RainWeek village={village}/>
+    <small class="spell">{phrases.spell_line(session.dry_spells[Int(village)])}</small>
     <small class="source">
       {phrases.rain_source(session.surveyed.rain(village, session.today - 1))}
     </small>
