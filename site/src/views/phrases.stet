@@ -62,8 +62,7 @@ fn last_rainy_day(spell: DrySpell) -> Text {
   amount = match rainy.fell.source {
     :own_gauge => "{rainy.fell.mm} mm."
     :borrowed(_) => "≈ {rainy.fell.mm} mm."
-    :assumed =>
-      "{rainy.fell.mm} mm assumed. No trusted gauge in reach reported that day, so the spell may be longer."
+    :assumed => "{rainy.fell.mm} mm assumed. No trusted gauge in reach reported that day, so the spell may be longer."
   }
 
   "Last rainy day: {calendar.short_date(rainy.day)}, {amount}"

@@ -63,6 +63,7 @@ pub fn of_village(layer: Layer, fields: [Situation], yesterday: Rain, spell: Dry
   }
 
   claim if layer == :rain { result == of_rain(yesterday) }
+  claim if layer == :dry_spell { result == of_dry_spell(spell) }
 
   driest = fields.min_by(field => field.days_left()) else panic("every village has fields")
   match layer {
@@ -109,6 +110,14 @@ pub fn of_rain(fell: Rain) -> Shade {
 }
 
 fn of_dry_spell(spell: DrySpell) -> Shade {
+  claim result.figure == if spell.days == 1 { "1 day" } else { "{spell.days} days" }
+  claim result.label().starts_with("≈") == spell.is_borrowed
+  claim result.label().ends_with("?") == spell.is_assumed()
+
+  // The open village's line gives the same spell as the map, with the same marks.
+  claim phrases.spell_line(spell)
+    .starts_with("Dry spell: {result.label()}{if spell.is_assumed() { " " } else { ". " }}")
+
   Shade {
     tone: spell_tone(spell.days),
     figure: spell.days.with_noun("day", "days"),
