@@ -3,6 +3,7 @@ import test_tabs { BrowserTab, css, open_tab, role }
 import ../rules/district { Village }
 import ../rules/survey { Survey }
 import ../world/season { Monsoon, Move, Season }
+import ./helpers { approve_days, send_worker, skip_weeks }
 
 with test_tabs
 
@@ -81,6 +82,46 @@ test "waiting for noon warns of drafts to wait that will be too late by then" {
   tab = open_tab("/")
   for step in ["Send worker: Mogri", "Wait for noon"] { tab.click(step) }
   expect tab.count(css("dialog"), showing: "2 drafts") == 1
+}
+
+// What she's warned of, if anything, as she goes on to noon. She then thinks better of it.
+fn noon_warning(tab: BrowserTab) -> Text? {
+  tab.click("Wait for noon")
+  warning: Text = try tab.texts(css("dialog p")).first()
+  tab.click("Cancel")
+  warning
+}
+
+const one_draft = "1 draft is about this morning's power, which will be nearly over by noon."
+
+// Anil Gaikwad, of field 59, pumps from 07:00 unless he hears otherwise.
+test "waiting for noon warns of a wait for rain, if its farmer usually waters this morning" {
+  tab = open_tab("/")
+  approve_days(tab, 2)
+  send_worker(tab, :palsodi)
+  expect tab.has_text(css("#queued-59"), "usually waters today")
+    and tab.has_text(css("#queued-59 .sms"), "Good rain is forecast.")
+  expect noon_warning(tab)
+    == "6 drafts are about this morning's power, which will be nearly over by noon."
+  for farmer in tab.texts(css("#queue h3")) {
+    if farmer != "Anil Gaikwad" { tab.click("Approve for {farmer}") }
+  }
+
+  expect noon_warning(tab) == one_draft
+  tab.click("Approve for Anil Gaikwad")
+  expect noon_warning(tab) is none and tab.is_visible("12:00 · day 3 of 70")
+}
+
+test "waiting for noon warns of a wait for rain, when no other draft is urgent" {
+  set_time_limit(120s)
+  tab = open_tab("/")
+  tab.store(:local, "season", `{"seed": 280}`)
+  skip_weeks(tab, 1)
+  approve_days(tab, 6)
+  send_worker(tab, :ambodi)
+  expect tab.is_visible("Sunday 18 July") and noon_warning(tab) == one_draft
+  tab.click("Approve for Sunita Jadhav")
+  expect noon_warning(tab) is none
 }
 
 test "dropping a correction warns that the farmer will go by the message that was wrong" {
