@@ -181,6 +181,19 @@ pub proof fn a_crop_that_is_found_thirsty_gets_a_draft(
 
 // Whether it will be too late, by then, to send the draft as it is.
 pub fn Situation.lapses_by(self, hour: Hour) -> Bool {
+  // When the farmer is expected to pump, if they hear no more.
+  spec planned = match @standing?.draft.advice {
+    none => @by_habit
+    some(:irrigate(hours)) => some(hours)
+    some(:wait) => none
+  }
+
+  // A draft is too late once it has gone or changed, or that pump has started, whatever it says.
+  claim result
+    == (@draft() is some(draft)
+      and (Situation { ..self, hour }.draft() != draft
+        or (planned is some(hours) and @hour <= hours.from < hour)))
+
   @draft() is some(draft) and Situation { ..self, hour }.draft() != draft
 }
 
