@@ -179,7 +179,7 @@ pub proof fn a_crop_that_is_found_thirsty_gets_a_draft(
   district.each_field_is_in_the_village_that_lists_it(id, field.village())
 }
 
-// Whether it will be too late, by then, to send the draft as it is.
+// Whether it will be too late, by then, to send the draft as it is, or for it to be heeded.
 pub fn Situation.lapses_by(self, hour: Hour) -> Bool {
   // When the farmer is expected to pump, if they hear no more.
   spec planned = match @standing?.draft.advice {
@@ -194,7 +194,10 @@ pub fn Situation.lapses_by(self, hour: Hour) -> Bool {
       and (Situation { ..self, hour }.draft() != draft
         or (planned is some(hours) and @hour <= hours.from < hour)))
 
-  @draft() is some(draft) and Situation { ..self, hour }.draft() != draft
+  draft = @draft() else return false
+  later = Situation { ..self, hour }
+  later.draft() != draft
+    or (@standing is none and @would_water_anyway() and not later.would_water_anyway())
 }
 
 // What the adviser can send on her own judgment, besides the draft.

@@ -1,6 +1,7 @@
 import json
 import test_tabs { BrowserTab, css, open_tab, role }
 import ../rules/district { Village }
+import ../rules/power
 import ../rules/survey { Survey }
 import ../world/season { Monsoon, Move, Season }
 import ./helpers { approve_days, send_worker, skip_weeks }
@@ -136,10 +137,11 @@ test "dropping a correction warns that the farmer will go by the message that wa
 
 // A morning with only first messages to send, with corrections too, or with only corrections.
 // Silencing every gauge changes the desk's mind about many fields.
-fn open_some_morning() -> BrowserTab {
+fn open_some_morning() -> (BrowserTab, Size) {
   monsoon = Monsoon(254)
   var begun = Season(monsoon)
-  var moves = begun.approve_until(monsoon, each(23, 28, 36))
+  day = Size(each(23, 28, 36, 37))
+  var moves = begun.approve_until(monsoon, day)
   (has_firsts, has_corrections) = each((true, false), (true, true), (false, true))
   if has_corrections {
     moves += season.approvals(begun.situations(monsoon, Survey(begun.logbook)))
@@ -155,13 +157,22 @@ fn open_some_morning() -> BrowserTab {
   tab = open_tab("/")
   tab.store(:local, "season", "\{\"seed\": 254, \"moves\": {json.encode(moves)}}")
   expect unsent(tab).any(sms => sms.starts_with("CORRECTION")) == has_corrections
-  tab
+  (tab, day)
 }
 
 fn unsent(tab: BrowserTab) -> List<Text> { tab.texts(css("#queue .sms:not(.sent)")) }
 
-test "the question before noon counts just the drafts that have gone or changed by then" {
-  tab = open_some_morning()
+// The first messages to farmers who usually water today, where the power comes on at 07:00.
+fn unsent_before_a_habit(tab: BrowserTab, day: Size) -> List<Text> {
+  district.all_fields
+    .filter(field => power.is_on(field.village(), day, 7))
+    .filter(field => tab.count(css("#queued-{field.id}"), showing: "usually waters today") == 1)
+    .flat_map(field => tab.texts(css("#queued-{field.id} .sms:not(.sent)")))
+    .filter(sms => not sms.starts_with("CORRECTION"))
+}
+
+test "the question before noon counts just the drafts that have gone, changed or lost to a habit" {
+  (tab, day) = open_some_morning()
 
   // Belkhed has no gauge, so a visit changes nothing but its own three fields.
   tab.press_in(css("#map-belkhed"), "enter")
@@ -171,17 +182,17 @@ test "the question before noon counts just the drafts that have gone or changed 
     if tab.count(approve) == 1 { tab.click(approve) }
   }
 
-  at_dawn = unsent(tab)
+  (at_dawn, before_a_habit) = (unsent(tab), unsent_before_a_habit(tab, day))
   tab.click("Wait for noon")
   warned = tab.texts(css("dialog p")).map(warning => Text(warning.cut(' ').0))
   if not warned.is_empty() { tab.click("Go on") }
   at_noon = unsent(tab)
-  lapsed = at_dawn.count(sms => not at_noon.has(sms))
+  lapsed = at_dawn.count(sms => not at_noon.has(sms) or before_a_habit.has(sms))
   expect if lapsed == 0 { warned.is_empty() } else { warned == ["{lapsed}"] }
 }
 
 test "the question at the day's end says what each farmer who's left out will go by" {
-  tab = open_some_morning()
+  (tab, _) = open_some_morning()
   are_corrections = unsent(tab).map(sms => sms.starts_with("CORRECTION"))
   tab.click("End the day")
   expect tab.has_text(css("dialog"), "goes by habit") == are_corrections.has(false)
