@@ -1,4 +1,4 @@
-import test_tabs { BrowserTab, css, open_tab, role }
+import test_tabs { BrowserTab, css, open_blank_tab, open_tab, role }
 
 with test_tabs
 
@@ -122,4 +122,23 @@ test "a chart's borrowed estimates are still labelled once today's has been meas
   for step in ["Send worker: Belkhed", "Wait for noon"] { tab.click(step) }
   expect tab.texts(css("#field-3 .estimate")) == ["90 of 90 mm. Measured this morning."]
   expect tab.has_text(css("#field-3"), "borrowed")
+}
+
+// Its name and power hours are on the screen and below the masthead, and its gauge's card is next.
+fn expect_top_of_panel(tab: BrowserTab, village: Village, height: Int) {
+  bar = tab.bounding_box(css(".masthead"))
+  (heading, card) = (tab.bounding_box(css("#village hgroup")), tab.bounding_box(css("#rain h3")))
+  expect tab.texts(css("#village h2")) == [village.label]
+  expect heading.y >= bar.y + bar.height
+  expect heading.y + heading.height <= card.y and card.y + card.height <= F64(height)
+}
+
+test "on a phone, a tap on the map opens a village at its name" {
+  set_time_limit(120s)
+  tab = open_blank_tab()
+  tab.add_touch_screen()
+  tab.resize(390, 844)
+  tab.visit("/")
+  tab.tap(css("#map-ambodi .name"))
+  expect_top_of_panel(tab, :ambodi, 844)
 }
