@@ -133,12 +133,56 @@ fn expect_top_of_panel(tab: BrowserTab, village: Village, height: Int) {
   expect heading.y + heading.height <= card.y and card.y + card.height <= F64(height)
 }
 
-test "on a phone, a tap on the map opens a village at its name" {
-  set_time_limit(120s)
+fn open_on_screen(width: Int, height: Int) -> BrowserTab {
   tab = open_blank_tab()
   tab.add_touch_screen()
-  tab.resize(390, 844)
+  tab.resize(width, height)
   tab.visit("/")
+  tab
+}
+
+test "on a phone, a tap on the map opens a village at its name" {
+  set_time_limit(120s)
+  tab = open_on_screen(390, 844)
   tab.tap(css("#map-ambodi .name"))
   expect_top_of_panel(tab, :ambodi, 844)
+}
+
+test "on a phone, each of the forty villages opens at its name" {
+  set_time_limit(180s)
+  (width, height) = each((390, 844), (375, 667), (844, 390))
+  tab = open_on_screen(width, height)
+  for village in Village.all {
+    tab.scroll_by(css(".masthead"), 0.0, -20000.0)
+    tab.tap(css("#map-{village.name} .name"))
+    expect_top_of_panel(tab, village, height)
+  }
+}
+
+// Each is a screen, and a control on it that opens a village.
+const ways_in: List<(Text, Text)> = [
+  ("Desk", "#map-palsodi"),
+  ("Desk", "#doubts .doubt:nth-of-type(1) .link"),
+  ("Desk", "#shortlist tbody tr:first-child .link"),
+  ("Desk", "#replies li:last-child .link"),
+  ("Fields", "tbody tr:last-child .link"),
+  ("Gauges", "tbody tr:last-child .link"),
+]
+
+test "a village opens at its name from anywhere, on any screen, even if it's open already" {
+  set_time_limit(180s)
+  (width, height) = each((390, 844), (375, 667), (844, 390), (320, 568), (1280, 720))
+  tab = open_on_screen(width, height)
+  tab.tap(css("#queued-103 .link"))
+  expect_top_of_panel(tab, :anjvel, height)
+  for (screen, selector) in ways_in {
+    for uses_keys in [false, true] {
+      tab.click(role(:tab, screen))
+      control = css(selector)
+      words = tab.texts(control)[0]
+      village = Village.all.first_where(it => words.contains(it.label)) else panic("no village")
+      if uses_keys { tab.press_in(control, "enter") } else { tab.tap(control) }
+      expect_top_of_panel(tab, village, height)
+    }
+  }
 }
