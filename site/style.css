@@ -90,6 +90,7 @@ main > .toolbar [role="tablist"] { flex: 1 0 auto; }
 .swatch { width: 1rem; height: 1rem; border-radius: 3px; background-color: var(--tone); }
 .borrowed { background-image: repeating-linear-gradient(135deg, #fff6 0 2px, transparent 2px 6px); }
 
+/* The same width is in src/session.stet. */
 @media (max-width: 60rem) {
   .console > main { padding-inline: 0.75rem; }
   .desk { grid-template-columns: minmax(0, 1fr); }

@@ -13,6 +13,9 @@ pub type Seed = Int where 1 <= it <= 9999, "Choose a monsoon from 1 to 9999."
 // This monsoon's first morning has a little of everything.
 const first_seed = 254
 
+// The same width is in style.css.
+const stacked_columns = "(max-width: 60rem)"
+
 pub data Saved { seed: Seed, moves: List<Move> = [] }
 Saved is Json
 
@@ -49,6 +52,13 @@ pub fn show(wanted: Screen) { @screen = wanted }
 pub fn select(village: Village) {
   @selected = village
   @screen = :desk
+
+  // Where the columns stack, the panel is taller than the screen, and the focus alone would show
+  // its middle. It may also be open already, and far from the control that asked for it.
+  if Window.matches_media(stacked_columns) {
+    Window.focus("village")
+    Window.scroll_to("village")
+  }
 }
 
 pub fn close_village() { @selected = none }
