@@ -1,7 +1,8 @@
 import json
-import test_tabs { css, open_tab, role }
+import test_tabs { BrowserTab, css, open_tab, role }
+import ../rules/district { Village }
 import ../world/season { Move }
-import ./helpers { ask_from_card, go_on_to_noon }
+import ./helpers { approve_days, ask_from_card, go_on_to_noon, send_worker, skip_weeks }
 
 with test_tabs
 
@@ -87,4 +88,54 @@ test "once the workers have called, it's too late in an open village and on the 
   expect tab.is_disabled(css("#village button", text: "Too late today"))
   tab.click(role(:tab, "Gauges"))
   expect tab.texts(css("tbody .buttons > :first-child")) == ["Too late today"; 25]
+}
+
+// She sends a worker and goes on to noon. The village is left open.
+fn hear_from(tab: BrowserTab, village: Village) -> Text {
+  send_worker(tab, village)
+  tab.click("Wait for noon")
+  if tab.is_visible("Go on") { tab.click("Go on") }
+  tab.press_in(css("#map-{village.name}"), "enter")
+  tab.texts(css("#workers p"))[0].strip_prefix("{village.label}: ") else panic("no report")
+}
+
+const sound = "The fields were measured, and the gauge was sound."
+
+const had_been_loose =
+  "The fields were measured. The gauge had been loose, and read too high, but is sound now."
+
+const had_been_clogged =
+  "The fields were measured. The gauge had been clogged, and read zero, but is sound now."
+
+// Ranjni's gauge was loose until 7 August.
+test "the first worker finds a gauge that has come right by itself, and its week is set aside" {
+  set_time_limit(120s)
+  tab = open_tab("/")
+  skip_weeks(tab, 5)
+  expect tab.is_visible("Monday 9 August") and hear_from(tab, :ranjni) == had_been_loose
+  expect tab.has_text(css("#rain"), "Visited on 9 Aug. {had_been_loose}")
+  expect tab.texts(css(".reported s")) == ["9", "0", "16", "76", "0", "21", "0"]
+  expect tab.texts(css(".used > *")) == ["≈0", "≈0", "≈0", "≈32", "≈0", "≈0", "≈12"]
+  tab.click("Close Ranjni")
+  approve_days(tab, 1)
+  expect tab.is_visible("Tuesday 10 August") and hear_from(tab, :ranjni) == sound
+  for step in ["Season", "Skip to the review…", "Skip"] { tab.click(step) }
+  expect tab.texts(css("#faults li", showing: "Ranjni"))[0]
+    .ends_with("From 8 Jul, for 31 days, and no worker mended it")
+}
+
+// Palsodi's battery was flat until 22 July.
+test "a worker finds a misreading for seven days after it ends, and never a battery that was flat" {
+  set_time_limit(120s)
+  (village, days, date, report, set_aside) = each(
+    (Village.ranjni, 40, "Saturday 14 August", had_been_loose, 7),
+    (Village.ranjni, 41, "Sunday 15 August", sound, 0),
+    (Village.mogri, 28, "Monday 2 August", had_been_clogged, 7),
+    (Village.palsodi, 21, "Monday 26 July", sound, 0),
+  )
+  tab = open_tab("/")
+  skip_weeks(tab, days / 7)
+  approve_days(tab, days % 7)
+  expect tab.is_visible(date) and hear_from(tab, village) == report
+  expect tab.count(css(".reported s")) == set_aside
 }
