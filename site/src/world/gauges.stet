@@ -42,6 +42,14 @@ pub fn Network.fault(self, gauge: Village, day: Int, visits: [Visit]) -> Fault? 
   if breakdown.from <= day < ends { breakdown.fault } else { none }
 }
 
+// It's misreading today, or was on one of the last seven days, and no worker has called since.
+pub spec fn Network.has_misread_unseen(self, gauge: Village, today: Int, visits: [Visit]) -> Bool {
+  any day in today - 7..=today {
+    @fault(gauge, day, visits) is some(:clogged | :jumpy)
+      and every visit in visits { visit.village != gauge or not (day < visit.day <= today) }
+  }
+}
+
 // Its reading for the day was lost on the way, or it had no battery to send one.
 pub spec fn Network.is_silent(self, gauge: Village, day: Int, visits: [Visit]) -> Bool {
   @dropped[day].has(gauge) or @fault(gauge, day, visits) == :flat_battery

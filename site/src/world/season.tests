@@ -35,6 +35,34 @@ test "a worker reports the true water at noon, and mends the gauge" {
   expect season.logbook.visits == [Visit { day: 14, village: broken, water, mended: :clogged }]
 }
 
+type DaysAfterFault = Int where -3 <= it <= 9
+
+// Workers call on each broken gauge around the day when it would come right by itself.
+test "once a worker has called, the desk trusts none of that gauge's false readings from the week" (
+  seed: u16,
+  first: DaysAfterFault,
+  others: List<DaysAfterFault>,
+) {
+  monsoon = Monsoon(seed)
+  var season = Season(monsoon)
+  for today in 14..84 {
+    for broken in monsoon.network.breakdowns {
+      is_due = today - broken.to == first or others.any(days => today - broken.to == days)
+      if is_due { season.play(monsoon, :send_worker(broken.gauge)) }
+    }
+
+    if season.logbook.awaits_noon() { season.play(monsoon, :move_on) }
+    for visit in season.logbook.visits_on(today) {
+      for day in today - 7..today {
+        said = season.logbook.trusted_readings(day).first_where(it => it.gauge == visit.village)
+        expect said is none or said?.mm == monsoon.weather.fell(visit.village, day)
+      }
+    }
+
+    season.play(monsoon, :move_on)
+  }
+}
+
 test "advice for hours without power is never sent" {
   advice = outbox.Advice.irrigate(Hours { from: 19, to: 22 })
   draft = Draft { field: 0, advice, reason: :running_dry, is_borrowed: false }
