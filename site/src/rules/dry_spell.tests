@@ -61,7 +61,9 @@ test "silencing a gauge, or finding it clogged, reworks its spell" {
   if each(false, true) {
     log.silence(:ambodi)
   } else {
-    log.hear_workers([Visit { day: 2, village: :ambodi, water: [9, 9, 9], mended: :clogged }])
+    log.hear_workers([
+      Visit { day: 2, village: :ambodi, water: [9, 9, 9], found: :mended(:clogged) },
+    ])
   }
 
   expect summary(log) == "0 since 40 mm on day 1, borrowed"

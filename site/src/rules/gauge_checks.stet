@@ -9,7 +9,7 @@ pub type Status = reporting | silent(days: Int) | reads_zero | reads_high | sile
 // A gauge's rain against its neighbours', over the recent days on which both reported.
 pub data Comparison { days: Int = 0, own_mm: Int = 0, neighbours_mm: Int = 0 }
 
-// A worker has vouched for the gauge, or mended it, up to the day of the last visit.
+// A worker has vouched for the gauge, or found what was wrong, up to the day of the last visit.
 fn first_recent_day(log: Logbook, gauge: Village) -> Int {
   visited = log.visits.last_where(visit => visit.village == gauge)?.day else 0
   max(visited, log.today() - logbook.doubted_days)

@@ -18,9 +18,16 @@ pub data Reply { key field: FieldId, report: Report }
 // A clogged gauge reports 0 mm whatever falls, and a jumpy one reports far too much.
 pub type Fault = flat_battery | clogged | jumpy
 
-// `water` has what was measured in each of the village's fields, and `mended` what was wrong with
-// its gauge.
-pub data Visit { day: Day, village: Village, water: List<Size>, mended: Fault? }
+// A fault that leaves false readings in the logbook.
+pub type Misreading = Fault where it != :flat_battery
+
+// What a worker makes of a gauge. One that came right by itself had misread in the last week.
+pub type Finding = sound | mended(Fault) | came_right(Misreading)
+
+pub fn Finding.is_misreading(self) -> Bool { self is :mended(:clogged | :jumpy) | :came_right(_) }
+
+// `water` has what was measured in each of the village's fields.
+pub data Visit { day: Day, village: Village, water: List<Size>, found: Finding }
 
 // The water that the last of these visits to its village found in a field.
 pub fn found_in(field: Field, visits: [Visit]) -> Size? {
@@ -142,13 +149,22 @@ pub fn Logbook.trust(edit self, gauge: Village) {
 }
 
 pub fn Logbook.is_set_aside(self, gauge: Village, day: Int) -> Bool {
+  // A gauge that a worker finds misreading loses the seven days before, even if it's sound by then.
+  claim every visit in @visits {
+    if visit.village == gauge
+        and visit.found is :mended(:clogged | :jumpy) | :came_right(_)
+        and 1 <= visit.day - day <= 7 {
+      result
+    }
+  }
+
   is_in_silence = @silences.any(
     silence => silence.gauge == gauge
       and silence.began - doubted_days <= day < (silence.ended else @today())
   )
   was_found_wrong = @visits.any(
     visit => visit.village == gauge
-      and visit.mended is some(:clogged | :jumpy)
+      and visit.found.is_misreading()
       and visit.day - doubted_days <= day < visit.day
   )
   is_in_silence or was_found_wrong

@@ -33,10 +33,13 @@ test "a gauge that's silenced by mistake, even twice, can be put right that day"
 test "a gauge that's found misreading loses its last week, but one with a flat battery doesn't" {
   var logbook = Logbook()
   logbook.pass_days(9)
-  logbook.hear_workers([Visit { day: 9, village: :ambodi, water: [], mended: :flat_battery }])
+  logbook.hear_workers([
+    Visit { day: 9, village: :ambodi, water: [], found: :mended(:flat_battery) },
+  ])
   expect logbook.days_set_aside().is_empty()
-  fault = each(Fault.clogged, Fault.jumpy)
-  logbook.hear_workers([Visit { day: 9, village: :ambodi, water: [], mended: fault }])
+  fault = Misreading(each(Fault.clogged, Fault.jumpy))
+  found = each(Finding.mended(fault), Finding.came_right(fault))
+  logbook.hear_workers([Visit { day: 9, village: :ambodi, water: [], found }])
   logbook.pass_days(1)
   expect logbook.days_set_aside() == [2, 3, 4, 5, 6, 7, 8]
 }

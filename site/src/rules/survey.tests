@@ -66,7 +66,7 @@ test "advice counts as followed, unless the farmer says otherwise" {
 test "a worker's measurement replaces the estimate, and later days build on it" {
   var logbook = first_day()
   logbook.close_day([], [])
-  logbook.hear_workers([Visit { day: 1, village: :ambodi, water: [10, 20, 30], mended: none }])
+  logbook.hear_workers([Visit { day: 1, village: :ambodi, water: [10, 20, 30], found: :sound }])
   expect best_guesses(logbook) == [10, 20, 30, 65]
   logbook.close_day([Reading { gauge: :ambodi, mm: 0 }], [])
   expect best_guesses(logbook) == [7, 16, 26, 62]  // Field 1 has begun to use 4 a day.
@@ -78,7 +78,7 @@ test "a watering that's guessed from borrowed rain brings the label back after a
   var logbook = Logbook()
   for _ in 0..6 { logbook.close_day([Reading { gauge: :ambodi, mm: 0 }], []) }
   logbook.close_day([Reading { gauge: :jambhli, mm: borrowed_mm }], [])
-  logbook.hear_workers([Visit { day: 7, village: :ambodi, water: [20, 20, 20], mended: none }])
+  logbook.hear_workers([Visit { day: 7, village: :ambodi, water: [20, 20, 20], found: :sound }])
   expect not Survey(logbook).estimate(0, 7).is_borrowed()
   logbook.close_day([Reading { gauge: :ambodi, mm: 0 }], [])
   survey = Survey(logbook)
@@ -115,7 +115,7 @@ test "a watering that's guessed from assumed rain doesn't bring that label back"
   var logbook = Logbook()
   for _ in 0..7 { logbook.close_day([], []) }
   expect Survey(logbook).estimate(0, 7).is_assumed()
-  logbook.hear_workers([Visit { day: 7, village: :ambodi, water: [20, 20, 20], mended: none }])
+  logbook.hear_workers([Visit { day: 7, village: :ambodi, water: [20, 20, 20], found: :sound }])
   logbook.close_day([Reading { gauge: :ambodi, mm: 0 }], [])
   estimate = Survey(logbook).estimate(0, 8)
   expect (estimate.best, estimate.high) == (17, 48) and not estimate.is_assumed()
@@ -145,7 +145,7 @@ test "a worker's measurement outranks the same day's answer, but not the next da
   var logbook = first_day()
   logbook.close_day([], [])
   logbook.ask(0)
-  logbook.hear_workers([Visit { day: 1, village: :ambodi, water: [30, 30, 30], mended: none }])
+  logbook.hear_workers([Visit { day: 1, village: :ambodi, water: [30, 30, 30], found: :sound }])
   logbook.hear_answers([some(:wet)])
   expect Survey(logbook).estimate(0, 1) == moisture.measured(30)
   logbook.close_day([Reading { gauge: :ambodi, mm: 0 }], [])
@@ -175,7 +175,9 @@ test "an earlier day's answer still counts once a silence or a mended gauge rewo
   if each(false, true) {
     logbook.silence(:ambodi)
   } else {
-    logbook.hear_workers([Visit { day: 2, village: :ambodi, water: [9, 9, 9], mended: :clogged }])
+    logbook.hear_workers([
+      Visit { day: 2, village: :ambodi, water: [9, 9, 9], found: :mended(:clogged) },
+    ])
   }
 
   expect Survey(logbook).estimate(0, 1).best == 36

@@ -124,11 +124,11 @@ test "the first worker finds a gauge that has come right by itself, and its week
     .ends_with("From 8 Jul, for 31 days, and no worker mended it")
 }
 
-// Palsodi's battery was flat until 22 July.
+// Palsodi's battery was flat until 22 July. Ranjni's reading for 11 August was lost on the way.
 test "a worker finds a misreading for seven days after it ends, and never a battery that was flat" {
   set_time_limit(120s)
   (village, days, date, report, set_aside) = each(
-    (Village.ranjni, 40, "Saturday 14 August", had_been_loose, 7),
+    (Village.ranjni, 40, "Saturday 14 August", had_been_loose, 6),
     (Village.ranjni, 41, "Sunday 15 August", sound, 0),
     (Village.mogri, 28, "Monday 2 August", had_been_clogged, 7),
     (Village.palsodi, 21, "Monday 26 July", sound, 0),

@@ -37,7 +37,7 @@ fn ending(breakdown: Breakdown) -> Text {
   if breakdown.mended_on(session.log.visits) is some(day) {
     "until your worker mended it on {calendar.short_date(day)}"
   } else {
-    "for {min(breakdown.to, calendar.review_day) - breakdown.from} days, and no worker went"
+    "for {min(breakdown.to, calendar.review_day) - breakdown.from} days, and no worker mended it"
   }
 }
 

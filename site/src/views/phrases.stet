@@ -2,7 +2,7 @@
 import ../rules/calendar
 import ../rules/district { Village }
 import ../rules/dry_spell { DrySpell }
-import ../rules/logbook { Fault, Report, Visit }
+import ../rules/logbook { Fault, Misreading, Report, Visit }
 import ../rules/moisture { Basis }
 import ../rules/rain { Rain, Reading }
 
@@ -107,10 +107,22 @@ pub table fault(found: Fault) -> Str {
   :jumpy        => "was loose, and read too high"
 }
 
+fn past_fault(found: Misreading) -> Str {
+  if found == :clogged {
+    "had been clogged, and read zero"
+  } else {
+    "had been loose, and read too high"
+  }
+}
+
 pub fn finding(visit: Visit) -> Text {
   if not visit.village.has_gauge { return "The fields were measured." }
-  mended = visit.mended else return "The fields were measured, and the gauge was sound."
-  "The fields were measured. The gauge {fault(mended)}. It's mended now."
+  match visit.found {
+    :sound => "The fields were measured, and the gauge was sound."
+    :mended(found) => "The fields were measured. The gauge {fault(found)}. It's mended now."
+    :came_right(found) =>
+      "The fields were measured. The gauge {past_fault(found)}, but is sound now."
+  }
 }
 
 expect basis(Basis { days: 9, borrowed_days: 2, assumed_days: 1, sure_water: 0 })

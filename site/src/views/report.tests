@@ -57,7 +57,7 @@ test "the last day leads to a review of what really happened" {
     == "{worst.label} {rain} {share(waterings, worst)} {share(wastes, worst)} {share(thirsts, worst)}"
   expect tab.texts(css("#faults small"))[..2] == [
     "From 25 Jun, until your worker mended it on 5 Jul",
-    "From 3 Jul, for 20 days, and no worker went",
+    "From 3 Jul, for 20 days, and no worker mended it",
   ]
 
   tab.click(css("#faults button", text: "Mogri"))

@@ -2,11 +2,11 @@
 import random { Rng }
 import ../rules/calendar
 import ../rules/district { Feeder, Village }
-import ../rules/logbook { Fault, Visit }
+import ../rules/logbook { Fault, Finding, Misreading, Visit }
 import ../rules/rain { Reading }
 
 // It lasts from day `from` up to day `to`, unless a worker comes sooner.
-pub data Breakdown { key gauge: Village, fault: Fault, from: Int, to: Int }
+pub data Breakdown { key gauge: Village, fault: Fault, from: Int, to: Int } where from < to
 
 // `dropped` has each day's readings that were lost on their way to the desk.
 pub data Network { breakdowns: List<Breakdown>, dropped: List<List<Village>> }
@@ -36,10 +36,34 @@ pub fn Breakdown.mended_on(self, visits: [Visit]) -> calendar.Day? {
   visits.first_where(visit => visit.village == @gauge and @from <= visit.day < @to)?.day
 }
 
+fn Network.breakdown_of(self, gauge: Village) -> read Breakdown? {
+  @breakdowns.first_where(breakdown => breakdown.gauge == gauge)
+}
+
 pub fn Network.fault(self, gauge: Village, day: Int, visits: [Visit]) -> Fault? {
-  breakdown = try @breakdowns.first_where(breakdown => breakdown.gauge == gauge)
+  breakdown = try @breakdown_of(gauge)
   ends: Int = breakdown.mended_on(visits) else breakdown.to
   if breakdown.from <= day < ends { breakdown.fault } else { none }
+}
+
+// What a worker finds today, after those who have called already.
+pub fn Network.inspect(self, gauge: Village, today: calendar.Day, visits: [Visit]) -> Finding {
+  // The report names the fault that the gauge has now, or else one that it had lately.
+  claim match result {
+    :sound => @fault(gauge, today, visits) is none
+    :mended(fault) => @fault(gauge, today, visits) == fault
+    :came_right(fault) => @fault(gauge, today, visits) is none
+      and any day in today - 7..today { @fault(gauge, day, visits) == fault }
+  }
+
+  if @fault(gauge, today, visits) is some(fault) { return :mended(fault) }
+  breakdown = @breakdown_of(gauge) else return :sound
+  misreading = Misreading.of(breakdown.fault) else return :sound
+  is_recent = today - logbook.doubted_days < breakdown.to <= today
+  was_seen = visits.any(visit => visit.village == gauge and breakdown.from <= visit.day <= today)
+  if not is_recent or was_seen { return :sound }
+  prove @fault(gauge, breakdown.to - 1, visits) == misreading
+  :came_right(misreading)
 }
 
 // It's misreading today, or was on one of the last seven days, and no worker has called since.

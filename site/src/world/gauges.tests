@@ -15,7 +15,7 @@ test "each fault shows in its own way, and a lost reading is no reading" {
 }
 
 test "a visit mends a fault, but doesn't prevent a later one" {
-  visit = Visit { day: 2, village: :ambodi, water: [], mended: none }
+  visit = Visit { day: 2, village: :ambodi, water: [], found: :sound }
   expect sent(:clogged, visits: [visit]) == [10, 0, 10, 10, none]
   expect sent(:clogged, visits: [Visit { ..visit, day: 0 }]) == [10, 0, 0, 10, none]
 }

@@ -78,12 +78,12 @@ fn Season.reach_noon(edit self, monsoon: Monsoon) {
 
 fn Season.inspect(self, monsoon: Monsoon, village: Village) -> Visit {
   // A worker never vouches for false readings that nobody has found, and never blames a good gauge.
-  claim (result.mended is some(:clogged | :jumpy))
+  claim result.found.is_misreading()
     == monsoon.network.has_misread_unseen(village, @logbook.today(), @logbook.visits)
 
   day = @logbook.today()
   water = village.fields().map(field => @farms[field.id].morning_water(day))
-  Visit { day, village, water, mended: monsoon.network.fault(village, day, @logbook.visits) }
+  Visit { day, village, water, found: monsoon.network.inspect(village, day, @logbook.visits) }
 }
 
 fn Season.end_day(edit self, monsoon: Monsoon) {

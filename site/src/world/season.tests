@@ -32,7 +32,8 @@ test "a worker reports the true water at noon, and mends the gauge" {
   season = Season(monsoon, moves: [:send_worker(broken), :move_on])
   water = broken.fields().map(field => season.farms[field.id].days[13].water)
   expect season.logbook.hour == 12
-  expect season.logbook.visits == [Visit { day: 14, village: broken, water, mended: :clogged }]
+  expect season.logbook.visits
+    == [Visit { day: 14, village: broken, water, found: :mended(:clogged) }]
 }
 
 type DaysAfterFault = Int where -3 <= it <= 9
