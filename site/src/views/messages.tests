@@ -4,6 +4,7 @@ import ../rules/district { Field, Village }
 import ../rules/outbox { Draft }
 import ../rules/power
 import ../world/season { Monsoon, Move, Season }
+import ./helpers { go_on_to_noon, send_worker, skip_weeks }
 
 with test_tabs
 
@@ -112,4 +113,45 @@ test "each choice that she's offered is sent, and she can then change her mind a
       }
     }
   }
+}
+
+const may_have_pumped = "May have pumped from habit at 07:00, so a message may be too late."
+
+// Sunita Pawar has field 0 in Ambodi, and Ganesh Kamble has field 7 in Chinchur.
+test "at noon, a farmer whose usual watering has passed has a note, even once a message is sent" {
+  tab = open_tab("/")
+  skip_weeks(tab, 1)
+  send_worker(tab, :palsodi)
+  expect tab.is_visible("Monday 12 July") and not tab.has_text(css("#queue"), may_have_pumped)
+  go_on_to_noon(tab)
+  expect tab.has_text(css("#queued-0"), may_have_pumped)
+  expect tab.has_text(css("#queued-0 .sms"), "irrigate today, 12:00–13:00")
+  salma = tab.texts(css("#queue article", showing: "Salma Shinde"))[0]
+  expect salma.contains("usually waters today") and not salma.contains(may_have_pumped)
+
+  tab.click("Approve for Sunita Pawar")
+  expect tab.has_text(css("#queued-0"), may_have_pumped)
+  tab.press_in(css("#map-ambodi"), "enter")
+  expect tab.has_text(css("#field-0"), may_have_pumped)
+  tab.press_in(css("#map-chinchur"), "enter")
+  for step in ["Say wait: Ganesh Kamble", "Correct to irrigate: Ganesh Kamble"] {
+    expect tab.has_text(css("#field-7"), may_have_pumped)
+    tab.click(step)
+  }
+
+  tab.click("Send it")
+  expect tab.has_text(css("#field-7"), may_have_pumped)
+}
+
+test "a farmer who had a message at 06:00 has no note at noon, even once it's corrected" {
+  tab = open_tab("/")
+  skip_weeks(tab, 1)
+  send_worker(tab, :palsodi)
+  tab.click("Approve for Ganesh Kamble")
+  go_on_to_noon(tab)
+  expect not tab.has_text(css("#queued-7"), may_have_pumped)
+  tab.press_in(css("#map-chinchur"), "enter")
+  expect not tab.has_text(css("#field-7"), may_have_pumped)
+  for step in ["Correct to irrigate: Ganesh Kamble", "Send it"] { tab.click(step) }
+  expect not tab.has_text(css("#field-7"), may_have_pumped)
 }
