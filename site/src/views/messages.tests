@@ -1,8 +1,10 @@
 import json
 import test_tabs { BrowserTab, css, open_tab }
 import ../rules/district { Field, Village }
+import ../rules/habits
 import ../rules/outbox { Draft }
 import ../rules/power
+import ../rules/survey { Survey }
 import ../world/season { Monsoon, Move, Season }
 import ./helpers { go_on_to_noon, send_worker, skip_weeks }
 
@@ -154,4 +156,46 @@ test "a farmer who had a message at 06:00 has no note at noon, even once it's co
   expect not tab.has_text(css("#field-7"), may_have_pumped)
   for step in ["Correct to irrigate: Ganesh Kamble", "Send it"] { tab.click(step) }
   expect not tab.has_text(css("#field-7"), may_have_pumped)
+}
+
+// On these days some farmers have had rain, and some gauges are wrong. She tells every fifth farmer
+// to wait at dawn, and every third at noon, and asks a question so that the day stops there.
+test "the note is on just the cards and rows of unadvised farmers expected to pump that morning" {
+  set_time_limit(120s)
+  (day, is_noon) = each((Size(21), false), (Size(21), true), (Size(37), true), (Size(58), true))
+  waits = district.all_fields.map(field => Move.send(Draft {
+    field: field.id,
+    advice: :wait,
+    reason: :advisers_call,
+    is_borrowed: false,
+  }))
+
+  var moves = List.filled(day - 14, Move.move_on) + List.filled_by(24, i => waits[i * 5])
+  if is_noon {
+    moves += [Move.ask(7), :move_on] + List.filled_by(40, i => waits[i * 3])
+  }
+
+  survey = Survey(Season(Monsoon(254), moves: moves).logbook)
+  due = district.all_fields.map(
+    field => is_noon
+      and field.id % 5 != 0
+      and habits.usual_weekday(field) == day % 7
+      and power.is_on(field.village(), day, 7)
+      and survey.recent_mm(field, day).0 < 15
+  )
+  expect due.has(true) == is_noon
+
+  tab = open_tab("/")
+  tab.store(:local, "season", "\{\"seed\": 254, \"moves\": {json.encode(moves)}}")
+  for field in district.all_fields {
+    rows = tab.texts(css("#queued-{field.id}"))
+    expect rows.all(row => row.contains(may_have_pumped) == due[field.id])
+  }
+
+  for village in Village.all {
+    tab.press_in(css("#map-{village.name}"), "enter")
+    for field in village.fields() {
+      expect tab.has_text(css("#field-{field.id}"), may_have_pumped) == due[field.id]
+    }
+  }
 }
