@@ -30,6 +30,7 @@ pub data Situation {
   outlook: Outlook,
   by_habit: Hours? = none,
   standing: Message? = none,
+  was_told_at_dawn: Bool = false,
   is_measured: Bool = false,
 }
 
@@ -60,6 +61,16 @@ pub fn situations(logbook: Logbook, survey: Survey, forecast: [Outlook]) -> List
     }
   }
 
+  // Only from noon, and whatever she sends then, she's told of a usual watering that has passed.
+  claim every situation in result {
+    (situation.may_have_pumped() is not none)
+      == (logbook.hour == 12
+        and (situation.by_habit is some(hours) and hours.from < 12)
+        and every message in logbook.outbox.messages {
+          message.draft.field != situation.field.id or message.sent_at != 6
+        })
+  }
+
   day = logbook.today()
   visits = logbook.visits_on(day)
 
@@ -86,6 +97,9 @@ pub fn situations(logbook: Logbook, survey: Survey, forecast: [Outlook]) -> List
     // This goes by the least recent water, since a needless message costs less than a watering.
     by_habit: habits.watering(field, day, survey.recent_mm(field, day).0),
     standing: logbook.outbox.standing(field.id),
+    was_told_at_dawn: logbook.outbox.messages.any(
+      message => message.draft.field == field.id and message.sent_at == calendar.dawn
+    ),
     is_measured: found_in(field, visits) is not none,
   })
 }
@@ -94,6 +108,11 @@ pub fn Situation.days_left(self) -> Size { @field.planting.days_left(@estimate.b
 
 pub fn Situation.would_water_anyway(self) -> Bool {
   @by_habit is some(hours) and hours.from >= @hour
+}
+
+// The farmer's usual hours, if they began before any message could change them.
+pub fn Situation.may_have_pumped(self) -> Hours? {
+  if @was_told_at_dawn or @would_water_anyway() { none } else { @by_habit }
 }
 
 // The message that's waiting for the adviser's approval, if any.

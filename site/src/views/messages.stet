@@ -17,6 +17,11 @@ pub view Conversation(situation: Situation) {
     if situation.draft() is some(draft) {
       <Bubble message={situation.preview(draft)} is_sent={false}/>
     }
+    if situation.may_have_pumped() is some(hours) {
+      <small class="muted">
+        "May have pumped from habit at {calendar.clock(hours.from)}, so a message may be too late."
+      </small>
+    }
     <div class="row choices">
       if situation.draft() is some(draft) {
         <button
