@@ -1,4 +1,5 @@
 import test_tabs { BrowserTab, css, open_blank_tab, open_tab, role }
+import ./helpers { send_worker, skip_weeks }
 
 with test_tabs
 
@@ -122,6 +123,36 @@ test "a chart's borrowed estimates are still labelled once today's has been meas
   for step in ["Send worker: Belkhed", "Wait for noon"] { tab.click(step) }
   expect tab.texts(css("#field-3 .estimate")) == ["90 of 90 mm. Measured this morning."]
   expect tab.has_text(css("#field-3"), "borrowed")
+}
+
+test "a day's rain that's borrowed from one gauge leaves doubt in a field that was just measured" {
+  tab = open_tab("/")
+  tab.click(role(:tab, "Gauges"))
+  for step in ["Silence gauge: Gulvadi", "Silence gauge: Mohtek"] { tab.click(step) }
+  tab.click(role(:tab, "Desk"))
+  send_worker(tab, :erandvi)
+  for step in ["Wait for noon", "End the day"] {
+    tab.click(step)
+    if tab.is_visible("Go on") { tab.click("Go on") }
+  }
+
+  tab.press_in(css("#map-erandvi"), "enter")
+  expect tab.texts(css(".source")) == ["Yesterday's 15 mm is borrowed from Devtala (15)."]
+  expect tab.texts(css("#village article", showing: "Shobha Jadhav"))[0]
+    .contains("51 of 60 mm, but could be 43 to 60.")
+}
+
+// Tukaram Gaikwad really has 45 mm.
+test "after days of borrowing from one gauge, a field's range reaches its real water" {
+  set_time_limit(120s)
+  tab = open_tab("/")
+  skip_weeks(tab, 7)
+  tab.press_in(css("#map-gulvadi"), "enter")
+  expect tab.is_visible("Monday 23 August")
+  expect tab.texts(css("#village article", showing: "Tukaram Gaikwad"))[0]
+    .contains("54 of 60 mm, but could be 40 to 55.")
+  for step in ["Season", "Skip to the review…", "Skip"] { tab.click(step) }
+  expect tab.texts(css(".measure strong")) == ["152", "230"]
 }
 
 // Its name and power hours are on the screen and below the masthead, and its gauge's card is next.
