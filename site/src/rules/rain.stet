@@ -62,12 +62,32 @@ pub fn borrow(village: Village, readings: [Reading]) -> Rain? {
       and (any lender in lenders { lender.mm >= rain.mm })
   }
 
+  // Up to three gauges lend. The range spans their readings, or is half to twice a lone one.
+  claim if result is some(rain) and rain.source is :borrowed(lenders) {
+    lenders.size == min(3, readings.count(reading => is_neighbour(village, reading.gauge)))
+      and match lenders {
+        [only] => (rain.low, rain.mm, rain.high) == (only.mm / 2, only.mm, only.mm * 2)
+        else => (every lender in lenders { rain.low <= lender.mm <= rain.high })
+          and (any lender in lenders { lender.mm == rain.low })
+          and (any lender in lenders { lender.mm == rain.high })
+      }
+  }
+
   var lenders = readings.filter(reading => is_neighbour(village, reading.gauge))
   lenders.sort_by(lender => village.squared_distance(lender.gauge))
   lenders.truncate(most_lenders)
   low = (try lenders.min_by(lender => lender.mm)).mm
   high = (try lenders.max_by(lender => lender.mm)).mm
   Rain { mm: weighted_mean(village, lenders, low, high), low, high, source: :borrowed(lenders) }
+}
+
+// A lone reading is never surer of a neighbour's rain than of its own village's, and if it's of
+// any rain at all, it's never taken as exact.
+pub proof fn a_lone_reading_is_less_sure_elsewhere(village: Village, said: Reading) {
+  require is_neighbour(village, said.gauge)
+  claim if estimate(village, [said]) returns away and estimate(said.gauge, [said]) returns home {
+    away.low <= home.low and away.high >= home.high and (said.mm == 0 or away.low < away.high)
+  }
 }
 
 // A gauge at half the distance counts four times as much.
