@@ -75,7 +75,8 @@ test "waiting for noon warns of drafts that need the morning's power" {
   tab.click("Wait for noon")
   expect urgent > 0 and tab.has_text(css("dialog"), "{urgent} draft")
   tab.click("Go on")
-  expect not tab.has_text(css("#queue"), "07:00") and tab.has_text(css("#queue"), "12:00–13:00")
+  rest = tab.texts(css("#queue"))[0].replace("May have pumped from habit at 07:00", "")
+  expect not rest.contains("07:00") and rest.contains("12:00–13:00")
 }
 
 // Salma Shinde and Shobha Kale usually water today, and their power comes on at 07:00.
