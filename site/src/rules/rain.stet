@@ -78,7 +78,14 @@ pub fn borrow(village: Village, readings: [Reading]) -> Rain? {
   lenders.truncate(most_lenders)
   low = (try lenders.min_by(lender => lender.mm)).mm
   high = (try lenders.max_by(lender => lender.mm)).mm
-  Rain { mm: weighted_mean(village, lenders, low, high), low, high, source: :borrowed(lenders) }
+  mm = weighted_mean(village, lenders, low, high)
+
+  // One gauge has no other to disagree with, which doesn't make it right.
+  if lenders.size == 1 {
+    return Rain { mm, low: mm / 2, high: mm * 2, source: :borrowed(lenders) }
+  }
+
+  Rain { mm, low, high, source: :borrowed(lenders) }
 }
 
 // A lone reading is never surer of a neighbour's rain than of its own village's, and if it's of

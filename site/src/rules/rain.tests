@@ -9,7 +9,19 @@ test "a village's own gauge is believed, even when it says that no rain fell" {
 
 test "a silent gauge borrows, and its silent neighbours don't water the figure down" {
   expect estimate(:kavthal, [said(:umbrol, 30)])
-    == Rain { mm: 30, low: 30, high: 30, source: :borrowed([said(:umbrol, 30)]) }
+    == Rain { mm: 30, low: 15, high: 60, source: :borrowed([said(:umbrol, 30)]) }
+}
+
+fn kavthals_range(readings: [Reading]) -> (Int, Int) {
+  fell = estimate(:kavthal, readings)
+  (fell.low, fell.high)
+}
+
+test "one lender's range is from half its reading, rounded down, to twice, but two can agree" {
+  expect kavthals_range([said(:umbrol, 15)]) == (7, 30)
+  expect kavthals_range([said(:umbrol, 0)]) == (0, 0)
+  expect kavthals_range([said(:umbrol, 15), said(:kusmur, 40)]) == (7, 30)  // That's out of reach.
+  expect kavthals_range([said(:umbrol, 15), said(:jambhli, 15)]) == (15, 15)
 }
 
 // From Belkhed, the squared distances are 2917, 3298, 4325 and 4490. The first three give weights

@@ -96,7 +96,10 @@ test "a message settles the guess at a habit, and drops its label, only if it ca
   logbook.send(Draft { field: 0, advice: :wait, reason: :enough_water, is_borrowed: true })
   logbook.close_day([], [])
   mm = Size(if is_late and borrowed_mm == 14 { 30 } else { 0 })
-  expect Survey(logbook).pumped(0, 21) == Pumped { mm, most: mm, is_borrowed: is_late }
+
+  // One gauge's 15 mm could have been 7, which is too little to skip a watering for.
+  most = Size(if is_late { 30 } else { 0 })
+  expect Survey(logbook).pumped(0, 21) == Pumped { mm, most, is_borrowed: is_late }
 }
 
 test "no reply clears the label, short of a watering that fills the field" (report: Report) {
