@@ -1,4 +1,5 @@
 import test_tabs { css, open_tab, role }
+import ./views/helpers { skip_to_review }
 
 with test_tabs
 
@@ -21,7 +22,7 @@ test "keys don't approve drafts that are out of sight, or act while searching" {
 
 test "no key, on any screen, changes what's saved once the season is over" {
   tab = open_tab("/")
-  for step in ["Season", "Skip to the review…", "Skip"] { tab.click(step) }
+  skip_to_review(tab)
   finished = tab.stored(:local, "season")
   for screen in Screen.all {
     tab.click(role(:tab, screen.label))
@@ -46,10 +47,7 @@ test "every screen fits a phone, at the season's start and at its end" {
   tab = open_tab("/")
   tab.resize(375, 740)
   for is_over in [false, true] {
-    if is_over {
-      for step in ["Season", "Skip to the review…", "Skip"] { tab.click(step) }
-    }
-
+    if is_over { skip_to_review(tab) }
     for screen in Screen.all {
       tab.click(role(:tab, screen.label))
       expect not tab.overflows_horizontally(css("html"))

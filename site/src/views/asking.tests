@@ -1,5 +1,5 @@
 import test_tabs { css, open_tab }
-import ./helpers { ask_from_card, figures, go_on_to_noon }
+import ./helpers { ask_from_card, figures, go_on_to_noon, skip_weeks }
 
 with test_tabs
 
@@ -93,7 +93,7 @@ test "a card keeps its latest question, with the date, until the farmer is asked
   expect tab.texts(css("#field-59 .answer")) == ["Asked on 5 Jul · No answer"]
   tab.click("Ask about the soil: Anil Gaikwad")
   expect tab.texts(css("#field-59 .answer")) == ["Asked on 6 Jul · Answer due at noon"]
-  for step in ["Season", "Skip a week…", "Skip"] { tab.click(step) }
+  skip_weeks(tab, 1)
   tab.press_in(css("#map-borvel"), "enter")
   expect tab.texts(css("#field-59 .answer"))[0].starts_with("Asked on 6 Jul")
 }

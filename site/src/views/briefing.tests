@@ -2,7 +2,9 @@ import json
 import test_tabs { BrowserTab, css, open_tab, role }
 import ../rules/district { Village }
 import ../world/season { Move }
-import ./helpers { approve_days, ask_from_card, go_on_to_noon, send_worker, skip_weeks }
+import ./helpers {
+  approve_days, ask_from_card, go_on_to_noon, send_worker, skip_to_review, skip_weeks,
+}
 
 with test_tabs
 
@@ -41,7 +43,8 @@ test "last night's replies are shown with their senders" {
 
 test "a silenced gauge that has sent nothing isn't said to have read 0 mm" {
   tab = open_tab("/")
-  for step in ["Silence gauge: Palsodi", "Season", "Skip a week…", "Skip"] { tab.click(step) }
+  tab.click("Silence gauge: Palsodi")
+  skip_weeks(tab, 1)
   expect tab.texts(css("#doubts p")).has("Palsodi is silenced.")
 }
 
@@ -119,7 +122,7 @@ test "the first worker finds a gauge that has come right by itself, and its week
   tab.click("Close Ranjni")
   approve_days(tab, 1)
   expect tab.is_visible("Tuesday 10 August") and hear_from(tab, :ranjni) == sound
-  for step in ["Season", "Skip to the review…", "Skip"] { tab.click(step) }
+  skip_to_review(tab)
   expect tab.texts(css("#faults li", showing: "Ranjni"))[0]
     .ends_with("From 8 Jul, for 31 days, and no worker mended it")
 }

@@ -1,4 +1,5 @@
 import test_tabs { css, open_tab }
+import ./helpers { skip_weeks }
 
 with test_tabs
 
@@ -28,7 +29,7 @@ test "on a phone, a row of the fields in doubt has its button on the screen" {
   set_time_limit(120s)
   tab = open_tab("/")
   tab.resize(360, 740)
-  for step in ["Season", "Skip a week…", "Skip"] { tab.click(step) }
+  skip_weeks(tab, 1)
   buttons = tab.bounding_boxes(css("#shortlist td:last-child button"))
   expect buttons.size == 6 and buttons.all(box => box.x + box.width <= 348.0)
 }

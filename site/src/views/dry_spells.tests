@@ -6,7 +6,7 @@ import ../rules/district { Village }
 import ../rules/logbook { Logbook }
 import ../rules/rain
 import ../world/season { Monsoon, Move, Season }
-import ./helpers { ask_from_card, go_on_to_noon }
+import ./helpers { ask_from_card, go_on_to_noon, send_worker, skip_to_review, skip_weeks }
 
 with test_tabs
 
@@ -29,10 +29,6 @@ fn shade(tab: BrowserTab, village: Str) -> Text {
 fn line(tab: BrowserTab, village: Str) -> Text {
   tab.press_in(css("#map-{village}"), "enter")
   tab.texts(css("#village .rain-week + .spell"))[0]
-}
-
-fn skip(tab: BrowserTab, how_far: Str) {
-  for step in ["Season", "Skip {how_far}…", "Skip"] { tab.click(step) }
 }
 
 test "the layer comes after the rain, with its caption and its key" {
@@ -88,7 +84,7 @@ test "at noon, a spell still ends with yesterday" {
 
 test "spells follow a skip, and are the same after a reload" {
   tab = open_layer()
-  for _ in 0..2 { skip(tab, "a week") }
+  skip_weeks(tab, 2)
   expect figure(tab, "mogri") == "27 days"
   expect figure(tab, "yelvan") == "2 days" and shade(tab, "yelvan") == "0–2"
   expect figure(tab, "takvel") == "3 days" and shade(tab, "takvel") == "3–6"
@@ -101,7 +97,7 @@ test "spells follow a skip, and are the same after a reload" {
 // Nandvel's gauge has been clogged for weeks, which the review gives away and the map doesn't.
 test "the review's counts are as they were, and the spells outlast the season" {
   tab = open_layer()
-  skip(tab, "to the review")
+  skip_to_review(tab)
   expect tab.texts(css(".measure strong")) == ["152", "230"]
   tab.click(role(:tab, "Desk"))
   expect figure(tab, "bhendol") == "24 days" and figure(tab, "nandvel") == "23 days"

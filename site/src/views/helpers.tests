@@ -23,6 +23,10 @@ pub fn skip_weeks(tab: BrowserTab, count: Int) {
   }
 }
 
+pub fn skip_to_review(tab: BrowserTab) {
+  for step in ["Season", "Skip to the review…", "Skip"] { tab.click(step) }
+}
+
 pub fn approve_days(tab: BrowserTab, count: Int) {
   for _ in 0..count {
     for key in ["shift+a", "shift+n"] { tab.press(key) }

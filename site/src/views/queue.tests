@@ -65,7 +65,8 @@ test "ending the day asks first if drafts would be dropped" {
 
 test "waiting for noon warns of drafts that need the morning's power" {
   tab = open_tab("/")
-  for step in ["Season", "Skip a week…", "Skip", "Send worker: Palsodi"] { tab.click(step) }
+  skip_weeks(tab, 1)
+  tab.click("Send worker: Palsodi")
 
   // Hill and River have this week's mornings.
   urgent = district.all_fields
@@ -245,7 +246,7 @@ test "the day doesn't end without a warning that a correction to her wait will b
 
 test "skipping ahead sends a correction to her wait" {
   tab = overrule_baban(:anjvel)
-  for step in ["Season", "Skip a week…", "Skip"] { tab.click(step) }
+  skip_weeks(tab, 1)
   tab.click(role(:tab, "Sent"))
   tab.type(css("input[type=search]"), "Baban Gaikwad")
   expect tab.texts(css("tbody tr > *"))

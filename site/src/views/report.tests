@@ -2,7 +2,7 @@ import json
 import test_tabs { BrowserTab, css, open_tab, role }
 import ../rules/district { Village }
 import ../world/season { Monsoon, Move, Season }
-import ./helpers { go_on_to_noon }
+import ./helpers { go_on_to_noon, skip_to_review }
 
 with test_tabs
 
@@ -70,7 +70,7 @@ test "skipping to the review hears the answer that's due, and asks nothing more"
   (field, answered, wasted) =
     each((district.FieldId(59), 0, "152"), (district.FieldId(75), 1, "149"))
   tab = open_after([:ask(field)])
-  for step in ["Season", "Skip to the review…", "Skip"] { tab.click(step) }
+  skip_to_review(tab)
   expect tab.texts(css(".questions"))
     == ["1 question asked and {answered} answered. The two yardsticks ask none."]
   expect tab.texts(css("#waste dd")) == [wasted, "152", "552"]

@@ -1,20 +1,14 @@
-import test_tabs { BrowserTab, css, open_tab }
+import test_tabs { css, open_tab }
+import ./helpers { skip_to_review, skip_weeks }
 
 with test_tabs
-
-fn choose(tab: BrowserTab, item: Str) {
-  tab.click("Season")
-  tab.click(item)
-}
 
 test "skipping a week asks first, and hears the workers who are out" {
   tab = open_tab("/")
   tab.click("Send worker: Mogri")
-  choose(tab, "Skip a week…")
-  tab.click("Cancel")
+  for step in ["Season", "Skip a week…", "Cancel"] { tab.click(step) }
   expect tab.is_visible("Monday 5 July")
-  choose(tab, "Skip a week…")
-  tab.click("Skip")
+  skip_weeks(tab, 1)
   expect tab.is_visible("Monday 12 July")
   tab.click(css("#map-mogri"))
   expect tab.has_text(css("#rain"), "Visited on 5 Jul.")
@@ -22,8 +16,7 @@ test "skipping a week asks first, and hears the workers who are out" {
 
 test "skipping the whole season is the same as approving every draft unchecked" {
   tab = open_tab("/")
-  choose(tab, "Skip to the review…")
-  tab.click("Skip")
+  skip_to_review(tab)
   expect tab.texts(css(".verdict")) == [
     "You did better than giving no advice, and did just the same as approving every draft unchecked.",
   ]
@@ -36,7 +29,7 @@ test "skipping the whole season is the same as approving every draft unchecked" 
 test "a new season needs a real monsoon, and replaces the old one only when it's started" {
   tab = open_tab("/")
   tab.click("Approve all")
-  choose(tab, "New season…")
+  for step in ["Season", "New season…"] { tab.click(step) }
   for mistake in ["", "0", "wet"] {
     tab.type(css("#seed"), mistake)
     expect tab.is_disabled("Start")
@@ -44,7 +37,7 @@ test "a new season needs a real monsoon, and replaces the old one only when it's
 
   tab.click("Cancel")
   expect tab.count(css(".sms.sent")) == 23
-  choose(tab, "New season…")
+  for step in ["Season", "New season…"] { tab.click(step) }
   tab.type(css("#seed"), "10")
   tab.click("Start")
   expect tab.count(css(".sms.sent")) == 0

@@ -3,7 +3,7 @@ import test_tabs { css, open_tab, role }
 import ../rules/outbox { Draft }
 import ../rules/wording
 import ../world/season { Monsoon, Move, Season }
-import ./helpers { ask_from_card, go_on_to_noon }
+import ./helpers { ask_from_card, go_on_to_noon, skip_weeks }
 
 with test_tabs
 
@@ -127,7 +127,7 @@ test "the dates of a gauge's readings can be read without a mouse" {
 
 test "every tooltip is on a button, or on a reading that has its date in the heading above" {
   tab = open_tab("/")
-  for step in ["Season", "Skip a week…", "Skip"] { tab.click(step) }
+  skip_weeks(tab, 1)
   tab.press_in(css("#map-mogri"), "enter")
   for screen in ["Desk", "Fields", "Sent", "Review", "Gauges"] {
     tab.click(role(:tab, screen))

@@ -1,5 +1,5 @@
 import test_tabs { BrowserTab, css, open_blank_tab, open_tab, role }
-import ./helpers { send_worker, skip_weeks }
+import ./helpers { send_worker, skip_to_review, skip_weeks }
 
 with test_tabs
 
@@ -151,7 +151,7 @@ test "after days of borrowing from one gauge, a field's range reaches its real w
   expect tab.is_visible("Monday 23 August")
   expect tab.texts(css("#village article", showing: "Tukaram Gaikwad"))[0]
     .contains("54 of 60 mm, but could be 40 to 55.")
-  for step in ["Season", "Skip to the review…", "Skip"] { tab.click(step) }
+  skip_to_review(tab)
   expect tab.texts(css(".measure strong")) == ["152", "230"]
 }
 
