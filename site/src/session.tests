@@ -1,6 +1,7 @@
 import test_tabs { css, open_tab }
 import ./rules/outbox { Draft }
 import ./rules/power { Hours }
+import ./views/helpers { open_after, open_saved }
 
 with test_tabs
 
@@ -37,8 +38,7 @@ test "yesterday's draft isn't sent from a tab that has fallen behind" {
 }
 
 test "a save that can't be read gives a new season, and says so" {
-  tab = open_tab("/")
-  tab.store(:local, "season", `{"seed": -3}`)
+  tab = open_saved(`{"seed": -3}`)
   tab.reload()
   expect tab.is_visible("Monday 5 July") and tab.has_text(css(".alert"), "couldn't be read")
 }
@@ -52,8 +52,7 @@ test "a save that was edited by hand can't send hours without power, or an unmar
     is_borrowed: false,
   }))
 
-  tab = open_tab("/")
-  tab.store(:local, "season", json.encode(Saved { seed: 254, moves }))
+  tab = open_after(moves)
   expect tab.texts(css(".sms.sent")) == [
     "Baban Gaikwad: irrigate today, 13:00–17:00, while the power is on. Your field is running dry.",
     "CORRECTION to today's last message. Baban Gaikwad: irrigate today, 14:00–17:00, while the power is on. Your field is running dry.",
@@ -84,8 +83,7 @@ test "a click or a yes changes the saved season just when it's the one that it w
   set_time_limit(120s)
   (shown, latest) = (histories[each(0, 2)], histories[each(0..histories.size)])
   is_asked = each(false, true)
-  tab = open_tab("/")
-  tab.store(:local, "season", json.encode(shown))
+  tab = open_saved(json.encode(shown))
   if is_asked { tab.click("End the day") }
 
   // An open question hides a change even from a tab that has heard of it.

@@ -1,9 +1,8 @@
-import json
 import test_tabs { BrowserTab, css, open_tab, role }
 import ../rules/district { Village }
 import ../world/season { Move }
 import ./helpers {
-  approve_days, ask_from_card, go_on_to_noon, send_worker, skip_to_review, skip_weeks,
+  approve_days, ask_from_card, go_on_to_noon, open_after, send_worker, skip_to_review, skip_weeks,
 }
 
 with test_tabs
@@ -60,8 +59,7 @@ test "a double click stops at noon, when a gauge with a new battery leaves the l
 // In monsoon 2, Vakodi read 25 mm on day 44, when its neighbours were all silent.
 test "a gauge's total says so when it leaves out days that can't be compared" {
   moves = List.filled(37, Move.move_on) + [Move.silence(:vakodi)]
-  tab = open_tab("/")
-  tab.store(:local, "season", "\{\"seed\": 2, \"moves\": {json.encode(moves)}}")
+  tab = open_after(moves, seed: 2)
   expect tab.texts(css("#doubts p", showing: "Vakodi")) == [
     "Vakodi is silenced. It has lately read 0 mm, against 50 nearby, on the 6 days that can be compared.",
   ]

@@ -1,8 +1,7 @@
-import json
 import test_tabs { BrowserTab, css, open_tab }
 import ../rules/survey { Survey }
 import ../world/season { Monsoon, Move, Season }
-import ./helpers { ask_from_card, figures, go_on_to_noon }
+import ./helpers { ask_from_card, figures, go_on_to_noon, open_after }
 
 with test_tabs
 
@@ -91,12 +90,6 @@ test "a field joins the list when she says to wait in place of irrigating" {
   tab = open_tab("/")
   tab.click("Say wait instead: Baban Gaikwad")
   expect farmers(tab) == first_morning[..6] + [Text("Baban Gaikwad")] + first_morning[6..]
-}
-
-fn open_after(moves: [Move]) -> BrowserTab {
-  tab = open_tab("/")
-  tab.store(:local, "season", "\{\"seed\": 254, \"moves\": {json.encode(moves)}}")
-  tab
 }
 
 fn open_on(day: Int) -> BrowserTab {

@@ -1,12 +1,13 @@
 // Dry spells as the page shows them, in monsoon 254.
-import json
 import test_tabs { BrowserTab, css, open_tab, role }
 import ../rules/calendar
 import ../rules/district { Village }
 import ../rules/logbook { Logbook }
 import ../rules/rain
 import ../world/season { Monsoon, Move, Season }
-import ./helpers { ask_from_card, go_on_to_noon, send_worker, skip_to_review, skip_weeks }
+import ./helpers {
+  ask_from_card, go_on_to_noon, open_after, send_worker, skip_to_review, skip_weeks,
+}
 
 with test_tabs
 
@@ -176,8 +177,8 @@ test "every village's spell is the same on the map, in its panel and counted fro
     + gauges.map(gauge => Move.trust(gauge))
     + [Move.move_on, :move_on, :send_worker(:mogri), :move_on]
   log = Season(Monsoon(254), moves: moves).logbook
-  tab = open_layer()
-  tab.store(:local, "season", "\{\"seed\": 254, \"moves\": {json.encode(moves)}}")
+  tab = open_after(moves)
+  tab.click("Dry spell")
   var marks = Set<(Bool, Bool)>()
   for village in Village.all {
     (days, length, last) = counted(log, village)

@@ -1,6 +1,29 @@
-// Steps that the tests of several screens take.
-import test_tabs { BrowserTab, css }
+// The steps that page tests share.
+//
+// Unless it says otherwise, a page test plays monsoon 254, which the page opens with. On its first
+// morning, Monday 5 July, which is day 14:
+// - Mogri's gauge is clogged, which makes Vakodi's look too high, and Palsodi's has been silent for
+//   two days. Belkhed has no gauge.
+// - There are 23 drafts, 5 to irrigate and 18 to wait, and 2 of them can't wait for noon.
+// - Baban Gaikwad of Anjvel has the driest field, which is number 103.
+// - Lata Rathod of Mogri has field 75. Her draft is to irrigate, but her soil is really wet.
+// - Sunita Pawar of Ambodi has field 0, and waters on Mondays.
+// - Temple feeder has the morning's power, Market the afternoon's, and Hill and River the night's.
+import json
+import test_tabs { BrowserTab, css, open_tab }
 import ../rules/district { Village }
+import ../world/season { Move }
+
+pub fn open_saved(saved: Str) -> BrowserTab {
+  tab = open_tab("/")
+  tab.store(:local, "season", saved)
+  tab
+}
+
+// The save is written out here, and not by the page's own type, so that a change to its form shows.
+pub fn open_after(moves: [Move], seed: Int = 254) -> BrowserTab {
+  open_saved("\{\"seed\": {seed}, \"moves\": {json.encode(moves)}}")
+}
 
 pub fn ask_from_card(tab: BrowserTab, village: Str, farmer: Str) {
   tab.press_in(css("#map-{village}"), "enter")

@@ -1,11 +1,11 @@
 // Reads every field's and village's labels off each screen, on a day when some estimates are the
 // village's own, some borrowed, some assumed and some both.
-import json
 import test_tabs { BrowserTab, css, open_tab, role }
 import ../rules/logbook { Logbook }
 import ../rules/moisture { Estimate }
 import ../rules/survey { Survey }
 import ../world/season { Monsoon, Move, Season }
+import ./helpers { open_after, open_saved }
 
 with test_tabs
 
@@ -16,9 +16,7 @@ fn open_midseason(day: Int = 30) -> (BrowserTab, Logbook) {
   moves = begun.approve_until(monsoon, day)
     + [Move.silence(:gulvadi), :silence(:palsodi), :silence(:yelvan)]
     + [Move.send_worker(:shivni), :move_on]
-  tab = open_tab("/")
-  tab.store(:local, "season", "\{\"seed\": 254, \"moves\": {json.encode(moves)}}")
-  (tab, Season(monsoon, moves: moves).logbook)
+  (open_after(moves), Season(monsoon, moves: moves).logbook)
 }
 
 fn expect_chip(chip: Str, estimate: Estimate) {
@@ -271,8 +269,7 @@ test "the adviser's own message has the note on assumed rain, and then the one o
 test "a season that was saved before messages had that note opens, and they don't gain it" {
   saved = `{"seed":254,"moves":[{"silence":"ambodi"},{"silence":"jambhli"},`
     + `{"send":{"field":0,"advice":"wait","reason":"enough_water","is_borrowed":false}}]}`
-  tab = open_tab("/")
-  tab.store(:local, "season", saved)
+  tab = open_saved(saved)
   tab.reload()
   expect tab.texts(css(".sms.sent")) == [sunita_waits]
   expect tab.texts(css("#map-ambodi .figure")) == ["2 days?"]

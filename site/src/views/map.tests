@@ -1,8 +1,6 @@
-// Page tests play monsoon 254, which the page opens with. On its first morning, Mogri's gauge is
-// clogged and Palsodi's has been silent for two days.
-import json
 import test_tabs { BoundingBox, BrowserTab, css, open_tab, role }
 import ../world/season { Move }
+import ./helpers { open_after }
 
 with test_tabs
 
@@ -119,8 +117,7 @@ test "on a phone, the longest dry spells can be read too, with both of their mar
     + [Move.move_on]
     + district.gauged_villages.map(gauge => Move.trust(gauge))
     + [Move.move_on; 11]
-  tab = open_tab("/")
-  tab.store(:local, "season", "\{\"seed\": 24, \"moves\": {json.encode(moves)}}")
+  tab = open_after(moves, seed: 24)
   tab.click("Dry spell")
   expect tab.count(css(".village .figure"), showing: "≈ 11 days?") >= 15
   for (width, height) in [(360, 740), (430, 900), (667, 375)] {

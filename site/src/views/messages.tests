@@ -1,4 +1,3 @@
-import json
 import test_tabs { BrowserTab, css, open_tab }
 import ../rules/district { Field, Village }
 import ../rules/habits
@@ -6,7 +5,7 @@ import ../rules/outbox { Draft }
 import ../rules/power
 import ../rules/survey { Survey }
 import ../world/season { Monsoon, Move, Season }
-import ./helpers { go_on_to_noon, send_worker, skip_weeks }
+import ./helpers { go_on_to_noon, open_after, send_worker, skip_weeks }
 
 with test_tabs
 
@@ -45,9 +44,7 @@ fn open_6_july(hour: Int) -> BrowserTab {
     moves += [Move.send_worker(:anjvel), :send_worker(:mogri), :move_on]
   }
 
-  tab = open_tab("/")
-  tab.store(:local, "season", "\{\"seed\": 254, \"moves\": {json.encode(moves)}}")
-  tab
+  open_after(moves)
 }
 
 fn gist(sms: Str) -> Text {
@@ -185,8 +182,7 @@ test "the note is on just the cards and rows of unadvised farmers expected to pu
   )
   expect due.has(true) == is_noon
 
-  tab = open_tab("/")
-  tab.store(:local, "season", "\{\"seed\": 254, \"moves\": {json.encode(moves)}}")
+  tab = open_after(moves)
   for field in district.all_fields {
     rows = tab.texts(css("#queued-{field.id}"))
     expect rows.all(row => row.contains(may_have_pumped) == due[field.id])

@@ -1,10 +1,9 @@
-import json
 import test_tabs { BrowserTab, css, open_tab, role }
 import ../rules/district { Village }
 import ../rules/power
 import ../rules/survey { Survey }
 import ../world/season { Monsoon, Move, Season }
-import ./helpers { approve_days, send_worker, skip_weeks }
+import ./helpers { approve_days, open_after, open_saved, send_worker, skip_weeks }
 
 with test_tabs
 
@@ -117,8 +116,7 @@ test "waiting for noon warns of a wait for rain, if its farmer usually waters th
 
 test "waiting for noon warns of a wait for rain, when no other draft is urgent" {
   set_time_limit(120s)
-  tab = open_tab("/")
-  tab.store(:local, "season", `{"seed": 280}`)
+  tab = open_saved(`{"seed": 280}`)
   skip_weeks(tab, 1)
   approve_days(tab, 6)
   send_worker(tab, :ambodi)
@@ -156,8 +154,7 @@ fn open_some_morning() -> (BrowserTab, Size) {
     moves += season.approvals(situations.filter(situation => situation.standing is none))
   }
 
-  tab = open_tab("/")
-  tab.store(:local, "season", "\{\"seed\": 254, \"moves\": {json.encode(moves)}}")
+  tab = open_after(moves)
   expect unsent(tab).any(sms => sms.starts_with("CORRECTION")) == has_corrections
   (tab, day)
 }

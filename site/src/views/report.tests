@@ -1,16 +1,9 @@
-import json
-import test_tabs { BrowserTab, css, open_tab, role }
+import test_tabs { css, open_tab, role }
 import ../rules/district { Village }
 import ../world/season { Monsoon, Move, Season }
-import ./helpers { go_on_to_noon, skip_to_review }
+import ./helpers { go_on_to_noon, open_after, skip_to_review }
 
 with test_tabs
-
-fn open_after(moves: [Move]) -> BrowserTab {
-  tab = open_tab("/")
-  tab.store(:local, "season", "\{\"seed\": 254, \"moves\": {json.encode(moves)}}")
-  tab
-}
 
 fn share(by_field: [Int], village: Village) -> Int {
   village.fields().sum(field => by_field[field.id])

@@ -1,9 +1,8 @@
-import json
 import test_tabs { css, open_tab, role }
 import ../rules/outbox { Draft }
 import ../rules/wording
 import ../world/season { Monsoon, Move, Season }
-import ./helpers { ask_from_card, go_on_to_noon, skip_weeks }
+import ./helpers { ask_from_card, go_on_to_noon, open_after, skip_weeks }
 
 with test_tabs
 
@@ -109,8 +108,7 @@ test "however it's sorted by time, the log has every message in the order that i
   moves = opening + played.approve_until(monsoon, 18)
   sent = played.logbook.past.flat_map(closed => closed.outbox.messages.map(it => wording.sms(it)))
 
-  tab = open_tab("/")
-  tab.store(:local, "season", "\{\"seed\": 254, \"moves\": {json.encode(moves)}}")
+  tab = open_after(moves)
   tab.click(role(:tab, "Sent"))
   tab.type("Rows per page", "100")
   for expected in [sent.reversed(), sent, sent.reversed()] {
@@ -174,8 +172,7 @@ test "however it's sorted by time, the log has questions among messages just as 
     else => none
   })
 
-  tab = open_tab("/")
-  tab.store(:local, "season", "\{\"seed\": 254, \"moves\": {json.encode(moves)}}")
+  tab = open_after(moves)
   tab.click(role(:tab, "Sent"))
   tab.type("Rows per page", "100")
   for expected in [sent.reversed(), sent, sent.reversed()] {
