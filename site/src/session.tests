@@ -1,7 +1,7 @@
 import test_tabs { css, open_tab }
 import ./rules/outbox { Draft }
 import ./rules/power { Hours }
-import ./views/helpers { open_after, open_saved }
+import ./views/helpers { open_after, open_saved, open_village }
 
 with test_tabs
 
@@ -95,15 +95,13 @@ test "a click or a yes changes the saved season just when it's the one that it w
 
 test "two tabs share the day's six questions" {
   (first, second) = (open_tab("/"), open_tab("/"))
-  for (tab, village) in [(first, "ambodi"), (second, "mogri")] {
-    tab.press_in(css("#map-{village}"), "enter")
-  }
-
+  open_village(first, :ambodi)
+  open_village(second, :mogri)
   for place in 0..3 {
     first.click(css("#field-{place} .asking button"))
     second.click(css("#field-{75 + place} .asking button"))
   }
 
-  first.press_in(css("#map-anjvel"), "enter")
+  open_village(first, :anjvel)
   expect first.is_disabled("Ask about the soil: Baban Gaikwad")
 }

@@ -2,7 +2,8 @@ import test_tabs { BrowserTab, css, open_tab, role }
 import ../rules/district { Village }
 import ../world/season { Move }
 import ./helpers {
-  approve_days, ask_from_card, go_on_to_noon, open_after, send_worker, skip_to_review, skip_weeks,
+  approve_days, ask_from_card, click_past_any_warning, go_on_to_noon, go_on_to_tomorrow, open_after,
+  open_village, send_worker, skip_to_review, skip_weeks,
 }
 
 with test_tabs
@@ -18,7 +19,7 @@ test "doubtful gauges are listed with their evidence, until a worker has been" {
   tab.click("Send worker: Vakodi")
   expect tab.has_text(css("#workers"), "1 is free.")
   tab.click("Send worker: Mogri")
-  for step in ["Wait for noon", "Go on"] { tab.click(step) }
+  go_on_to_noon(tab)
   expect tab.texts(css("#workers p")) == [
     "Vakodi: The fields were measured, and the gauge was sound.",
     "Mogri: The fields were measured. The gauge was clogged, and read zero. It's mended now.",
@@ -67,7 +68,7 @@ test "a gauge's total says so when it leaves out days that can't be compared" {
 
 test "at noon it's too late to send a worker, and at dawn they can both be out" {
   tab = open_tab("/")
-  ask_from_card(tab, "mogri", "Lata Rathod")
+  ask_from_card(tab, :mogri, "Lata Rathod")
   go_on_to_noon(tab)
   buttons = css("#doubts .buttons > :first-child")
   expect tab.texts(buttons) == ["Too late today"; 3] and tab.is_visible("None went out today.")
@@ -75,7 +76,7 @@ test "at noon it's too late to send a worker, and at dawn they can both be out" 
     expect tab.is_disabled(css("#doubts [aria-label='Too late today: {gauge}']"))
   }
 
-  for step in ["End the day", "Go on"] { tab.click(step) }
+  go_on_to_tomorrow(tab)
   expect tab.texts(buttons) == ["Send worker"; 3]
   for step in ["Send worker: Palsodi", "Send worker: Mogri"] { tab.click(step) }
   expect tab.texts(buttons) == ["Recall worker", "Recall worker", "No worker free"]
@@ -85,7 +86,7 @@ test "once the workers have called, it's too late in an open village and on the 
   tab = open_tab("/")
   for step in ["Send worker: Palsodi", "Send worker: Mogri"] { tab.click(step) }
   go_on_to_noon(tab)
-  tab.press_in(css("#map-mogri"), "enter")
+  open_village(tab, :mogri)
   expect tab.is_disabled(css("#village button", text: "Too late today"))
   tab.click(role(:tab, "Gauges"))
   expect tab.texts(css("tbody .buttons > :first-child")) == ["Too late today"; 25]
@@ -94,9 +95,8 @@ test "once the workers have called, it's too late in an open village and on the 
 // She sends a worker and goes on to noon. The village is left open.
 fn hear_from(tab: BrowserTab, village: Village) -> Text {
   send_worker(tab, village)
-  tab.click("Wait for noon")
-  if tab.is_visible("Go on") { tab.click("Go on") }
-  tab.press_in(css("#map-{village.name}"), "enter")
+  click_past_any_warning(tab, "Wait for noon")
+  open_village(tab, village)
   tab.texts(css("#workers p"))[0].strip_prefix("{village.label}: ") else panic("no report")
 }
 

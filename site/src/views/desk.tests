@@ -1,5 +1,5 @@
 import test_tabs { css, open_tab }
-import ./helpers { skip_weeks }
+import ./helpers { open_village, skip_weeks }
 
 with test_tabs
 
@@ -14,7 +14,7 @@ test "on a phone, the drafts, the gauges and the fields in doubt are each one ta
       ("Drafts", "drafts"),
     ] {
       tab.reload()
-      if is_village_open { tab.press_in(css("#map-mogri"), "enter") }
+      if is_village_open { open_village(tab, :mogri) }
       tab.scroll_by(css("html"), 0.0, -20000.0)
       button = css(".jumps button", text: label)
       bar = tab.bounding_box(css(".masthead")).height

@@ -1,7 +1,9 @@
 import test_tabs { BrowserTab, css, open_tab }
 import ../rules/survey { Survey }
 import ../world/season { Monsoon, Move, Season }
-import ./helpers { ask_from_card, figures, go_on_to_noon, open_after }
+import ./helpers {
+  ask_from_card, card_estimate, go_on_to_noon, go_on_to_tomorrow, open_after, open_village,
+}
 
 with test_tabs
 
@@ -42,7 +44,7 @@ test "the fields in doubt are counted, fold after six, and lead to their village
 
 test "the top of the list passes over a worker's village, and there's no seventh until tomorrow" {
   tab = open_tab("/")
-  tab.press_in(css("#map-borvel"), "enter")
+  open_village(tab, :borvel)
   for step in ["Send worker: Borvel", "Ask the top of the list"] { tab.click(step) }
   if each(false, true) { tab.reload() }
   expect asked(tab)
@@ -50,16 +52,16 @@ test "the top of the list passes over a worker's village, and there's no seventh
   expect outcomes(tab) == ["Answer due at noon"; 6]
   expect tab.is_visible("0 questions left today") and tab.is_disabled("Ask the top of the list")
   expect rows(tab)[0].ends_with("| Not asked")
-  tab.press_in(css("#map-mogri"), "enter")
+  open_village(tab, :mogri)
   expect tab.is_disabled("Ask about the soil: Lata Rathod")
   go_on_to_noon(tab)
-  for step in ["End the day", "Go on"] { tab.click(step) }
+  go_on_to_tomorrow(tab)
   expect tab.is_visible("6 questions left today") and asked(tab).is_empty()
 }
 
 test "the top of the list gets just the questions that are left" {
   tab = open_tab("/")
-  ask_from_card(tab, "mogri", "Lata Rathod")
+  ask_from_card(tab, :mogri, "Lata Rathod")
   for step in ["Ask: Ramesh Shinde", "Ask the top of the list"] { tab.click(step) }
   expect asked(tab)
     == ["Lata Rathod", "Ramesh Shinde", "Anil Gaikwad", "Asha Kale", "Anil Kale", "Shobha Jadhav"]
@@ -82,8 +84,8 @@ test "at noon each question has its outcome, and just the farmers who answered l
   expect tab.texts(css("#queued-47 .sms")) == [
     "Ramesh Shinde: wait, don't irrigate today. Your soil has enough water for now. (Estimate uses neighbours' gauges.)",
   ]
-  tab.press_in(css("#map-tembhi"), "enter")
-  expect figures(tab, 47) == "38 of 60 mm, but could be 27 to 45"
+  open_village(tab, :tembhi)
+  expect card_estimate(tab, 47) == "38 of 60 mm, but could be 27 to 45"
 }
 
 test "a field joins the list when she says to wait in place of irrigating" {
@@ -103,13 +105,13 @@ test "on 16 August, dry answers bring first drafts and a correction, with their 
   tab.click("Approve all")
   for farmer in ["Rekha Mane", "Ramesh Shinde", "Shobha Gaikwad"] {
     field = district.all_fields.first_where(it => it.farmer == farmer) else panic("no such farmer")
-    ask_from_card(tab, field.village().name, farmer)
+    ask_from_card(tab, field.village(), farmer)
   }
 
-  tab.press_in(css("#map-devtala"), "enter")
-  expect figures(tab, 10).starts_with("51 of")
+  open_village(tab, :devtala)
+  expect card_estimate(tab, 10).starts_with("51 of")
   tab.click("Wait for noon")
-  expect outcomes(tab) == ["Says dry"; 3] and figures(tab, 10).starts_with("13 of")
+  expect outcomes(tab) == ["Says dry"; 3] and card_estimate(tab, 10).starts_with("13 of")
   tab.click("Close Devtala")
   drafted = [10, 47, 81].map(field => tab.texts(css("#queued-{field} .sms:not(.sent)"))[0])
   expect drafted[0].starts_with("Rekha Mane: irrigate today, 12:00–13:00,")

@@ -6,7 +6,8 @@ import ../rules/logbook { Logbook }
 import ../rules/rain
 import ../world/season { Monsoon, Move, Season }
 import ./helpers {
-  ask_from_card, go_on_to_noon, open_after, send_worker, skip_to_review, skip_weeks,
+  ask_from_card, go_on_to_noon, map_figure, open_after, open_village, send_worker, silence_gauges,
+  skip_to_review, skip_weeks,
 }
 
 with test_tabs
@@ -17,18 +18,16 @@ fn open_layer() -> BrowserTab {
   tab
 }
 
-fn figure(tab: BrowserTab, village: Str) -> Text { tab.texts(css("#map-{village} .figure"))[0] }
-
 // What the key says of a village's colour.
-fn shade(tab: BrowserTab, village: Str) -> Text {
-  classes = tab.attribute(css("#map-{village}"), "class") else panic("a village has classes")
+fn shade(tab: BrowserTab, village: Village) -> Text {
+  classes = tab.attribute(css("#map-{village.name}"), "class") else panic("a village has classes")
   tone = classes.words().list().first_where(it => it.starts_with("tone-")) else panic("no tone")
   tab.texts(css(".map .key li:has(.{tone})"))[0]
 }
 
 // Opens a village, and reads the line under its week of rain.
-fn line(tab: BrowserTab, village: Str) -> Text {
-  tab.press_in(css("#map-{village}"), "enter")
+fn line(tab: BrowserTab, village: Village) -> Text {
+  open_village(tab, village)
   tab.texts(css("#village .rain-week + .spell"))[0]
 }
 
@@ -49,46 +48,46 @@ test "the layer comes after the rain, with its caption and its key" {
 
 test "a village shows the days since its last rainy day" {
   tab = open_layer()
-  expect figure(tab, "ranjni") == "7 days" and shade(tab, "ranjni") == "7–13"
-  expect line(tab, "ranjni") == "Dry spell: 7 days. Last rainy day: 27 Jun, 16 mm."
-  expect figure(tab, "chinchur") == "0 days"
+  expect map_figure(tab, :ranjni) == "7 days" and shade(tab, :ranjni) == "7–13"
+  expect line(tab, :ranjni) == "Dry spell: 7 days. Last rainy day: 27 Jun, 16 mm."
+  expect map_figure(tab, :chinchur) == "0 days"
   tab.click("Power")
   expect tab.is_visible("Dry spell: 7 days. Last rainy day: 27 Jun, 16 mm.")
-  expect line(tab, "chinchur") == "Dry spell: 0 days. Last rainy day: 4 Jul, 24 mm."
+  expect line(tab, :chinchur) == "Dry spell: 0 days. Last rainy day: 4 Jul, 24 mm."
 }
 
 // Mogri's gauge is clogged, but the desk hasn't been told so.
 test "with no rainy day the spell is the whole record, which is one more than after 21 June" {
   tab = open_layer()
-  expect figure(tab, "ambodi") == "14 days" and shade(tab, "ambodi") == "14 or more"
-  expect line(tab, "ambodi") == "Dry spell: 14 days. No rainy day on record."
-  expect figure(tab, "mogri") == "13 days" and shade(tab, "mogri") == "7–13"
-  expect line(tab, "mogri") == "Dry spell: 13 days. Last rainy day: 21 Jun, 8 mm."
+  expect map_figure(tab, :ambodi) == "14 days" and shade(tab, :ambodi) == "14 or more"
+  expect line(tab, :ambodi) == "Dry spell: 14 days. No rainy day on record."
+  expect map_figure(tab, :mogri) == "13 days" and shade(tab, :mogri) == "7–13"
+  expect line(tab, :mogri) == "Dry spell: 13 days. Last rainy day: 21 Jun, 8 mm."
 }
 
 test "a day of 3 mm is rainy, and one of 2 mm lengthens the spell" {
   tab = open_layer()
-  expect figure(tab, "sonvadi") == "0 days" and figure(tab, "anjvel") == "7 days"
+  expect map_figure(tab, :sonvadi) == "0 days" and map_figure(tab, :anjvel) == "7 days"
   for step in ["Approve all", "End the day"] { tab.click(step) }
-  expect ["sonvadi", "ambodi", "anjvel"].map(village => figure(tab, village))
+  expect [Village.sonvadi, :ambodi, :anjvel].map(village => map_figure(tab, village))
     == ["1 day", "0 days", "8 days"]
-  expect line(tab, "sonvadi") == "Dry spell: 1 day. Last rainy day: 4 Jul, 3 mm."
+  expect line(tab, :sonvadi) == "Dry spell: 1 day. Last rainy day: 4 Jul, 3 mm."
 }
 
 // Both will have had rain by tomorrow morning.
 test "at noon, a spell still ends with yesterday" {
   tab = open_layer()
-  ask_from_card(tab, "mogri", "Lata Rathod")
+  ask_from_card(tab, :mogri, "Lata Rathod")
   go_on_to_noon(tab)
-  expect figure(tab, "ambodi") == "14 days" and figure(tab, "ranjni") == "7 days"
+  expect map_figure(tab, :ambodi) == "14 days" and map_figure(tab, :ranjni) == "7 days"
 }
 
 test "spells follow a skip, and are the same after a reload" {
   tab = open_layer()
   skip_weeks(tab, 2)
-  expect figure(tab, "mogri") == "27 days"
-  expect figure(tab, "yelvan") == "2 days" and shade(tab, "yelvan") == "0–2"
-  expect figure(tab, "takvel") == "3 days" and shade(tab, "takvel") == "3–6"
+  expect map_figure(tab, :mogri) == "27 days"
+  expect map_figure(tab, :yelvan) == "2 days" and shade(tab, :yelvan) == "0–2"
+  expect map_figure(tab, :takvel) == "3 days" and shade(tab, :takvel) == "3–6"
   before = tab.texts(css(".village .figure"))
   tab.reload()
   tab.click("Dry spell")
@@ -101,36 +100,34 @@ test "the review's counts are as they were, and the spells outlast the season" {
   skip_to_review(tab)
   expect tab.texts(css(".measure strong")) == ["152", "230"]
   tab.click(role(:tab, "Desk"))
-  expect figure(tab, "bhendol") == "24 days" and figure(tab, "nandvel") == "23 days"
-  expect line(tab, "bhendol") == "Dry spell: 24 days. Last rainy day: 19 Aug, 9 mm."
+  expect map_figure(tab, :bhendol) == "24 days" and map_figure(tab, :nandvel) == "23 days"
+  expect line(tab, :bhendol) == "Dry spell: 24 days. Last rainy day: 19 Aug, 9 mm."
 }
 
 // Dahivel's gauge sent nothing on 28 June and 3 July. Devtala's only gap was before its last rain.
 test "a spell that uses borrowed rain is marked and hatched" {
   tab = open_layer()
-  expect ["hivrani", "palsodi", "dahivel", "devtala"].map(village => figure(tab, village))
+  expect [Village.hivrani, :palsodi, :dahivel, :devtala].map(village => map_figure(tab, village))
     == ["≈ 7 days", "≈ 0 days", "≈ 13 days", "0 days"]
   expect tab.name_of(css("#map-dahivel")) == "Dahivel: 13 days, borrowed"
   expect tab.count(css("#map-dahivel .hatching")) == 1 and tab.count(css(".hatching")) == 15 + 2
-  expect line(tab, "dahivel")
+  expect line(tab, :dahivel)
     == "Dry spell: ≈ 13 days. Last rainy day: 21 Jun, 12 mm. Uses rain borrowed from neighbours."
-  expect line(tab, "palsodi")
+  expect line(tab, :palsodi)
     == "Dry spell: ≈ 0 days. Last rainy day: 4 Jul, ≈ 14 mm. Uses rain borrowed from neighbours."
 }
 
 test "a spell is reworked when its gauge is silenced, and when it's trusted again" {
   tab = open_layer()
   tab.click("Silence gauge: Mogri")
-  expect figure(tab, "mogri") == "≈ 0 days"
+  expect map_figure(tab, :mogri) == "≈ 0 days"
   tab.click("Trust gauge: Mogri")
-  expect figure(tab, "mogri") == "13 days"
+  expect map_figure(tab, :mogri) == "13 days"
 }
 
 test "with every gauge silenced, no village is said to have been dry" {
   tab = open_layer()
-  tab.click(role(:tab, "Gauges"))
-  for gauge in district.gauged_villages { tab.click("Silence gauge: {gauge.label}") }
-  tab.click(role(:tab, "Desk"))
+  silence_gauges(tab, district.gauged_villages)
   expect tab.texts(css(".village .figure")) == ["0 days?"; 40]
   expect tab.name_of(css("#map-ambodi")) == "Ambodi: 0 days, assumed"
 }
@@ -139,8 +136,8 @@ test "a spell that ends at assumed rain says that it may be longer" {
   tab = open_layer()
   tab.click(role(:tab, "Gauges"))
   for step in ["Silence gauge: Jambhli", "Silence gauge: Ambodi", "Ambodi"] { tab.click(step) }
-  expect figure(tab, "ambodi") == "0 days?"
-  expect line(tab, "ambodi")
+  expect map_figure(tab, :ambodi) == "0 days?"
+  expect line(tab, :ambodi)
     == "Dry spell: 0 days? Last rainy day: 4 Jul, 5 mm assumed. No trusted gauge in reach reported that day, so the spell may be longer."
 }
 
@@ -182,11 +179,11 @@ test "every village's spell is the same on the map, in its panel and counted fro
   var marks = Set<(Bool, Bool)>()
   for village in Village.all {
     (days, length, last) = counted(log, village)
-    expect figure(tab, village.name) == length
+    expect map_figure(tab, village) == length
     band = [3, 7, 14].count(least => days >= least)
-    expect shade(tab, village.name) == ["0–2", "3–6", "7–13", "14 or more"][band]
+    expect shade(tab, village) == ["0–2", "3–6", "7–13", "14 or more"][band]
     stop = if length.ends_with("?") { "" } else { "." }
-    expect line(tab, village.name).starts_with("Dry spell: {length}{stop} {last}")
+    expect line(tab, village).starts_with("Dry spell: {length}{stop} {last}")
     _ = marks.add((length.starts_with("≈"), length.ends_with("?")))
   }
 

@@ -5,7 +5,7 @@ import ../rules/logbook { Logbook }
 import ../rules/moisture { Estimate }
 import ../rules/survey { Survey }
 import ../world/season { Monsoon, Move, Season }
-import ./helpers { open_after, open_saved }
+import ./helpers { go_on_to_noon, map_figure, open_after, open_saved, open_village, silence_gauges }
 
 with test_tabs
 
@@ -81,12 +81,12 @@ test "the map, the queue and each village's cards mark just the borrowed and ass
     marks = estimates.map(estimate => estimate.is_borrowed())
     expect tab.has_text(css("#map-{village.name} .figure"), "≈") == marks.has(true)
     expect (tab.count(css("#map-{village.name} .hatching")) == 1) == marks.has(true)
-    tab.press_in(css("#map-{village.name}"), "enter")
+    open_village(tab, village)
     expect tab.texts(css("#village .estimate")).map(said => said.contains("borrowed")) == marks
     chips = tab.texts(css("#village .chip-figure"))
     for i, estimate in estimates { expect_chip(chips[i], estimate) }
     is_assumed = tab.count(css("#village .estimate"), showing: "assumed") > 0
-    expect tab.texts(css("#map-{village.name} .figure"))[0].ends_with("?") == is_assumed
+    expect map_figure(tab, village).ends_with("?") == is_assumed
     expect tab.name_of(css("#map-{village.name}")).contains("assumed") == is_assumed
   }
 }
@@ -96,7 +96,7 @@ test "every message, drafted or her own, has the notes that its field's card cal
   (tab, _) = open_midseason()
   var seen = List<(Bool, Bool)>()
   for village in [Village.gulvadi, :palsodi, :yelvan, :borvel, :nimsar, :ambodi] {
-    tab.press_in(css("#map-{village.name}"), "enter")
+    open_village(tab, village)
     for field in village.fields() {
       card = tab.texts(css("#field-{field.id} .estimate"))[0]
       (is_borrowed, is_assumed) = (card.contains("borrowed"), card.contains("assumed"))
@@ -138,7 +138,7 @@ test "every chart marks just the mornings whose estimates were borrowed, and jus
   survey = Survey(log)
   var mixed = 0, seen = List<(Bool, Bool)>()
   for village in Village.all {
-    tab.press_in(css("#map-{village.name}"), "enter")
+    open_village(tab, village)
     for field in village.fields() {
       mornings = List.filled_by(last - first + 1, i => labels(survey.estimate(field.id, first + i)))
       chart = css("#field-{field.id} .water-chart")
@@ -176,8 +176,8 @@ test "each village's week of rain tells its own readings from borrowed and assum
   for village in Village.all {
     week = List.filled_by(7, i => used(log, survey, village, 23 + i))
     on_map = if week[6] == "5?" { "Unknown" } else { "{week[6].replace("≈", "≈ ")} mm" }
-    expect tab.texts(css("#map-{village.name} .figure")) == [on_map]
-    tab.press_in(css("#map-{village.name}"), "enter")
+    expect map_figure(tab, village) == on_map
+    open_village(tab, village)
     expect tab.texts(css(".used > *")) == week
     expect tab.texts(css(".used > .borrowed")) == week.filter(shown => shown.starts_with("≈"))
     seen.extend(week)
@@ -189,9 +189,7 @@ test "each village's week of rain tells its own readings from borrowed and assum
 // Each of these gauges is silenced on 5 July, which is day 14.
 fn open_silencing(gauges: [Village]) -> BrowserTab {
   tab = open_tab("/")
-  tab.click(role(:tab, "Gauges"))
-  for gauge in gauges { tab.click("Silence gauge: {gauge.label}") }
-  tab.click(role(:tab, "Desk"))
+  silence_gauges(tab, gauges)
   tab
 }
 
@@ -209,7 +207,7 @@ const sunita_waits = "Sunita Pawar: wait, don't irrigate today. Your soil has en
 // Jambhli has the only other gauge in Ambodi's reach.
 test "the map and the Fields screen mark a figure that rests on assumed rain" {
   tab = open_silencing([:ambodi, :jambhli])
-  expect tab.texts(css("#map-ambodi .figure")) == ["2 days?"]
+  expect map_figure(tab, :ambodi) == "2 days?"
   expect tab.count(css(".village .figure"), showing: "?") == 1
   expect tab.name_of(css("#map-ambodi")) == "Ambodi: 2 days, assumed"
   expect tab.count(css(".map .key li"), showing: "assumed rain") == 1
@@ -218,7 +216,7 @@ test "the map and the Fields screen mark a figure that rests on assumed rain" {
 
 test "a figure that rests on both borrowed and assumed rain says both" {
   tab = open_silencing([:gulvadi])
-  expect tab.texts(css("#map-gulvadi .figure")) == ["≈ 8 days?"]
+  expect map_figure(tab, :gulvadi) == "≈ 8 days?"
   expect tab.name_of(css("#map-gulvadi")) == "Gulvadi: 8 days, borrowed, assumed"
   figures = look_up(tab, "Tukaram Gaikwad")
   expect figures[0].ends_with(" left? assumed rain borrowed rain") and figures[1] == "≈ 54?"
@@ -226,20 +224,21 @@ test "a figure that rests on both borrowed and assumed rain says both" {
 
 test "a measurement clears the mark of assumed rain from today's figures" {
   tab = open_silencing([:ambodi, :jambhli])
-  for step in ["Send worker: Ambodi", "Wait for noon", "Go on"] { tab.click(step) }
-  expect tab.texts(css("#map-ambodi .figure")) == ["2 days"]
+  tab.click("Send worker: Ambodi")
+  go_on_to_noon(tab)
+  expect map_figure(tab, :ambodi) == "2 days"
   expect look_up(tab, "Sunita Pawar")[1] == "39"
 }
 
 // The chart begins on 21 June, so 29 June is its ninth morning.
 test "a chart marks the mornings that rest on assumed rain, even once today's has been measured" {
   tab = open_silencing([:ambodi, :jambhli])
-  tab.press_in(css("#map-ambodi"), "enter")
+  open_village(tab, :ambodi)
   expect tab.has_text(css("#field-0 .water-chart"), "assumed rain")
   expect marked_mornings(tab, 0, "assumed-days") == List.filled_by(15, day => day >= 8)
   expect not marked_mornings(tab, 0, "borrowed-days").has(true)
   tab.click(css("#village button", text: "Send worker"))
-  for step in ["Wait for noon", "Go on"] { tab.click(step) }
+  go_on_to_noon(tab)
   expect marked_mornings(tab, 0, "assumed-days") == List.filled_by(15, day => 8 <= day < 14)
 }
 
@@ -248,9 +247,10 @@ test "a draft says that it assumes rain, and keeps those words once it's sent" {
   tab = open_silencing([:ambodi, :jambhli])
   expect tab.texts(css("#queued-0 .sms")) == [sms]
   tab.click("Approve for Sunita Pawar")
-  for step in ["Send worker: Ambodi", "Wait for noon", "Go on"] { tab.click(step) }
+  tab.click("Send worker: Ambodi")
+  go_on_to_noon(tab)
   if each(false, true) { tab.reload() }
-  tab.press_in(css("#map-ambodi"), "enter")
+  open_village(tab, :ambodi)
   expect tab.texts(css("#field-0 .estimate")) == ["39 of 60 mm. Measured this morning."]
   expect tab.texts(css("#field-0 .sms.sent")) == [sms]
   tab.click(role(:tab, "Sent"))
@@ -259,7 +259,7 @@ test "a draft says that it assumes rain, and keeps those words once it's sent" {
 
 test "the adviser's own message has the note on assumed rain, and then the one on borrowed rain" {
   tab = open_silencing([:gulvadi])
-  tab.press_in(css("#map-gulvadi"), "enter")
+  open_village(tab, :gulvadi)
   tab.click("Say wait: Tukaram Gaikwad")
   expect tab.texts(css("#village .sms.sent")) == [
     "Tukaram Gaikwad: wait, don't irrigate today. Your adviser has looked at your field's figures. (Estimate assumes some rain.) (Estimate uses neighbours' gauges.)",
@@ -272,5 +272,5 @@ test "a season that was saved before messages had that note opens, and they don'
   tab = open_saved(saved)
   tab.reload()
   expect tab.texts(css(".sms.sent")) == [sunita_waits]
-  expect tab.texts(css("#map-ambodi .figure")) == ["2 days?"]
+  expect map_figure(tab, :ambodi) == "2 days?"
 }

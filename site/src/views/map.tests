@@ -1,26 +1,25 @@
-import test_tabs { BoundingBox, BrowserTab, css, open_tab, role }
+import test_tabs { BoundingBox, BrowserTab, css, open_tab }
 import ../world/season { Move }
-import ./helpers { open_after }
+import ./helpers { map_figure, open_after, silence_gauges }
 
 with test_tabs
-
-fn figure(tab: BrowserTab, village: Str) -> Text { tab.texts(css("#map-{village} .figure"))[0] }
 
 // Ambodi's maize has 38 mm. At 6 a day, that goes below 24 on the third morning.
 test "the map shows how long each village's driest field will last" {
   tab = open_tab("/")
   expect tab.count(css(".village")) == 40
-  expect figure(tab, "ambodi") == "3 days" and figure(tab, "anjvel") == "Thirsty"
+  expect map_figure(tab, :ambodi) == "3 days" and map_figure(tab, :anjvel) == "Thirsty"
   expect tab.count(css("#map-ambodi.tone-fair")) == 1
     and tab.count(css("#map-ambodi .hatching")) == 0
-  expect figure(tab, "belkhed").starts_with("≈") and tab.count(css("#map-belkhed .hatching")) == 1
+  expect map_figure(tab, :belkhed).starts_with("≈")
+    and tab.count(css("#map-belkhed .hatching")) == 1
 }
 
 // Palsodi weighs Gulvadi's 11 mm by 275 and Yelvan's 21 by 100, which gives 13.7.
 test "a silent gauge's rain is borrowed and labelled, and isn't shown as zero" {
   tab = open_tab("/")
   tab.click("Rain")
-  expect ["chinchur", "ranjni", "palsodi"].map(village => figure(tab, village))
+  expect [Village.chinchur, :ranjni, :palsodi].map(village => map_figure(tab, village))
     == ["24 mm", "0 mm", "≈ 14 mm"]
   expect tab.attribute(css("#map-palsodi"), "aria-label") == "Palsodi: 14 mm, borrowed"
   expect tab.count(css(".hatching")) == 15 + 1 and tab.count(css(".tank")) == 0
@@ -30,18 +29,16 @@ test "a silent gauge's rain is borrowed and labelled, and isn't shown as zero" {
 test "the map shows the forecast and the power hours" {
   tab = open_tab("/")
   tab.click("Forecast")
-  expect ["erandvi", "hivrani", "ambodi"].map(village => figure(tab, village))
+  expect [Village.erandvi, :hivrani, :ambodi].map(village => map_figure(tab, village))
     == ["Dry", "Showers", "Good rain"]
   tab.click("Power")
-  expect ["ambodi", "vadsar", "shivni"].map(village => figure(tab, village))
+  expect [Village.ambodi, :vadsar, :shivni].map(village => map_figure(tab, village))
     == ["22:00–04:00", "07:00–13:00", "13:00–19:00"]
 }
 
 test "with every gauge silenced, the rain is unknown everywhere and dry nowhere" {
   tab = open_tab("/")
-  tab.click(role(:tab, "Gauges"))
-  for gauge in district.gauged_villages { tab.click("Silence gauge: {gauge.label}") }
-  tab.click(role(:tab, "Desk"))
+  silence_gauges(tab, district.gauged_villages)
   tab.click("Rain")
   expect tab.texts(css(".village .figure")).count(shown => shown == "Unknown") == 40
   expect tab.count(css(".strip .unknown")) == 7 and tab.count(css(".strip .fell")) == 7
@@ -93,9 +90,7 @@ fn expect_readable(tab: BrowserTab, width: Int) {
 test "on a phone, every name and figure is large enough to read, on the screen and in the clear" {
   set_time_limit(120s)
   tab = open_tab("/")
-  tab.click(role(:tab, "Gauges"))
-  for gauge in district.gauged_villages[..14] { tab.click("Silence gauge: {gauge.label}") }
-  tab.click(role(:tab, "Desk"))
+  silence_gauges(tab, district.gauged_villages[..14])
   for (width, height) in [(360, 740), (430, 900), (667, 375)] {
     tab.resize(width, height)
     for layer in Layer.all {

@@ -1,18 +1,17 @@
 import test_tabs { BrowserTab, css, open_tab }
 import ../rules/district { Field, Village }
 import ../rules/habits
-import ../rules/outbox { Draft }
 import ../rules/power
 import ../rules/survey { Survey }
 import ../world/season { Monsoon, Move, Season }
-import ./helpers { go_on_to_noon, open_after, send_worker, skip_weeks }
+import ./helpers { go_on_to_noon, open_after, open_village, say, say_wait, send_worker, skip_weeks }
 
 with test_tabs
 
 test "at noon she can still correct her wait, or advise a farmer who has heard nothing" {
   tab = open_tab("/")
   for step in ["Say wait instead: Prakash Chavan", "Approve all"] { tab.click(step) }
-  tab.press_in(css("#map-ghotvi"), "enter")
+  open_village(tab, :ghotvi)
   for step in ["Send worker: Ghotvi", "Wait for noon"] { tab.click(step) }
   expect tab.texts(css("#field-63 .estimate")) == ["25 of 60 mm. Measured this morning."]
   expect tab.texts(css("#field-63 .chip-figure")) == ["1 day left"]
@@ -31,13 +30,11 @@ test "at noon she can still correct her wait, or advise a farmer who has heard n
 fn open_6_july(hour: Int) -> BrowserTab {
   var moves: List<Move> = [:move_on]
   for field in district.all_fields {
-    advice = match (field.place(), power.shift(field.village().feeder, 15)) {
-      (1, _) => Advice.wait
-      (2, some(shift)) => :irrigate(shift.hours())
-      else => continue
+    match (field.place(), power.shift(field.village().feeder, 15)) {
+      (1, _) => moves.push(say_wait(field.id))
+      (2, some(shift)) => moves.push(say(field.id, :irrigate(shift.hours())))
+      else => {}
     }
-
-    moves.push(:send(Draft { field: field.id, advice, reason: :advisers_call, is_borrowed: false }))
   }
 
   if hour == 12 {
@@ -83,7 +80,7 @@ test "every card and row offers whatever isn't drafted or standing, until the ho
   }
 
   for village in Village.all {
-    tab.press_in(css("#map-{village.name}"), "enter")
+    open_village(tab, village)
     for field in village.fields() {
       seen.add(expect_choices(tab, "#field-{field.id}", field, hour))
     }
@@ -99,7 +96,7 @@ test "each choice that she's offered is sent, and she can then change her mind a
   hour = each(6, 12)
   tab = open_6_july(hour)
   for village in [Village.ambodi, :palsodi, :anjvel, :mogri] {
-    tab.press_in(css("#map-{village.name}"), "enter")
+    open_village(tab, village)
     for field in village.fields() {
       card = "#field-{field.id}"
       for _ in 0..2 {
@@ -130,9 +127,9 @@ test "at noon, a farmer whose usual watering has passed has a note, even once a 
 
   tab.click("Approve for Sunita Pawar")
   expect tab.has_text(css("#queued-0"), may_have_pumped)
-  tab.press_in(css("#map-ambodi"), "enter")
+  open_village(tab, :ambodi)
   expect tab.has_text(css("#field-0"), may_have_pumped)
-  tab.press_in(css("#map-chinchur"), "enter")
+  open_village(tab, :chinchur)
   for step in ["Say wait: Ganesh Kamble", "Correct to irrigate: Ganesh Kamble"] {
     expect tab.has_text(css("#field-7"), may_have_pumped)
     tab.click(step)
@@ -149,7 +146,7 @@ test "a farmer who had a message at 06:00 has no note at noon, even once it's co
   tab.click("Approve for Ganesh Kamble")
   go_on_to_noon(tab)
   expect not tab.has_text(css("#queued-7"), may_have_pumped)
-  tab.press_in(css("#map-chinchur"), "enter")
+  open_village(tab, :chinchur)
   expect not tab.has_text(css("#field-7"), may_have_pumped)
   for step in ["Correct to irrigate: Ganesh Kamble", "Send it"] { tab.click(step) }
   expect not tab.has_text(css("#field-7"), may_have_pumped)
@@ -160,16 +157,9 @@ test "a farmer who had a message at 06:00 has no note at noon, even once it's co
 test "the note is on just the cards and rows of unadvised farmers expected to pump that morning" {
   set_time_limit(120s)
   (day, is_noon) = each((Size(21), false), (Size(21), true), (Size(37), true), (Size(58), true))
-  waits = district.all_fields.map(field => Move.send(Draft {
-    field: field.id,
-    advice: :wait,
-    reason: :advisers_call,
-    is_borrowed: false,
-  }))
-
-  var moves = List.filled(day - 14, Move.move_on) + List.filled_by(24, i => waits[i * 5])
+  var moves = List.filled(day - 14, Move.move_on) + List.filled_by(24, i => say_wait(i * 5))
   if is_noon {
-    moves += [Move.ask(7), :move_on] + List.filled_by(40, i => waits[i * 3])
+    moves += [Move.ask(7), :move_on] + List.filled_by(40, i => say_wait(i * 3))
   }
 
   survey = Survey(Season(Monsoon(254), moves: moves).logbook)
@@ -189,7 +179,7 @@ test "the note is on just the cards and rows of unadvised farmers expected to pu
   }
 
   for village in Village.all {
-    tab.press_in(css("#map-{village.name}"), "enter")
+    open_village(tab, village)
     for field in village.fields() {
       expect tab.has_text(css("#field-{field.id}"), may_have_pumped) == due[field.id]
     }

@@ -3,7 +3,7 @@ import ../rules/district { Village }
 import ../rules/power
 import ../rules/survey { Survey }
 import ../world/season { Monsoon, Move, Season }
-import ./helpers { approve_days, open_after, open_saved, send_worker, skip_weeks }
+import ./helpers { approve_days, open_after, open_saved, open_village, send_worker, skip_weeks }
 
 with test_tabs
 
@@ -174,8 +174,7 @@ test "the question before noon counts just the drafts that have gone, changed or
   (tab, day) = open_some_morning()
 
   // Belkhed has no gauge, so a visit changes nothing but its own three fields.
-  tab.press_in(css("#map-belkhed"), "enter")
-  for step in ["Send worker: Belkhed", "Close Belkhed"] { tab.click(step) }
+  send_worker(tab, :belkhed)
   for field in 3..6 {
     approve = css("#queued-{field} button", text: "Approve")
     if tab.count(approve) == 1 { tab.click(approve) }
@@ -204,11 +203,8 @@ fn overrule_baban(checked: Village) -> BrowserTab {
   tab.click("Say wait instead: Baban Gaikwad")
   expect for_baban(tab).is_empty()
   tab.click("Approve all")
-  tab.press_in(css("#map-{checked.name}"), "enter")
-  for step in ["Send worker: {checked.label}", "Close {checked.label}", "Wait for noon"] {
-    tab.click(step)
-  }
-
+  send_worker(tab, checked)
+  tab.click("Wait for noon")
   expect tab.is_visible("12:00 · day 1 of 70")
   tab
 }
@@ -221,7 +217,7 @@ const babans_correction = "CORRECTION to today's last message. Baban Gaikwad: ir
 test "a worker who finds a crop thirsty brings a correction to her wait, but she has the last word" {
   tab = overrule_baban(:anjvel)
   expect for_baban(tab) == [babans_correction]
-  tab.press_in(css("#map-anjvel"), "enter")
+  open_village(tab, :anjvel)
   expect tab.texts(css("#field-103 .estimate")) == ["16 of 60 mm. Measured this morning."]
   for step in ["Close Anjvel", "Approve for Baban Gaikwad"] { tab.click(step) }
   expect tab.texts(css("#queued-103 .sms.sent"))[1] == babans_correction

@@ -1,7 +1,7 @@
 import test_tabs { css, open_tab, role }
 import ../rules/district { Village }
 import ../world/season { Monsoon, Move, Season }
-import ./helpers { go_on_to_noon, open_after, skip_to_review }
+import ./helpers { go_on_to_noon, go_on_to_tomorrow, open_after, skip_to_review }
 
 with test_tabs
 
@@ -13,8 +13,7 @@ test "the review holds back the days that can't be judged yet" {
   tab = open_after([Move.move_on; 4])
   tab.click(role(:tab, "Review"))
   expect tab.has_text(css(".report"), "Come back then.")
-  tab.click("End the day")
-  tab.click("Go on")
+  go_on_to_tomorrow(tab)
   expect tab.has_text(css(".span"), "5 Jul to 5 Jul") and tab.count(css("#faults")) == 0
   expect tab.has_text(css(".verdict"), "You did just the same as giving no advice")
 }
@@ -31,8 +30,7 @@ test "the last day leads to a review of what really happened" {
   thirsts = ended.farms.map(farm => farm.days[14..].count(day => day.is_thirsty))
 
   tab = open_after(moves)
-  tab.click("End the day")
-  tab.click("Go on")
+  go_on_to_tomorrow(tab)
   expect tab.is_visible("The season's review") and not tab.is_visible("End the day")
   expect tab.texts(css(".measure strong")) == ["{wastes.sum()}", "{thirsts.sum()}"]
   expect tab.texts(css("#waste dd")) == ["{wastes.sum()}", "152", "552"]

@@ -1,5 +1,5 @@
 import test_tabs { css, open_tab }
-import ./helpers { skip_to_review, skip_weeks }
+import ./helpers { click_village, skip_to_review, skip_weeks }
 
 with test_tabs
 
@@ -10,7 +10,7 @@ test "skipping a week asks first, and hears the workers who are out" {
   expect tab.is_visible("Monday 5 July")
   skip_weeks(tab, 1)
   expect tab.is_visible("Monday 12 July")
-  tab.click(css("#map-mogri"))
+  click_village(tab, :mogri)
   expect tab.has_text(css("#rain"), "Visited on 5 Jul.")
 }
 

@@ -1,8 +1,9 @@
 import test_tabs { css, open_tab, role }
-import ../rules/outbox { Draft }
 import ../rules/wording
 import ../world/season { Monsoon, Move, Season }
-import ./helpers { ask_from_card, go_on_to_noon, open_after, skip_weeks }
+import ./helpers {
+  ask_from_card, go_on_to_noon, go_on_to_tomorrow, open_after, open_village, say_wait, skip_weeks,
+}
 
 with test_tabs
 
@@ -47,17 +48,12 @@ test "the log has each day's messages, with the newest first" {
   tab.click(role(:tab, "Sent"))
   expect tab.is_visible("Nothing has been sent yet.")
   tab.click(role(:tab, "Desk"))
-  for step in [
-    "Approve for Baban Gaikwad",
-    "Correct to wait: Baban Gaikwad",
-    "Send it",
-    "End the day",
-    "Go on",
-    "Approve for Baban Gaikwad",
-  ] {
+  for step in ["Approve for Baban Gaikwad", "Correct to wait: Baban Gaikwad", "Send it"] {
     tab.click(step)
   }
 
+  go_on_to_tomorrow(tab)
+  tab.click("Approve for Baban Gaikwad")
   tab.click(role(:tab, "Sent"))
   expect tab.texts(css("tbody tr > :nth-child(1)"))
     == ["6 Jul, 06:00", "5 Jul, 06:00", "5 Jul, 06:00"]
@@ -76,10 +72,7 @@ test "the log has each message's whole text, beside its farmer's village" {
   }
 
   // Today's messages and earlier days' reach the table by different ways.
-  if each(false, true) {
-    for step in ["End the day", "Go on"] { tab.click(step) }
-  }
-
+  if each(false, true) { go_on_to_tomorrow(tab) }
   tab.click(role(:tab, "Sent"))
   expect tab.texts(css("tbody tr > :nth-child(2)")) == ["Anjvel", "Shivni", "Anjvel"]
   expect tab.texts(css("tbody tr > :nth-child(4)")) == [
@@ -126,7 +119,7 @@ test "the dates of a gauge's readings can be read without a mouse" {
 test "every tooltip is on a button, or on a reading that has its date in the heading above" {
   tab = open_tab("/")
   skip_weeks(tab, 1)
-  tab.press_in(css("#map-mogri"), "enter")
+  open_village(tab, :mogri)
   for screen in ["Desk", "Fields", "Sent", "Review", "Gauges"] {
     tab.click(role(:tab, screen))
     expect tab.count(css("[data-tip]:not(button)")) == tab.count(css(".reported > *"))
@@ -142,23 +135,16 @@ test "every tooltip is on a button, or on a reading that has its date in the hea
 test "a question has its own row, between a message and its correction" {
   tab = open_tab("/")
   tab.click("Approve for Lata Rathod")
-  ask_from_card(tab, "mogri", "Lata Rathod")
+  ask_from_card(tab, :mogri, "Lata Rathod")
   go_on_to_noon(tab)
   tab.click(css("#field-75 button", text: "Approve"))
-  if each(false, true) {
-    for step in ["End the day", "Go on"] { tab.click(step) }
-  }
-
+  if each(false, true) { go_on_to_tomorrow(tab) }
   tab.click(role(:tab, "Sent"))
   expect tab.texts(css("tbody tr > *")).chunks(4).map(row => row.join(" | ")) == [
     "5 Jul, 12:00 | Mogri | Correction | CORRECTION to today's last message. Lata Rathod: wait, don't irrigate today. Your soil has enough water for now.",
     "5 Jul, 06:00 | Mogri | Question | Lata Rathod: how is your soil this morning? Reply dry, damp or wet.",
     "5 Jul, 06:00 | Mogri | Irrigate | Lata Rathod: irrigate today, 22:00–00:00, while the power is on. Your field is running dry.",
   ]
-}
-
-fn say_wait(field: district.FieldId) -> Move {
-  :send(Draft { field, advice: :wait, reason: :advisers_call, is_borrowed: false })
 }
 
 test "however it's sorted by time, the log has questions among messages just as they went" {

@@ -1,16 +1,19 @@
 import test_tabs { BrowserTab, css, open_blank_tab, open_tab, role }
-import ./helpers { send_worker, skip_to_review, skip_weeks }
+import ./helpers {
+  click_past_any_warning, click_village, go_on_to_noon, go_on_to_tomorrow, open_village,
+  send_worker, silence_gauges, skip_to_review, skip_weeks,
+}
 
 with test_tabs
 
-fn open_village(name: Str) -> BrowserTab {
+fn open_at(village: Village) -> BrowserTab {
   tab = open_tab("/")
-  tab.click(css("#map-{name}"))
+  click_village(tab, village)
   tab
 }
 
 test "a silent gauge shows dashes, and its village names the gauges that it borrows from" {
-  tab = open_village("palsodi")
+  tab = open_at(:palsodi)
   expect tab.texts(css("#village hgroup p")) == ["Power today: 07:00–13:00 · Tomorrow: 07:00–13:00"]
   expect tab.is_visible("Gauge: Silent for 2 days")
   expect tab.texts(css(".reported > *")) == ["0", "0", "0", "0", "0", "–", "–"]
@@ -37,7 +40,7 @@ test "with no gauge in reach, a silent day is shown as assumed, and not as dry" 
 // Mogri weighs Yelvan's 21 mm by 475, Vakodi's 27 by 288 and Nandvel's 5 by 187, which gives 19.7.
 // Lata filled her field on day 1 and said so, and her estimate rests on the days since.
 test "silencing a clogged gauge withdraws the draft that it caused, and trusting it undoes that" {
-  tab = open_village("mogri")
+  tab = open_at(:mogri)
   before = "34 of 60 mm, but could be 7 to 37. Rests on 13 days of the village's own gauge."
   expect tab.texts(css("#field-75 .estimate")) == [before]
     and tab.count(css("#field-75 .sms.irrigate")) == 1
@@ -51,11 +54,11 @@ test "silencing a clogged gauge withdraws the draft that it caused, and trusting
 }
 
 test "a worker's report at noon brings a correction, in time for the night's power" {
-  tab = open_village("mogri")
+  tab = open_at(:mogri)
   tab.click(css("#field-75 button", text: "Approve"))
   tab.click(css("#village button", text: "Send worker"))
   expect tab.count(css("#map-mogri .worker")) == 1
-  for step in ["Wait for noon", "Go on"] { tab.click(step) }
+  go_on_to_noon(tab)
   expect tab.is_visible("12:00 · day 1 of 70")
     and tab.has_text(css("#rain"), "The gauge was clogged")
   expect tab.texts(css("#field-75 .estimate")) == ["54 of 60 mm. Measured this morning."]
@@ -68,42 +71,41 @@ test "a worker's report at noon brings a correction, in time for the night's pow
 }
 
 test "there's no third worker, until one is recalled" {
-  tab = open_village("ambodi")
+  tab = open_at(:ambodi)
   tab.click("Send worker: Ambodi")
-  tab.click(css("#map-belkhed"))
+  click_village(tab, :belkhed)
   tab.click("Send worker: Belkhed")
-  tab.click(css("#map-kusmur"))
+  click_village(tab, :kusmur)
   expect tab.is_disabled("No worker free: Kusmur")
-  tab.click(css("#map-ambodi"))
+  click_village(tab, :ambodi)
   tab.click("Recall worker: Ambodi")
   expect tab.is_enabled("Send worker: Ambodi") and tab.count(css(".worker")) == 1
 }
 
 test "on a shutdown day, the adviser isn't offered irrigation" {
-  tab = open_village("ambodi")
+  tab = open_at(:ambodi)
   expect tab.is_visible("Say irrigate: Ramesh Jadhav")
   expect tab.texts(css("#field-1 .reply")) == ["Replied on 1 Jul: “I gave it about 30 mm.”"]
-  tab.click("End the day")
-  tab.click("Go on")
+  go_on_to_tomorrow(tab)
   expect tab.is_visible("Approve all")
-  tab.click(css("#map-ambodi"))
+  click_village(tab, :ambodi)
   expect tab.has_text(css("#village hgroup"), "Power today: none · Tomorrow: 22:00–04:00")
   expect not tab.has_text(css("#village"), "Say irrigate")
 }
 
 test "advice for the morning can't be corrected at noon" {
-  tab = open_village("palsodi")
+  tab = open_at(:palsodi)
   tab.click("Say irrigate: Salma Gaikwad")
   expect tab.is_visible("Correct to wait: Salma Gaikwad")
   tab.click(css("#village button", text: "Send worker"))
-  for step in ["Wait for noon", "Go on"] { tab.click(step) }
+  go_on_to_noon(tab)
   expect tab.has_text(css("#field-37"), "Too late to correct")
     and tab.count(css("#field-37 button")) == 0
 }
 
 // This soil holds 60 mm, so each millimetre is one unit up from the chart's floor at 68.
 test "a field's chart runs from its first water to today's estimate, and hides the truth" {
-  tab = open_village("mogri")
+  tab = open_at(:mogri)
   best = tab.attribute(css("#field-75 .best"), "d") else ""
   expect best.starts_with("M0,26.0 ") and best.ends_with(" 420,34.0")
   expect (tab.attribute(css("#field-75 .range"), "d") else "").contains("420,31.0 420,61.0")
@@ -119,7 +121,7 @@ test "a field's chart runs from its first water to today's estimate, and hides t
 test "a chart's borrowed estimates are still labelled once today's has been measured" {
   tab = open_tab("/")
   tab.click("Approve all")
-  tab.click(css("#map-belkhed"))
+  click_village(tab, :belkhed)
   for step in ["Send worker: Belkhed", "Wait for noon"] { tab.click(step) }
   expect tab.texts(css("#field-3 .estimate")) == ["90 of 90 mm. Measured this morning."]
   expect tab.has_text(css("#field-3"), "borrowed")
@@ -127,16 +129,10 @@ test "a chart's borrowed estimates are still labelled once today's has been meas
 
 test "a day's rain that's borrowed from one gauge leaves doubt in a field that was just measured" {
   tab = open_tab("/")
-  tab.click(role(:tab, "Gauges"))
-  for step in ["Silence gauge: Gulvadi", "Silence gauge: Mohtek"] { tab.click(step) }
-  tab.click(role(:tab, "Desk"))
+  silence_gauges(tab, [:gulvadi, :mohtek])
   send_worker(tab, :erandvi)
-  for step in ["Wait for noon", "End the day"] {
-    tab.click(step)
-    if tab.is_visible("Go on") { tab.click("Go on") }
-  }
-
-  tab.press_in(css("#map-erandvi"), "enter")
+  for button in ["Wait for noon", "End the day"] { click_past_any_warning(tab, button) }
+  open_village(tab, :erandvi)
   expect tab.texts(css(".source")) == ["Yesterday's 15 mm is borrowed from Devtala (15)."]
   expect tab.texts(css("#village article", showing: "Shobha Jadhav"))[0]
     .contains("51 of 60 mm, but could be 43 to 60.")
@@ -147,7 +143,7 @@ test "after days of borrowing from one gauge, a field's range reaches its real w
   set_time_limit(120s)
   tab = open_tab("/")
   skip_weeks(tab, 7)
-  tab.press_in(css("#map-gulvadi"), "enter")
+  open_village(tab, :gulvadi)
   expect tab.is_visible("Monday 23 August")
   expect tab.texts(css("#village article", showing: "Tukaram Gaikwad"))[0]
     .contains("54 of 60 mm, but could be 40 to 55.")
