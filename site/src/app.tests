@@ -42,6 +42,22 @@ test "the guide opens and closes" {
   expect not tab.is_visible("Estimates")
 }
 
+test "a question mark opens the guide" {
+  tab = open_tab("/")
+  tab.press("?")
+  expect tab.texts(css("dialog h2")) == ["How it works"]
+  tab.click("Close")
+  expect tab.count(css("dialog")) == 0
+}
+
+test "once the season is over, the header and the Desk say so" {
+  tab = open_tab("/")
+  skip_to_review(tab)
+  tab.click(role(:tab, "Desk"))
+  expect tab.texts(css(".date > *")) == ["Monday 13 September", "The season is over"]
+  expect tab.is_visible("The season is over. Open a village to see what was really in its fields.")
+}
+
 test "every screen fits a phone, at the season's start and at its end" {
   set_time_limit(120s)
   tab = open_tab("/")

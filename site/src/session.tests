@@ -1,7 +1,7 @@
 import test_tabs { css, open_tab }
 import ./rules/outbox { Draft }
 import ./rules/power { Hours }
-import ./views/helpers { open_after, open_saved, open_village }
+import ./views/helpers { open_after, open_saved, open_village, silence_gauges }
 
 with test_tabs
 
@@ -13,6 +13,24 @@ test "a reload keeps the day, the messages, the silences and the workers" {
   before = tab.screen()
   tab.reload()
   expect tab.screen() == before and tab.is_visible("Correct to wait: Baban Gaikwad")
+}
+
+const with_both_marks = `{"seed":254,"moves":[{"silence":"gulvadi"},{"send":{"field":15,`
+  + `"advice":"wait","reason":"advisers_call","is_borrowed":true,"is_assumed":true}}]}`
+
+test "a message is saved with both of its marks" {
+  tab = open_tab("/")
+  silence_gauges(tab, [:gulvadi])
+  open_village(tab, :gulvadi)
+  tab.click("Say wait: Tukaram Gaikwad")
+  expect tab.stored(:local, "season") == with_both_marks
+}
+
+test "a message that was saved with both marks opens with both notes" {
+  tab = open_saved(with_both_marks)
+  tab.reload()
+  expect tab.texts(css("#queued-15 .sms.sent"))[0]
+    .ends_with("(Estimate assumes some rain.) (Estimate uses neighbours' gauges.)")
 }
 
 test "a second tab's conflicting advice goes out as a correction" {

@@ -2,8 +2,8 @@ import test_tabs { BrowserTab, css, open_tab, role }
 import ../rules/district { Village }
 import ../world/season { Move }
 import ./helpers {
-  approve_days, ask_from_card, click_past_any_warning, go_on_to_noon, go_on_to_tomorrow, open_after,
-  open_village, send_worker, skip_to_review, skip_weeks,
+  approve_days, ask_from_card, click_past_any_warning, gauge_statuses, go_on_to_noon,
+  go_on_to_tomorrow, open_after, open_village, send_worker, skip_to_review, skip_weeks,
 }
 
 with test_tabs
@@ -139,4 +139,35 @@ test "a worker finds a misreading for seven days after it ends, and never a batt
   approve_days(tab, days % 7)
   expect tab.is_visible(date) and hear_from(tab, village) == report
   expect tab.count(css(".reported s")) == set_aside
+}
+
+test "workers report on a flat battery and on a village with no gauge, and nobody is asked" {
+  tab = open_tab("/")
+  for village in [Village.palsodi, :belkhed] { send_worker(tab, village) }
+  expect tab.texts(css("#workers p")) == [
+    "One is riding to Palsodi, and will call at noon.",
+    "One is riding to Belkhed, and will call at noon.",
+  ]
+  open_village(tab, :belkhed)
+  expect tab.texts(css("#rain h3")) == ["No gauge here"]
+  expect tab.texts(css("#rain button")) == ["Recall worker"]
+  go_on_to_noon(tab)
+  expect tab.texts(css("#workers p")) == [
+    "Palsodi: The fields were measured. The gauge had a flat battery. It's mended now.",
+    "Belkhed: The fields were measured.",
+  ]
+  expect tab.is_visible("Nobody was asked.") and tab.is_visible("Questions go only at 06:00")
+}
+
+test "a gauge that's silent for one day isn't one to check, and nor is one that's mended" {
+  tab = open_tab("/")
+  skip_weeks(tab, 1)
+  expect tab.is_visible("Monday 12 July")
+  expect gauge_statuses(tab).has("Kavthal: Silent for 1 day")
+  expect tab.texts(css("#doubts .link")) == ["Palsodi"]
+  for village in [Village.palsodi, :ranjni] { send_worker(tab, village) }
+  go_on_to_noon(tab)
+  expect tab.texts(css("#workers p"))[1]
+    == "Ranjni: The fields were measured. The gauge was loose, and read too high. It's mended now."
+  expect tab.texts(css("#doubts p")) == ["None looks wrong today."]
 }

@@ -101,3 +101,11 @@ pub fn map_figure(tab: BrowserTab, village: Village) -> Text {
 pub fn card_estimate(tab: BrowserTab, field: FieldId) -> Text {
   tab.texts(css("#field-{field} .estimate"))[0].cut('.').0
 }
+
+// Each row of the Gauges screen, as in "Mogri: Reporting". It goes back to the Desk.
+pub fn gauge_statuses(tab: BrowserTab) -> List<Text> {
+  tab.click(role(:tab, "Gauges"))
+  cells = tab.texts(css("tbody tr > :nth-child(-n+2)"))
+  tab.click(role(:tab, "Desk"))
+  cells.chunks(2).map(row => row.join(": "))
+}

@@ -36,6 +36,15 @@ test "the map shows the forecast and the power hours" {
     == ["22:00–04:00", "07:00–13:00", "13:00–19:00"]
 }
 
+test "the map shows which villages have no power, on the day of their feeder's shutdown" {
+  tab = open_tab("/")
+  for step in ["Approve all", "End the day", "Power"] { tab.click(step) }
+  expect tab.is_visible("Tuesday 6 July") and map_figure(tab, :ambodi) == "No power"
+  expect Village.all.count(village => map_figure(tab, village) == "No power") == 10
+  expect tab.texts(css(".map .key li:has(.swatch)"))
+    == ["Morning", "Afternoon", "Night", "Shutdown"]
+}
+
 test "with every gauge silenced, the rain is unknown everywhere and dry nowhere" {
   tab = open_tab("/")
   silence_gauges(tab, district.gauged_villages)

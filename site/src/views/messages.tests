@@ -152,6 +152,24 @@ test "a farmer who had a message at 06:00 has no note at noon, even once it's co
   expect not tab.has_text(css("#field-7"), may_have_pumped)
 }
 
+test "the note at noon outlasts a measurement, and comes and goes with a silence" {
+  tab = open_tab("/")
+  skip_weeks(tab, 1)
+  send_worker(tab, :ambodi)
+  go_on_to_noon(tab)
+  open_village(tab, :ambodi)
+  expect tab.texts(css("#field-0 .estimate")) == ["29 of 60 mm. Measured this morning."]
+  expect tab.has_text(css("#field-0"), may_have_pumped)
+
+  open_village(tab, :ranjni)
+  prakash = css("#village article", showing: "Prakash Kamble")
+  expect not tab.texts(prakash)[0].contains(may_have_pumped)
+  tab.click(css("#village button", text: "Silence gauge"))
+  expect tab.texts(prakash)[0].contains(may_have_pumped)
+  tab.click(css("#village button", text: "Trust gauge"))
+  expect not tab.texts(prakash)[0].contains(may_have_pumped)
+}
+
 // On these days some farmers have had rain, and some gauges are wrong. She tells every fifth farmer
 // to wait at dawn, and every third at noon, and asks a question so that the day stops there.
 test "the note is on just the cards and rows of unadvised farmers expected to pump that morning" {

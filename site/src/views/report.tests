@@ -1,7 +1,7 @@
 import test_tabs { css, open_tab, role }
 import ../rules/district { Village }
 import ../world/season { Monsoon, Move, Season }
-import ./helpers { go_on_to_noon, go_on_to_tomorrow, open_after, skip_to_review }
+import ./helpers { go_on_to_noon, go_on_to_tomorrow, open_after, silence_gauges, skip_to_review }
 
 with test_tabs
 
@@ -54,6 +54,21 @@ test "the last day leads to a review of what really happened" {
   tab.click(css("#faults button", text: "Mogri"))
   expect (tab.attribute(css("#field-75 .truth"), "d") else "").contains(" 70,14.0 ")
   expect tab.count(css("#village article button")) == 0
+}
+
+test "the verdict weighs both counts against each yardstick" {
+  set_time_limit(120s)
+  (silenced, wasted, thirsty, verdict) = each(
+    (Village.mogri, "139", "241", "had less waste but more thirst than"),
+    (Village.ambodi, "157", "227", "had less thirst but more waste than"),
+    (Village.chinchur, "153", "250", "did worse than"),
+  )
+  tab = open_tab("/")
+  silence_gauges(tab, [silenced])
+  skip_to_review(tab)
+  expect tab.texts(css(".measure strong")) == [wasted, thirsty]
+  expect tab.texts(css(".verdict"))
+    == ["You did better than giving no advice, and {verdict} approving every draft unchecked."]
 }
 
 // Anil Gaikwad doesn't answer, and Lata Rathod does.

@@ -2,7 +2,8 @@ import test_tabs { css, open_tab, role }
 import ../rules/wording
 import ../world/season { Monsoon, Move, Season }
 import ./helpers {
-  ask_from_card, go_on_to_noon, go_on_to_tomorrow, open_after, open_village, say_wait, skip_weeks,
+  ask_from_card, gauge_statuses, go_on_to_noon, go_on_to_tomorrow, open_after, open_village,
+  say_wait, silence_gauges, skip_weeks,
 }
 
 with test_tabs
@@ -41,6 +42,18 @@ test "a gauge's fortnight tells silence from a dry day" {
   tab.type(css("input[type=search]"), "Yelvan")
   expect tab.texts(css(".reported > *")).join(" ") == "5 0 0 0 0 0 2 0 0 0 – 0 0 21"
   expect tab.attribute(css(".reported .silent"), "data-tip") == "1 Jul: no report"
+}
+
+// Vakodi's gauge only looks high beside Mogri's zeros.
+test "each gauge has its status, and silencing one can clear its neighbour" {
+  tab = open_tab("/")
+  before = gauge_statuses(tab)
+  expect before.filter(row => not row.ends_with(": Reporting"))
+    == ["Palsodi: Silent for 2 days", "Mogri: Stuck at zero?", "Vakodi: Reading too high?"]
+  expect before.count(row => row.ends_with(": Reporting")) == 22
+  silence_gauges(tab, [:mogri])
+  after = gauge_statuses(tab)
+  expect after.has("Mogri: Silenced by you") and after.has("Vakodi: Reporting")
 }
 
 test "the log has each day's messages, with the newest first" {
