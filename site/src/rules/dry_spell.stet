@@ -2,6 +2,7 @@
 import ./calendar { Day }
 import ./district { Village }
 import ./logbook { Logbook }
+import ./marks { Marks }
 import ./provenance
 import ./rain { Rain }
 import ./survey { Survey }
@@ -16,6 +17,12 @@ pub data DrySpell { days: Day, last_rainy: RainyDay?, is_borrowed: Bool }
 // Nobody knows whether its last rainy day really had rain, so it may be longer.
 pub fn DrySpell.is_assumed(self) -> Bool {
   @last_rainy is some(rainy) and rainy.fell.source is :assumed
+}
+
+pub fn DrySpell.marks(self) -> Marks {
+  claim result.is_borrowed == @is_borrowed and result.is_assumed == @is_assumed()
+
+  Marks { is_borrowed: @is_borrowed, is_assumed: @is_assumed() }
 }
 
 // The spell up to and including the day before `today`.

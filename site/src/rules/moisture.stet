@@ -1,6 +1,7 @@
 // The desk's running estimate of the water in one field: a bucket that rain and pumps fill, and
 // that the crop empties.
 import ./crops { Planting, Soil }
+import ./marks { Marks }
 import ./rain { Rain }
 
 // Millimetres of water in the soil. The truth is likely to lie from `low` to `high`.
@@ -35,6 +36,12 @@ pub fn measured(water: Size) -> Estimate {
 pub fn Estimate.is_borrowed(self) -> Bool { @basis.borrowed_days > 0 or @basis.has_borrowed_guess }
 
 pub fn Estimate.is_assumed(self) -> Bool { @basis.assumed_days > 0 }
+
+pub fn Estimate.marks(self) -> Marks {
+  claim result.is_borrowed == @is_borrowed() and result.is_assumed == @is_assumed()
+
+  Marks { is_borrowed: @is_borrowed(), is_assumed: @is_assumed() }
+}
 
 // The estimate for the morning after `day`.
 pub fn Estimate.after(self, planting: Planting, day: Int, rain: Rain, pumped: Pumped) -> Estimate {

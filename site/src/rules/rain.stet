@@ -3,6 +3,7 @@
 // Two of the brief's rules start here: a silent gauge is never read as no rain, and a figure that's
 // borrowed from neighbours says so.
 import ./district { Village }
+import ./marks { Marks }
 
 // A gauge that's more than 10 km away says too little about a village's rain.
 pub const reach_km = 10
@@ -21,6 +22,10 @@ pub type Source = own_gauge | borrowed(lenders: List<Reading>) | assumed
 
 // `mm` is the best guess, and the truth is likely to lie from `low` to `high`.
 pub data Rain { mm: Int, low: Int, high: Int, source: Source } where low <= mm <= high
+
+pub fn Rain.marks(self) -> Marks {
+  Marks { is_borrowed: @source is :borrowed(_), is_assumed: @source is :assumed }
+}
 
 pub fn is_neighbour(village: Village, other: Village) -> Bool {
   other != village and village.squared_distance(other) <= (reach_km * 10) * (reach_km * 10)

@@ -53,7 +53,7 @@ pub view RainWeek(village: Village) {
       for day in session.today - 7..session.today {
         fell = session.surveyed.rain(village, day)
         shade = shading.of_rain(fell)
-        <span class="tone-{shade.tone.name}" class.borrowed={shade.is_borrowed}>
+        <span class="tone-{shade.tone.name}" class.borrowed={shade.marks.is_borrowed}>
           {phrases.desk_uses(fell)}
         </span>
       }

@@ -8,10 +8,10 @@ import ./shading
 pub view Chip(situation: Situation) {
   live shade = shading.of_soil(situation)
 
-  <span class="chip-figure tone-{@shade.tone.name}" class.borrowed={@shade.is_borrowed}>
+  <span class="chip-figure tone-{@shade.tone.name}" class.borrowed={@shade.marks.is_borrowed}>
     {@shade.label()}
-    if @shade.is_assumed { <small>" assumed rain"</small> }
-    if @shade.is_borrowed { <small>" borrowed rain"</small> }
+    if @shade.marks.is_assumed { <small>" assumed rain"</small> }
+    if @shade.marks.is_borrowed { <small>" borrowed rain"</small> }
   </span>
 }
 

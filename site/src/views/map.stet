@@ -75,7 +75,7 @@ view Territory(village: Village) {
     on.keydown.space.prevent={session.select(village)}
   >
     <path class="border" d={outlines.borders[Int(village)]}/>
-    if @shade.is_borrowed {
+    if @shade.marks.is_borrowed {
       <path class="hatching" fill="url(#hatch)" d={outlines.borders[Int(village)]}/>
     }
     <g transform="translate({village.x} {village.y})">

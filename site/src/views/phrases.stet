@@ -3,12 +3,18 @@ import ../rules/calendar
 import ../rules/district { Village }
 import ../rules/dry_spell { DrySpell }
 import ../rules/logbook { Fault, Misreading, Report, Visit }
+import ../rules/marks { Marks }
 import ../rules/moisture { Basis }
 import ../rules/rain { Rain, Reading }
 
 // An estimate's figure, with the marks for the rain that it rests on.
-pub fn marked(figure: Str, is_borrowed: Bool, is_assumed: Bool) -> Text {
-  "{if is_borrowed { "≈ " } else { "" }}{figure}{if is_assumed { "?" } else { "" }}"
+pub fn marked(figure: Str, marks: Marks) -> Text {
+  "{if marks.is_borrowed { "≈ " } else { "" }}{figure}{if marks.is_assumed { "?" } else { "" }}"
+}
+
+// Whether a reader would see just those marks on `text`.
+pub spec fn shows_marks(text: Str, marks: Marks) -> Bool {
+  text.starts_with("≈") == marks.is_borrowed and text.ends_with("?") == marks.is_assumed
 }
 
 // The rain that the estimates use for one day. Only the village's own reading goes unmarked.
@@ -51,7 +57,7 @@ pub fn rain_source(fell: Rain) -> Text {
 
 pub fn spell_line(spell: DrySpell) -> Text {
   days = spell.days.with_noun("day", "days")
-  length = marked(days, is_borrowed: spell.is_borrowed, is_assumed: spell.is_assumed())
+  length = marked(days, spell.marks())
   stop = if spell.is_assumed() { "" } else { "." }
   note = if spell.is_borrowed { " Uses rain borrowed from neighbours." } else { "" }
   "Dry spell: {length}{stop} {last_rainy_day(spell)}{note}"

@@ -1,9 +1,10 @@
 // How each layer of the map colours and labels a village.
 import ../rules/advice { Situation }
 import ../rules/dry_spell { DrySpell }
+import ../rules/marks { Marks, unmarked }
 import ../rules/power
 import ../rules/rain { Rain }
-import ./phrases
+import ./phrases { shows_marks }
 
 pub table Layer | label: Str   | caption: Str {
   soil          | "Soil water" | "Days until the driest field is thirsty"
@@ -38,28 +39,29 @@ pub table Tone | layer: Layer | label: Str {
   shutdown     | :power       | "Shutdown"
 }
 
-pub data Shade { tone: Tone, figure: Text, is_borrowed: Bool = false, is_assumed: Bool = false }
+pub data Shade { tone: Tone, figure: Text, marks: Marks }
 
 pub fn Shade.label(self) -> Text {
-  claim if @is_borrowed { result.starts_with("≈") }
+  claim if @marks.is_borrowed { result.starts_with("≈") }
+  claim if @marks.is_assumed { result.ends_with("?") }
 
-  phrases.marked(@figure, is_borrowed: @is_borrowed, is_assumed: @is_assumed)
+  phrases.marked(@figure, @marks)
 }
 
 // The label for a screen reader, with words in place of the marks.
 pub fn Shade.spoken(self) -> Text {
-  "{@figure}{if @is_borrowed { ", borrowed" } else { "" }}{if @is_assumed { ", assumed" } else { "" }}"
+  borrowed = if @marks.is_borrowed { ", borrowed" } else { "" }
+  assumed = if @marks.is_assumed { ", assumed" } else { "" }
+  "{@figure}{borrowed}{assumed}"
 }
 
 // `fields` are those of one village.
 pub fn of_village(layer: Layer, fields: [Situation], yesterday: Rain, spell: DrySpell) -> Shade {
-  // The map draws every field's water, so any one of them brings a label.
+  // The map draws every field's water, so any one of them brings its marks.
   claim if layer == :soil {
-    result.is_borrowed == fields.any(field => field.estimate.is_borrowed())
-  }
-
-  claim if layer == :soil {
-    result.label().ends_with("?") == fields.any(field => field.estimate.is_assumed())
+    result.marks.is_borrowed == fields.any(field => field.estimate.is_borrowed())
+      and result.marks.is_assumed == fields.any(field => field.estimate.is_assumed())
+      and shows_marks(result.label(), result.marks)
   }
 
   claim if layer == :rain { result == of_rain(yesterday) }
@@ -67,68 +69,50 @@ pub fn of_village(layer: Layer, fields: [Situation], yesterday: Rain, spell: Dry
 
   driest = fields.min_by(field => field.days_left()) else panic("every village has fields")
   match layer {
-    :soil => Shade {
-      ..of_days_left(driest.days_left(), ""),
-      is_borrowed: fields.any(field => field.estimate.is_borrowed()),
-      is_assumed: fields.any(field => field.estimate.is_assumed()),
-    }
+    :soil => of_days_left(driest.days_left(), "", marks.combined(fields.map(field => field.estimate.marks())))
     :rain => of_rain(yesterday)
     :dry_spell => of_dry_spell(spell)
-    :forecast => Shade { tone: outlook_tone(driest.outlook), figure: driest.outlook.label }
+    :forecast => Shade { tone: outlook_tone(driest.outlook), figure: driest.outlook.label, marks: unmarked }
     :power => of_power(power.shift(driest.field.village().feeder, driest.day))
   }
 }
 
 pub fn of_soil(situation: Situation) -> Shade {
-  claim result.is_borrowed == situation.estimate.is_borrowed()
-  claim result.label().ends_with("?") == situation.estimate.is_assumed()
+  claim result.marks == situation.estimate.marks() and shows_marks(result.label(), result.marks)
 
-  Shade {
-    ..of_days_left(situation.days_left(), " left"),
-    is_borrowed: situation.estimate.is_borrowed(),
-    is_assumed: situation.estimate.is_assumed(),
-  }
+  of_days_left(situation.days_left(), " left", situation.estimate.marks())
 }
 
-fn of_days_left(days: Size, ending: Str) -> Shade {
+fn of_days_left(days: Size, ending: Str, marks: Marks) -> Shade {
   figure = if days == 0 { "Thirsty" } else { "{days.with_noun("day", "days")}{ending}" }
-  Shade { tone: soil_tone(days), figure }
+  Shade { tone: soil_tone(days), figure, marks }
 }
 
 pub fn of_rain(fell: Rain) -> Shade {
-  claim result.is_borrowed == (fell.source is :borrowed(_))
+  claim result.marks.is_borrowed == (fell.source is :borrowed(_))
   claim if fell.source is :assumed { result.tone == :unknown and result.figure == "Unknown" }
   claim if fell.source is not :assumed { result.figure == "{fell.mm} mm" }
   claim if result.tone == :no_rain { fell.mm == 0 }
 
-  if fell.source is :assumed { return Shade { tone: :unknown, figure: "Unknown" } }
-  Shade {
-    tone: rain_tone(fell.mm),
-    figure: "{fell.mm} mm",
-    is_borrowed: fell.source is :borrowed(_),
-  }
+  // Assumed rain is given no number here, so there's none to mark.
+  if fell.source is :assumed { return Shade { tone: :unknown, figure: "Unknown", marks: unmarked } }
+  Shade { tone: rain_tone(fell.mm), figure: "{fell.mm} mm", marks: fell.marks() }
 }
 
 fn of_dry_spell(spell: DrySpell) -> Shade {
   claim result.figure == if spell.days == 1 { "1 day" } else { "{spell.days} days" }
-  claim result.label().starts_with("≈") == spell.is_borrowed
-  claim result.label().ends_with("?") == spell.is_assumed()
+  claim result.marks == spell.marks() and shows_marks(result.label(), result.marks)
 
   // The open village's line gives the same spell as the map, with the same marks.
   claim phrases.spell_line(spell)
     .starts_with("Dry spell: {result.label()}{if spell.is_assumed() { " " } else { ". " }}")
 
-  Shade {
-    tone: spell_tone(spell.days),
-    figure: spell.days.with_noun("day", "days"),
-    is_borrowed: spell.is_borrowed,
-    is_assumed: spell.is_assumed(),
-  }
+  Shade { tone: spell_tone(spell.days), figure: spell.days.with_noun("day", "days"), marks: spell.marks() }
 }
 
 pub fn of_power(shift: power.Shift?) -> Shade {
-  today = shift else return Shade { tone: :shutdown, figure: "No power" }
-  Shade { tone: shift_tone(today), figure: today.hours().label() }
+  today = shift else return Shade { tone: :shutdown, figure: "No power", marks: unmarked }
+  Shade { tone: shift_tone(today), figure: today.hours().label(), marks: unmarked }
 }
 
 table soil_tone(days_left: Size) -> Tone {

@@ -3,10 +3,11 @@ import fields
 import ../rules/advice { Situation }
 import ../rules/calendar { Day }
 import ../rules/district { FieldId }
+import ../rules/marks { Marks }
 import ../rules/outbox { Message, Outbox }
 import ../rules/questions { Questions }
 import ../rules/wording
-import ./phrases
+import ./phrases { shows_marks }
 
 pub data FieldRow {
   id: FieldId,
@@ -17,18 +18,14 @@ pub data FieldRow {
   water: Int,
   doubt: Int,
   basis: Text,
-  is_borrowed: Bool,
-  is_assumed: Bool,
+  marks: Marks,
 }
 
 pub FieldRow is fields.Fields
 
 pub fn FieldRow.new(situation: Situation) -> FieldRow {
   claim result.id == situation.field.id and result.water == situation.estimate.best
-  claim result.is_borrowed == situation.estimate.is_borrowed()
-  claim every mm: Int {
-    result.figure(mm).ends_with("?") == situation.estimate.is_assumed()
-  }
+  claim result.marks == situation.estimate.marks()
 
   (field, estimate) = (situation.field, situation.estimate)
   FieldRow {
@@ -40,34 +37,30 @@ pub fn FieldRow.new(situation: Situation) -> FieldRow {
     water: estimate.best,
     doubt: estimate.high - estimate.low,
     basis: phrases.basis(estimate.basis),
-    is_borrowed: estimate.is_borrowed(),
-    is_assumed: estimate.is_assumed(),
+    marks: estimate.marks(),
   }
 }
 
-// The adviser can hide any other column, so each figure has a label of its own.
+// The adviser can hide any other column, so each figure has marks of its own.
 pub fn FieldRow.figure(self, mm: Int) -> Text {
-  claim result.starts_with("≈") == @is_borrowed
+  claim shows_marks(result, @marks)
 
-  phrases.marked("{mm}", is_borrowed: @is_borrowed, is_assumed: @is_assumed)
+  phrases.marked("{mm}", @marks)
 }
 
 pub data DoubtRow { id: FieldId, farmer: Text, water: Text, range: Text }
 pub DoubtRow is fields.Fields
 
 pub fn DoubtRow.new(situation: Situation) -> DoubtRow {
-  claim result.water.starts_with("≈") == situation.estimate.is_borrowed()
-  claim result.range.starts_with("≈") == situation.estimate.is_borrowed()
-  claim result.water.ends_with("?") == situation.estimate.is_assumed()
-  claim result.range.ends_with("?") == situation.estimate.is_assumed()
+  claim shows_marks(result.water, situation.estimate.marks())
+  claim shows_marks(result.range, situation.estimate.marks())
 
   estimate = situation.estimate
-  (is_borrowed, is_assumed) = (estimate.is_borrowed(), estimate.is_assumed())
   DoubtRow {
     id: situation.field.id,
     farmer: situation.field.farmer,
-    water: phrases.marked("{estimate.best}", is_borrowed, is_assumed),
-    range: phrases.marked("{estimate.low} to {estimate.high}", is_borrowed, is_assumed),
+    water: phrases.marked("{estimate.best}", estimate.marks()),
+    range: phrases.marked("{estimate.low} to {estimate.high}", estimate.marks()),
   }
 }
 
