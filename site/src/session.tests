@@ -78,7 +78,7 @@ test "a save that was edited by hand can't send hours without power, or an unmar
 }
 
 // The other tab has started the same monsoon again, and has made as many moves as this one.
-test "a draft from a season that has been replaced isn't sent, without its label, in the new one" {
+test "a draft from a season that has been replaced isn't sent, without its mark, in the new one" {
   tab = open_tab("/")
   tab.click("Silence gauge: Mogri")
   restarted = Saved { seed: 254, moves: [:silence(:anjvel)] }

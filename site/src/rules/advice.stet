@@ -46,18 +46,18 @@ pub fn situations(logbook: Logbook, survey: Survey, forecast: [Outlook]) -> List
         == (provenance.measurement(logbook, situation.field, logbook.today()) is not none)
   }
 
-  // Every screen and draft takes its estimate from here, so this ties their labels to the readings.
+  // Every screen and draft takes its estimate from here, so this ties their marks to the readings.
   claim if survey.is_up_to_date(logbook) {
     every situation in result {
       situation.estimate.is_borrowed()
-        or not provenance.needs_label(logbook, situation.field, logbook.today())
+        or not provenance.needs_borrowed_mark(logbook, situation.field, logbook.today())
     }
   }
 
   claim if survey.is_up_to_date(logbook) {
     every situation in result {
       situation.estimate.is_assumed()
-        or not provenance.needs_assumed_label(logbook, situation.field, logbook.today())
+        or not provenance.needs_assumed_mark(logbook, situation.field, logbook.today())
     }
   }
 
@@ -257,7 +257,7 @@ spec fn Situation.has_power_to_come(self) -> Bool {
   any hour in @hour..calendar.dawn + 24 { power.is_on(@field.village(), @day, hour) }
 }
 
-// The outbox will take it, and it's labelled just when its estimate is.
+// The outbox will take it, and it has just its estimate's marks.
 spec fn Situation.is_sendable(self, draft: Draft) -> Bool {
   draft.field == @field.id
     and outbox.can_be_followed(draft, @day, @hour)

@@ -49,7 +49,7 @@ pub fn Estimate.after(self, planting: Planting, day: Int, rain: Rain, pumped: Pu
   claim if rain.source is :borrowed(_) { result.is_borrowed() }
   claim if rain.source is :assumed { result.is_assumed() }
 
-  // A label stays until the field is sure to be full, whatever fell on the days with no reading.
+  // Each mark stays until the field is sure to be full, whatever fell on the days with no reading.
   spec is_surely_full = rain.source is :own_gauge
     and @basis.sure_water + rain.low + pumped.least >= planting.soil.capacity
   claim if (@is_borrowed() or pumped.is_borrowed) and not result.is_borrowed() { is_surely_full }
@@ -114,8 +114,8 @@ pub fn Estimate.felt(self, soil: Soil, feel: Feel) -> Estimate {
 }
 
 // Take two desks that differ only in the figures that they borrow. If one shows an estimate with no
-// label, the other shows just the same, so no borrowed figure is hidden in it.
-spec fn agree_unless_labelled(ours: Estimate, theirs: Estimate) -> Bool {
+// borrowed mark, the other shows just the same, so no borrowed figure is hidden in it.
+spec fn agree_unless_marked_borrowed(ours: Estimate, theirs: Estimate) -> Bool {
   ours.basis == theirs.basis
     and ours.basis.sure_water <= min(ours.low, theirs.low)
     and (ours.is_borrowed() or ours == theirs)
@@ -128,19 +128,19 @@ pub proof fn a_day_hides_no_borrowing(
   rains: (Rain, Rain),
   pumps: (Pumped, Pumped),
 ) {
-  require agree_unless_labelled(desks.0, desks.1)
+  require agree_unless_marked_borrowed(desks.0, desks.1)
   require rains.0.low >= 0 and rains.1.low >= 0
   require rains.0 == rains.1 or (rains.0.source is :borrowed(_) and rains.1.source is :borrowed(_))
   require pumps.0 == pumps.1
     or (pumps.0.is_borrowed and pumps.1.is_borrowed and pumps.0.least == pumps.1.least)
   claim if desks.0.after(planting, day, rains.0, pumps.0) returns ours {
     if desks.1.after(planting, day, rains.1, pumps.1) returns theirs {
-      agree_unless_labelled(ours, theirs)
+      agree_unless_marked_borrowed(ours, theirs)
     }
   }
 }
 
 pub proof fn a_reply_hides_no_borrowing(ours: Estimate, theirs: Estimate, soil: Soil, feel: Feel) {
-  require agree_unless_labelled(ours, theirs)
-  claim agree_unless_labelled(ours.felt(soil, feel), theirs.felt(soil, feel))
+  require agree_unless_marked_borrowed(ours, theirs)
+  claim agree_unless_marked_borrowed(ours.felt(soil, feel), theirs.felt(soil, feel))
 }

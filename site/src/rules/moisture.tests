@@ -21,13 +21,13 @@ test "a watering that isn't confirmed may not have happened" {
   expect measured(40).after(maize, 40, own(0), unconfirmed).range() == (33, 63, 63)
 }
 
-test "the borrowed label outlasts a shower, and goes when the village's own rain fills the field" {
-  labelled = measured(50).after(maize, 40, borrowed, Pumped {})
+test "the borrowed mark outlasts a shower, and goes when the village's own rain fills the field" {
+  marked = measured(50).after(maize, 40, borrowed, Pumped {})
 
   // 45 mm fills the field only with the help of the borrowed 12.
-  nearly = labelled.after(maize, 42, own(45), Pumped {})
+  nearly = marked.after(maize, 42, own(45), Pumped {})
   expect nearly.best == 90 and nearly.is_borrowed()
-  expect labelled.after(maize, 42, own(54), Pumped {}).basis == Basis { days: 1, sure_water: 90 }
+  expect marked.after(maize, 42, own(54), Pumped {}).basis == Basis { days: 1, sure_water: 90 }
 }
 
 test "a farmer's word narrows or replaces the estimate" {
@@ -37,8 +37,8 @@ test "a farmer's word narrows or replaces the estimate" {
   expect estimate.felt(:loam, :dry).range() == (0, 20, 40)
 }
 
-test "the label stays while the low end of the range still rests on borrowed rain" {
-  labelled = measured(50).after(maize, 41, Rain { ..borrowed, low: 0 }, Pumped {})
-  nearly = labelled.after(maize, 42, own(54), Pumped {})
+test "the borrowed mark stays while the low end of the range still rests on borrowed rain" {
+  marked = measured(50).after(maize, 41, Rain { ..borrowed, low: 0 }, Pumped {})
+  nearly = marked.after(maize, 42, own(54), Pumped {})
   expect nearly.range() == (89, 90, 90) and nearly.is_borrowed()
 }

@@ -55,24 +55,24 @@ pub spec fn own_water(log: Logbook, field: Field, day: Day) -> Int {
   max(0, min(left, field.planting.soil.capacity))
 }
 
-// A day of borrowed rain calls for the label, until the field is measured or would have filled
-// without it.
-pub spec fn needs_label(log: Logbook, field: Field, day: Day) -> Bool {
+// A day of borrowed rain calls for the borrowed mark, until the field is measured or would have
+// filled without it.
+pub spec fn needs_borrowed_mark(log: Logbook, field: Field, day: Day) -> Bool {
   require day <= log.past.size
 
   if day == 0 or measurement(log, field, day) is not none { return false }
   had_to_borrow(log, field.village(), day - 1)
-    or (needs_label(log, field, day - 1)
+    or (needs_borrowed_mark(log, field, day - 1)
       and own_water(log, field, day) < field.planting.soil.capacity)
 }
 
-// So does a day of assumed rain, for a label of its own.
-pub spec fn needs_assumed_label(log: Logbook, field: Field, day: Day) -> Bool {
+// A day of assumed rain calls for the assumed mark, for just as long.
+pub spec fn needs_assumed_mark(log: Logbook, field: Field, day: Day) -> Bool {
   require day <= log.past.size
 
   if day == 0 or measurement(log, field, day) is not none { return false }
   had_to_assume(log, field.village(), day - 1)
-    or (needs_assumed_label(log, field, day - 1)
+    or (needs_assumed_mark(log, field, day - 1)
       and own_water(log, field, day) < field.planting.soil.capacity)
 }
 
@@ -81,7 +81,7 @@ pub spec fn is_fair_estimate(estimate: Estimate, log: Logbook, field: Field, day
     return estimate == moisture.measured(water)
   }
 
-  (estimate.is_borrowed() or not needs_label(log, field, day))
-    and (estimate.is_assumed() or not needs_assumed_label(log, field, day))
+  (estimate.is_borrowed() or not needs_borrowed_mark(log, field, day))
+    and (estimate.is_assumed() or not needs_assumed_mark(log, field, day))
     and estimate.basis.sure_water <= own_water(log, field, day)
 }

@@ -35,7 +35,7 @@ pub fn estimate(village: Village, readings: [Reading]) -> Rain {
   spec has_own = readings.any(reading => reading.gauge == village)
   spec has_neighbour = readings.any(reading => is_neighbour(village, reading.gauge))
 
-  // The label tells the truth about where the figure came from.
+  // The source tells the truth about where the figure came from.
   claim match result.source {
     :own_gauge => any reading in readings { reading.gauge == village and reading.mm == result.mm }
     :borrowed(_) => not has_own and result == borrow(village, readings)

@@ -31,8 +31,8 @@ pub fn Survey.pumped(self, field: FieldId, day: Int) -> Pumped { @pumps[day][fie
 
 pub fn Survey.estimate(self, field: FieldId, day: Int) -> Estimate { @mornings[day][field] }
 
-// On each day that it covers, every village's rain and every field's label is as the logbook has
-// it.
+// On each day that it covers, every village's rain and every field's marks are as the logbook has
+// them.
 pub spec fn Survey.follows(self, logbook: Logbook) -> Bool {
   @rains.size <= logbook.today()
     and @pumps.size == @rains.size
@@ -56,11 +56,11 @@ pub proof fn figures_follow_the_logbook(
 
   spec village = district.village_of(field)
   claim day == logbook.today() or is_fair_rain(survey.rain(village, day), logbook, village, day)
-  claim if provenance.needs_label(logbook, district.all_fields[field], day) {
+  claim if provenance.needs_borrowed_mark(logbook, district.all_fields[field], day) {
     survey.estimate(field, day).is_borrowed()
   }
 
-  claim if provenance.needs_assumed_label(logbook, district.all_fields[field], day) {
+  claim if provenance.needs_assumed_mark(logbook, district.all_fields[field], day) {
     survey.estimate(field, day).is_assumed()
   }
 }
@@ -192,7 +192,7 @@ fn Survey.guess_pumping(self, field: Field, closed: ClosedDay) -> Pumped {
   Pumped {
     mm: sent.pump_hours(field.id, habits.watering(field, day, likeliest))?.pumped_mm() else 0,
     most: sent.pump_hours(field.id, habits.watering(field, day, least))?.pumped_mm() else 0,
-    // The guess looks back past a measurement or a filling that has cleared the field's label.
+    // The guess looks back past a measurement or a filling that has cleared the borrowed mark.
     is_borrowed: could_be_habit and @has_borrowed_lately(field.village(), day),
   }
 }

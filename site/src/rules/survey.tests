@@ -25,7 +25,7 @@ test "a farmer who hears nothing and says nothing has probably kept to habit" {
   expect (estimate.low, estimate.best) == (39, 60)
 }
 
-test "a field gets its own gauge's rain, or a neighbour's with a label" {
+test "a field gets its own gauge's rain, or a neighbour's with the borrowed mark" {
   var logbook = first_day()
   logbook.close_day([Reading { gauge: :ambodi, mm: 10 }], [])
   expect best_guesses(logbook) == [49, 49, 48, 70]
@@ -73,7 +73,7 @@ test "a worker's measurement replaces the estimate, and later days build on it" 
 }
 
 // Day 7 is field 0's usual day, and its farmer skips it after 15 mm.
-test "a watering that's guessed from borrowed rain brings the label back after a measurement" {
+test "a watering that's guessed from borrowed rain brings that mark back after a measurement" {
   (borrowed_mm, best) = each((Size(14), 47), (Size(15), 17))
   var logbook = Logbook()
   for _ in 0..6 { logbook.close_day([Reading { gauge: :ambodi, mm: 0 }], []) }
@@ -87,7 +87,7 @@ test "a watering that's guessed from borrowed rain brings the label back after a
 }
 
 // Day 21 is field 0's usual day, and its power comes on at 07:00.
-test "a message settles the guess at a habit, and drops its label, only if it came in time" {
+test "a message settles the guess at a habit, and drops the borrowed mark, only if it came in time" {
   (is_late, borrowed_mm) = (each(false, true), Size(each(14, 15)))
   var logbook = Logbook()
   for _ in 0..20 { logbook.close_day([Reading { gauge: :ambodi, mm: 0 }], []) }
@@ -102,7 +102,9 @@ test "a message settles the guess at a habit, and drops its label, only if it ca
   expect Survey(logbook).pumped(0, 21) == Pumped { mm, most, is_borrowed: is_late }
 }
 
-test "no reply clears the label, short of a watering that fills the field" (report: Report) {
+test "no reply clears the borrowed mark, short of a watering that fills the field" (
+  report: Report,
+) {
   var logbook = first_day()
   logbook.close_day([Reading { gauge: :jambhli, mm: 10 }], [])
   logbook.close_day([Reading { gauge: :ambodi, mm: 0 }], [Reply { field: 0, report }])
@@ -114,7 +116,7 @@ test "no reply clears the label, short of a watering that fills the field" (repo
 
 // Day 7 is field 0's usual day, and the 15 mm assumed for the three days before is enough to skip
 // it.
-test "a watering that's guessed from assumed rain doesn't bring that label back" {
+test "a watering that's guessed from assumed rain doesn't bring that mark back" {
   var logbook = Logbook()
   for _ in 0..7 { logbook.close_day([], []) }
   expect Survey(logbook).estimate(0, 7).is_assumed()

@@ -1,4 +1,4 @@
-// Reads every field's and village's labels off each screen, on a day when some estimates are the
+// Reads every field's and village's marks off each screen, on a day when some estimates are the
 // village's own, some borrowed, some assumed and some both.
 import test_tabs { BrowserTab, css, open_tab, role }
 import ../rules/logbook { Logbook }
@@ -20,17 +20,17 @@ fn open_midseason(day: Int = 30) -> (BrowserTab, Logbook) {
 }
 
 fn expect_chip(chip: Str, estimate: Estimate) {
-  (is_borrowed, is_assumed) = labels(estimate)
+  (is_borrowed, is_assumed) = marks_of(estimate)
   expect chip.starts_with("≈") == is_borrowed and chip.ends_with("borrowed rain") == is_borrowed
   expect chip.contains("? assumed rain") == is_assumed and chip.has('?') == is_assumed
   expect chip.contains("assumed") == is_assumed
 }
 
-fn labels(estimate: Estimate) -> (Bool, Bool) {
+fn marks_of(estimate: Estimate) -> (Bool, Bool) {
   (estimate.is_borrowed(), estimate.basis.assumed_days > 0)
 }
 
-// There are four kinds: with neither label, with either and with both.
+// There are four kinds: with neither mark, with either and with both.
 fn has_every_kind(seen: [(Bool, Bool)]) -> Bool { Set.of(seen).size == 4 }
 
 test "the Fields screen marks each figure of a borrowed or assumed estimate, and no others" {
@@ -54,7 +54,7 @@ test "the Fields screen marks each figure of a borrowed or assumed estimate, and
       expect basis.contains("borrowed") == estimate.is_borrowed()
       expect basis.contains("assumed") == (estimate.basis.assumed_days > 0)
       expect_chip(chip, estimate)
-      seen.push(labels(estimate))
+      seen.push(marks_of(estimate))
     }
   }
 
@@ -140,7 +140,8 @@ test "every chart marks just the mornings whose estimates were borrowed, and jus
   for village in Village.all {
     open_village(tab, village)
     for field in village.fields() {
-      mornings = List.filled_by(last - first + 1, i => labels(survey.estimate(field.id, first + i)))
+      mornings =
+        List.filled_by(last - first + 1, i => marks_of(survey.estimate(field.id, first + i)))
       chart = css("#field-{field.id} .water-chart")
       for (kind, marks) in [
         ("borrowed", mornings.map(it => it.0)),

@@ -16,7 +16,7 @@ test "the map shows how long each village's driest field will last" {
 }
 
 // Palsodi weighs Gulvadi's 11 mm by 275 and Yelvan's 21 by 100, which gives 13.7.
-test "a silent gauge's rain is borrowed and labelled, and isn't shown as zero" {
+test "a silent gauge's rain is borrowed and marked, and isn't shown as zero" {
   tab = open_tab("/")
   tab.click("Rain")
   expect [Village.chinchur, :ranjni, :palsodi].map(village => map_figure(tab, village))

@@ -17,7 +17,7 @@ test "the fields are listed driest first, and lead to their villages" {
   expect tab.texts(css("#village h2")) == ["Anjvel"]
 }
 
-test "a borrowed figure keeps its label, whichever columns are hidden" {
+test "a borrowed figure keeps its mark, whichever columns are hidden" {
   (kept, own, borrowed) = each(
     ("Water, mm", "25", "≈ 28"),
     ("Doubt, mm", "8", "≈ 32"),

@@ -118,7 +118,7 @@ test "a field's chart runs from its first water to today's estimate, and hides t
 }
 
 // Belkhed has no gauge, so the fortnight that its charts show is all borrowed.
-test "a chart's borrowed estimates are still labelled once today's has been measured" {
+test "a chart's borrowed estimates are still marked once today's has been measured" {
   tab = open_tab("/")
   tab.click("Approve all")
   click_village(tab, :belkhed)

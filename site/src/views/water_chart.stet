@@ -57,7 +57,7 @@ pub view WaterChart(field: Field) {
   live estimates =
     List.filled_by(session.today + 1, day => session.surveyed.estimate(field.id, day))
 
-  // Today's labels don't cover earlier mornings, since a measurement or a filling clears them.
+  // Today's marks don't cover earlier mornings, since a measurement or a filling clears them.
   live borrowed_days = @frame.spans(day => @estimates[day].is_borrowed())
   live assumed_days = @frame.spans(day => @estimates[day].is_assumed())
   live notes = captions(@borrowed_days, @assumed_days)

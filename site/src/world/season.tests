@@ -122,11 +122,11 @@ fn with_other_gauges_at(mm: Size, log: Logbook, village: Village) -> Logbook {
   changed
 }
 
-test "all season, an estimate with no label owes nothing to what the neighbours' gauges read" {
+test "all season, an estimate with no borrowed mark owes nothing to what the neighbours' gauges read" {
   set_time_limit(120s)
   log = mending_season(Monsoon(each(254, 1)))
   (real, mm) = (Survey(log), Size(each(0, 60)))
-  var unlabelled = 0, moved = 0
+  var unmarked = 0, moved = 0
   for village in district.gauged_villages {
     changed = Survey(with_other_gauges_at(mm, log, village))
     for field in village.fields() {
@@ -134,14 +134,14 @@ test "all season, an estimate with no label owes nothing to what the neighbours'
         estimate = real.estimate(field.id, day)
         if estimate != changed.estimate(field.id, day) { moved += 1 }
         if estimate.is_borrowed() { continue }
-        unlabelled += 1
+        unmarked += 1
         expect estimate == changed.estimate(field.id, day)
       }
     }
   }
 
-  // Labelling everything, or ignoring the neighbours, would pass the rest.
-  expect unlabelled > 75 * 70 / 2 and moved > 0
+  // Marking everything, or ignoring the neighbours, would pass the rest.
+  expect unmarked > 75 * 70 / 2 and moved > 0
 }
 
 // Ganesh Kamble waters on Mondays, and on day 21 his village has power only from 07:00 to 13:00.
