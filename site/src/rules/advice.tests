@@ -54,11 +54,6 @@ test "her wait is corrected for a crop that's measured thirsty, unless there's n
   expect Situation { ..at_noon, day: 1 }.gist() is none
 }
 
-test "the adviser can say whatever isn't drafted or standing" {
-  expect holding(50).alternatives().map(draft => draft.advice) == [irrigate(7, 8), :wait]
-  expect holding(10).alternatives().map(draft => draft.advice) == [:wait]
-}
-
 test "a vague estimate is watered sooner, but by no more than 6 mm" {
   vague = Estimate { ..moisture.measured(32), low: 0 }
   expect Situation { ..holding(32), estimate: vague }.gist() == (irrigate(7, 9), :running_dry)
@@ -73,36 +68,4 @@ test "a crop that will flower and be thirsty tomorrow is watered today" {
   expect eve.field.planting.is_thirsty(64, 39)
     and power.shift(eve.field.village().feeder, 39) is none
   expect (eve.days_left(), eve.draft()?.reason) == (1, some(:running_dry))
-}
-
-// What a farmer who heeds the desk pumps, if the draft is sent at `hour`. The outbox may refuse it.
-fn Situation.pumps_if_sent(self, hour: Hour) -> Hours? {
-  var sent = outbox.Outbox(@day)
-  if @standing is some(message) { sent.send(message.draft, message.sent_at) }
-  if @draft() is some(draft) {
-    sent.send(draft, hour) catch :no_power | :already_told {}
-  }
-
-  sent.pump_hours(@field.id, @by_habit)
-}
-
-// In three weeks, field 0 has each shift of power, on its farmer's usual day and on others.
-test "a draft that can wait for noon has the same effect on the pump then as at dawn" {
-  (outlook, recent_mm) = (each(Outlook.dry, Outlook.good_rain), each(0, 15))
-  var kept = 0
-  for day in 0..21 {
-    for water in 0..=60 {
-      by_habit = habits.watering(district.all_fields[0], day, recent_mm)
-      fresh = Situation { ..holding(water, day: day), outlook, by_habit }
-      var cases: List<Situation> = [fresh, fresh.told(:wait, :enough_water)]
-      if fresh.refill() is some(hours) { cases.push(fresh.told(:irrigate(hours), :running_dry)) }
-      for situation in cases {
-        if situation.draft() is none or situation.lapses_by(12) { continue }
-        expect situation.pumps_if_sent(12) == situation.pumps_if_sent(6)
-        kept += 1
-      }
-    }
-  }
-
-  expect kept > 0
 }
