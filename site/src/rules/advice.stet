@@ -96,9 +96,9 @@ pub fn Situation.draft(self) -> Draft? {
     // The desk corrects itself when it changes its mind, but the adviser only on a worker's word.
     (best.advice is :wait) != (sent.draft.advice is :wait)
       and (sent.draft.reason != :advisers_call or @is_disproved(sent))
-      and not @has_pump_started()
+      and not @have_advised_hours_begun()
   } else {
-    best.reason != :enough_water or @would_water_anyway()
+    best.reason != :enough_water or @is_habit_still_ahead()
   }
 
   if is_needed { best } else { none }

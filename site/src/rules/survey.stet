@@ -161,8 +161,10 @@ fn Survey.next_mornings(self, logbook: Logbook, day: Day) -> List<Estimate> {
   estimates
 }
 
-// The least and the likeliest that a field had in the days that its farmer remembers on `day`.
-pub fn Survey.recent_mm(self, field: Field, day: Int) -> (Int, Int) {
+pub data RecentMm { least: Int, likeliest: Int }
+
+// What a field had from rain and its pump, in the days that its farmer remembers on `day`.
+pub fn Survey.recent_mm(self, field: Field, day: Int) -> RecentMm {
   var least = 0, likeliest = 0
   for earlier in max(0, day - habits.memory_days)..day {
     fell = @rain(field.village(), earlier)
@@ -171,7 +173,7 @@ pub fn Survey.recent_mm(self, field: Field, day: Int) -> (Int, Int) {
     likeliest += fell.mm + pumped.mm
   }
 
-  (least, likeliest)
+  RecentMm { least, likeliest }
 }
 
 // A farmer who says nothing is taken to have followed the advice, or else to have kept to habit.
@@ -186,7 +188,7 @@ fn Survey.guess_pumping(self, field: Field, closed: ClosedDay) -> Pumped {
 
   sent = closed.outbox
   day = sent.day
-  (least, likeliest) = @recent_mm(field, day)
+  RecentMm { least, likeliest } = @recent_mm(field, day)
   could_be_habit =
     sent.pump_hours(field.id, habits.watering(field, day, 0)) != sent.pump_hours(field.id, none)
   Pumped {

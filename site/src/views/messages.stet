@@ -17,7 +17,7 @@ pub view Conversation(situation: Situation) {
     if situation.draft() is some(draft) {
       <Bubble message={situation.preview(draft)} is_sent={false}/>
     }
-    if situation.may_have_pumped() is some(hours) {
+    if situation.missed_habit_hours() is some(hours) {
       <small class="muted">
         "May have pumped from habit at {calendar.clock(hours.from)}, so a message may be too late."
       </small>
@@ -46,7 +46,7 @@ pub view Conversation(situation: Situation) {
           {words}
         </button>
       }
-      if situation.has_pump_started() {
+      if situation.have_advised_hours_begun() {
         <small class="muted">"Too late to correct: the hours have begun."</small>
       }
     </div>

@@ -186,7 +186,7 @@ test "the note is on just the cards and rows of unadvised farmers expected to pu
       and field.id % 5 != 0
       and habits.usual_weekday(field) == day % 7
       and power.is_on(field.village(), day, 7)
-      and survey.recent_mm(field, day).0 < 15
+      and survey.recent_mm(field, day).least < 15
   )
   expect due.has(true) == is_noon
 

@@ -56,7 +56,7 @@ view Row(situation: Situation) {
         <small class="muted">
           <VillageLink village={situation.field.village()}/>
           " · {@planting.crop.label}, {@planting.stage(situation.day).name}"
-          if situation.would_water_anyway() { " · usually waters today" }
+          if situation.is_habit_still_ahead() { " · usually waters today" }
         </small>
       </div>
       <Chip situation={situation}/>

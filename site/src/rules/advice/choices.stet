@@ -19,7 +19,7 @@ pub fn Situation.alternatives(self) -> List<Draft> {
       and @has_power_to_come())
 
   var choices = List<Draft>()
-  if @has_pump_started() { return choices }
+  if @have_advised_hours_begun() { return choices }
   (told, drafted) = (@standing?.draft.advice, @draft()?.advice)
   if told is not some(:irrigate(_))
       and drafted is not some(:irrigate(_))

@@ -54,7 +54,7 @@ pub fn situations(logbook: Logbook, survey: Survey, forecast: [Outlook]) -> List
 
   // Only from noon, and whatever she sends then, she's told of a usual watering that has passed.
   claim every situation in result {
-    (situation.may_have_pumped() is not none)
+    (situation.missed_habit_hours() is not none)
       == (logbook.hour == 12
         and (situation.by_habit is some(hours) and hours.from < 12)
         and every message in logbook.outbox.messages {
@@ -86,7 +86,7 @@ pub fn situations(logbook: Logbook, survey: Survey, forecast: [Outlook]) -> List
     estimate: survey.estimate(field.id, day),
     outlook: forecast[Int(field.village())],
     // This goes by the least recent water, since a needless message costs less than a watering.
-    by_habit: habits.watering(field, day, survey.recent_mm(field, day).0),
+    by_habit: habits.watering(field, day, survey.recent_mm(field, day).least),
     standing: logbook.outbox.standing(field.id),
     was_told_at_dawn: logbook.outbox.messages.any(
       message => message.draft.field == field.id and message.sent_at == calendar.dawn

@@ -1,16 +1,18 @@
 // A message changes a farmer's plan only until their pump starts, whether by habit or by advice.
 part of advice
 
-pub fn Situation.would_water_anyway(self) -> Bool {
+// The farmer is expected to water from habit today, and those hours haven't begun.
+pub fn Situation.is_habit_still_ahead(self) -> Bool {
   @by_habit is some(hours) and hours.from >= @hour
 }
 
 // The farmer's usual hours, if they began before any message could change them.
-pub fn Situation.may_have_pumped(self) -> Hours? {
-  if @was_told_at_dawn or @would_water_anyway() { none } else { @by_habit }
+pub fn Situation.missed_habit_hours(self) -> Hours? {
+  if @was_told_at_dawn or @is_habit_still_ahead() { none } else { @by_habit }
 }
 
-pub fn Situation.has_pump_started(self) -> Bool {
+// Their last message said to irrigate, and it's too late to correct it.
+pub fn Situation.have_advised_hours_begun(self) -> Bool {
   @standing?.draft.advice is some(:irrigate(hours)) and hours.from < @hour
 }
 
@@ -32,5 +34,5 @@ pub fn Situation.lapses_by(self, hour: Hour) -> Bool {
   draft = @draft() else return false
   later = Situation { ..self, hour }
   later.draft() != draft
-    or (@standing is none and @would_water_anyway() and not later.would_water_anyway())
+    or (@standing is none and @is_habit_still_ahead() and not later.is_habit_still_ahead())
 }
