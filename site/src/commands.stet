@@ -46,7 +46,7 @@ pub action skip_to(day: Day) {
 
 // An open village would hide the morning's drafts.
 fn show_new_day() {
-  if session.log.hour == calendar.dawn { session.close_village() }
+  if not session.log.is_noon() { session.close_village() }
   if session.log.is_over() { session.show(:review) }
 }
 

@@ -61,7 +61,7 @@ test "silencing a gauge, or finding it clogged, reworks its spell" {
   if each(false, true) {
     log.silence(:ambodi)
   } else {
-    log.hear_workers([
+    log.reach_noon(visits: [
       Visit { day: 2, village: :ambodi, water: [9, 9, 9], found: :mended(:clogged) },
     ])
   }

@@ -32,7 +32,7 @@ test "silence is counted back to the last reading" {
 
 test "a worker's visit clears the doubt" {
   var log = after([(0, 30)])
-  log.hear_workers([Visit { day: 1, village: :ambodi, water: [], found: :sound }])
+  log.reach_noon(visits: [Visit { day: 1, village: :ambodi, water: [], found: :sound }])
   expect status(log, :ambodi) == :reporting
 }
 

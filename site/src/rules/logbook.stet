@@ -99,6 +99,9 @@ pub fn Logbook.today(self) -> Day { @outbox.day }
 
 pub fn Logbook.is_over(self) -> Bool { @today() == calendar.review_day }
 
+// The desk's clock stops only at dawn and at noon, so if it isn't one, it's the other.
+pub fn Logbook.is_noon(self) -> Bool { @hour == calendar.noon }
+
 pub fn Logbook.send(edit self, draft: Draft) {
   claim succeeds
     == (outbox.can_be_followed(draft, @today(), @hour)
@@ -197,9 +200,7 @@ pub fn Logbook.visits_on(self, day: Int) -> List<Visit> {
 }
 
 // Workers set off at dawn, and each can reach one village by noon.
-pub fn Logbook.has_free_worker(self) -> Bool {
-  @hour == calendar.dawn and @workers_out.size < worker_count
-}
+pub fn Logbook.has_free_worker(self) -> Bool { not @is_noon() and @workers_out.size < worker_count }
 
 pub fn Logbook.send_worker(edit self, village: Village) {
   if @has_free_worker() and not @workers_out.has(village) { @workers_out.push(village) }
@@ -209,15 +210,9 @@ pub fn Logbook.recall_worker(edit self, village: Village) {
   @workers_out.retain(other => other != village)
 }
 
-pub fn Logbook.hear_workers(edit self, visits: [Visit]) {
-  @visits.extend(visits)
-  @workers_out.clear()
-  @hour = calendar.noon
-}
-
 // Questions go at dawn, so that the answers can come by noon.
 pub fn Logbook.can_ask(self, field: FieldId) -> Bool {
-  @hour == calendar.dawn and @questions.has_room_for(field)
+  not @is_noon() and @questions.has_room_for(field)
 }
 
 pub fn Logbook.ask(edit self, field: FieldId) {
@@ -232,20 +227,32 @@ pub fn Logbook.ask(edit self, field: FieldId) {
   if @can_ask(field) { @questions.ask(field, @outbox.messages.size) }
 }
 
-pub fn Logbook.hear_answers(edit self, answers: [Feel?]) {
+// Moves the clock on to noon, when the workers call and the farmers answer. `answers` has what each
+// farmer who was asked said, if anything, in the order of asking.
+pub fn Logbook.reach_noon(edit self, visits: [Visit] = [], answers: [Feel?] = []) {
   require answers.size == @questions.asked.size
-  claim identical(self, Logbook { ..old self, questions: @questions, hour: calendar.noon })
+  claim identical(self, Logbook {
+    ..old self,
+    questions: @questions,
+    visits: @visits,
+    workers_out: [],
+    hour: calendar.noon,
+  })
+
+  claim @visits == old @visits + visits
   claim every i, question in old @questions.asked {
     @answer(question.field, @today()) == answers[i]
   }
 
+  @visits.extend(visits)
+  @workers_out.clear()
   @questions.hear(answers)
   @hour = calendar.noon
 }
 
 // Whether a worker's call or a farmer's answer is still to come today.
 pub fn Logbook.awaits_noon(self) -> Bool {
-  not @workers_out.is_empty() or (@hour == calendar.dawn and not @questions.asked.is_empty())
+  not @workers_out.is_empty() or (not @is_noon() and not @questions.asked.is_empty())
 }
 
 // What a farmer said of their soil that morning, if they were asked and have answered.

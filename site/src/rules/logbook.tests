@@ -33,13 +33,13 @@ test "a gauge that's silenced by mistake, even twice, can be put right that day"
 test "a gauge that's found misreading loses its last week, but one with a flat battery doesn't" {
   var logbook = Logbook()
   logbook.pass_days(9)
-  logbook.hear_workers([
+  logbook.reach_noon(visits: [
     Visit { day: 9, village: :ambodi, water: [], found: :mended(:flat_battery) },
   ])
   expect logbook.days_set_aside().is_empty()
   fault = Misreading(each(Fault.clogged, Fault.jumpy))
   found = each(Finding.mended(fault), Finding.came_right(fault))
-  logbook.hear_workers([Visit { day: 9, village: :ambodi, water: [], found }])
+  logbook.reach_noon(visits: [Visit { day: 9, village: :ambodi, water: [], found }])
   logbook.pass_days(1)
   expect logbook.days_set_aside() == [2, 3, 4, 5, 6, 7, 8]
 }
@@ -50,7 +50,7 @@ test "two workers go to two villages, and only at dawn" {
   expect logbook.workers_out == [:ambodi, :mogri]
   logbook.recall_worker(:ambodi)
   expect logbook.workers_out == [:mogri]
-  logbook.hear_workers([])
+  logbook.reach_noon()
   expect not logbook.has_free_worker()
   logbook.pass_days(1)
   expect logbook.has_free_worker()
@@ -74,7 +74,7 @@ test "a question holds the day until noon, when no more can be asked" {
   for field in [FieldId(9), 3] { logbook.ask(field) }
   logbook.recall_worker(:mogri)
   expect logbook.awaits_noon()
-  logbook.hear_answers([none, some(:wet)])
+  logbook.reach_noon(answers: [none, some(:wet)])
   logbook.ask(4)
   expect logbook.asked_fields() == [9, 3] and not logbook.awaits_noon()
   expect logbook.questions.to(3)?.answer == :wet and logbook.questions.to(9)?.answer is none

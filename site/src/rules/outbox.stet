@@ -15,9 +15,9 @@ pub type Reason =
   | enough_water
   | advisers_call  // She chose it herself, and the desk didn't draft it.
 
-// `is_borrowed` and `is_assumed` are the marks of the estimate behind it. They're two fields, and not
-// a Marks, because drafts are saved in this form. Older saves lack `is_assumed`, and their messages
-// went without its note.
+// `is_borrowed` and `is_assumed` are the marks of the estimate behind it. They're two fields, and
+// not a Marks, because drafts are saved in this form. Older saves lack `is_assumed`, and their
+// messages went without its note.
 pub data Draft {
   field: FieldId,
   advice: Advice,

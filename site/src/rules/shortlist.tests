@@ -50,6 +50,6 @@ test "the top of the list passes over the asked and the visited, and stops with 
   for field in [FieldId(10), 50] { logbook.ask(field) }
   logbook.send_worker(:chinchur)  // It has fields 6 to 8.
   expect top(listed, logbook) == [11, 9, 5, 4]
-  logbook.hear_answers([none, none])
+  logbook.reach_noon(answers: [none, none])
   expect top(listed, logbook).is_empty()
 }

@@ -66,7 +66,9 @@ test "advice counts as followed, unless the farmer says otherwise" {
 test "a worker's measurement replaces the estimate, and later days build on it" {
   var logbook = first_day()
   logbook.close_day([], [])
-  logbook.hear_workers([Visit { day: 1, village: :ambodi, water: [10, 20, 30], found: :sound }])
+  logbook.reach_noon(visits: [
+    Visit { day: 1, village: :ambodi, water: [10, 20, 30], found: :sound },
+  ])
   expect best_guesses(logbook) == [10, 20, 30, 65]
   logbook.close_day([Reading { gauge: :ambodi, mm: 0 }], [])
   expect best_guesses(logbook) == [7, 16, 26, 62]  // Field 1 has begun to use 4 a day.
@@ -78,7 +80,9 @@ test "a watering that's guessed from borrowed rain brings that mark back after a
   var logbook = Logbook()
   for _ in 0..6 { logbook.close_day([Reading { gauge: :ambodi, mm: 0 }], []) }
   logbook.close_day([Reading { gauge: :jambhli, mm: borrowed_mm }], [])
-  logbook.hear_workers([Visit { day: 7, village: :ambodi, water: [20, 20, 20], found: :sound }])
+  logbook.reach_noon(visits: [
+    Visit { day: 7, village: :ambodi, water: [20, 20, 20], found: :sound },
+  ])
   expect not Survey(logbook).estimate(0, 7).is_borrowed()
   logbook.close_day([Reading { gauge: :ambodi, mm: 0 }], [])
   survey = Survey(logbook)
@@ -92,7 +96,7 @@ test "a message settles the guess at a habit, and drops the borrowed mark, only 
   var logbook = Logbook()
   for _ in 0..20 { logbook.close_day([Reading { gauge: :ambodi, mm: 0 }], []) }
   logbook.close_day([Reading { gauge: :jambhli, mm: borrowed_mm }], [])
-  if is_late { logbook.hear_workers([]) }
+  if is_late { logbook.reach_noon() }
   logbook.send(Draft { field: 0, advice: :wait, reason: :enough_water, is_borrowed: true })
   logbook.close_day([], [])
   mm = Size(if is_late and borrowed_mm == 14 { 30 } else { 0 })
@@ -120,7 +124,9 @@ test "a watering that's guessed from assumed rain doesn't bring that mark back" 
   var logbook = Logbook()
   for _ in 0..7 { logbook.close_day([], []) }
   expect Survey(logbook).estimate(0, 7).is_assumed()
-  logbook.hear_workers([Visit { day: 7, village: :ambodi, water: [20, 20, 20], found: :sound }])
+  logbook.reach_noon(visits: [
+    Visit { day: 7, village: :ambodi, water: [20, 20, 20], found: :sound },
+  ])
   logbook.close_day([Reading { gauge: :ambodi, mm: 0 }], [])
   estimate = Survey(logbook).estimate(0, 8)
   expect (estimate.best, estimate.high) == (17, 48) and not estimate.is_assumed()
@@ -140,7 +146,7 @@ test "an answer comes after last night's reply, and later days build on it" {
   )
   logbook.ask(0)
   expect figures(logbook, 0) == (45, 52, 60)
-  logbook.hear_answers([some(:dry)])
+  logbook.reach_noon(answers: [some(:dry)])
   expect figures(logbook, 0) == (0, 13, 27)
   logbook.close_day([Reading { gauge: :ambodi, mm: 10 }], [])
   expect figures(logbook, 0) == (5, 20, 36)  // The rain and the day each add 1 mm of doubt.
@@ -150,12 +156,14 @@ test "a worker's measurement outranks the same day's answer, but not the next da
   var logbook = first_day()
   logbook.close_day([], [])
   logbook.ask(0)
-  logbook.hear_workers([Visit { day: 1, village: :ambodi, water: [30, 30, 30], found: :sound }])
-  logbook.hear_answers([some(:wet)])
+  logbook.reach_noon(
+    visits: [Visit { day: 1, village: :ambodi, water: [30, 30, 30], found: :sound }],
+    answers: [some(:wet)],
+  )
   expect Survey(logbook).estimate(0, 1) == moisture.measured(30)
   logbook.close_day([Reading { gauge: :ambodi, mm: 0 }], [])
   logbook.ask(0)
-  logbook.hear_answers([some(:wet)])
+  logbook.reach_noon(answers: [some(:wet)])
   expect figures(logbook, 0) == (45, 52, 60)
 }
 
@@ -164,7 +172,7 @@ test "an answer clears neither mark" {
   logbook.close_day([Reading { gauge: :jambhli, mm: 10 }], [])
   logbook.close_day([], [])
   logbook.ask(0)
-  logbook.hear_answers([some(each(Feel.dry, Feel.damp, Feel.wet))])
+  logbook.reach_noon(answers: [some(each(Feel.dry, Feel.damp, Feel.wet))])
   estimate = Survey(logbook).estimate(0, 2)
   expect estimate.is_borrowed() and estimate.is_assumed()
 }
@@ -174,13 +182,13 @@ test "an earlier day's answer still counts once a silence or a mended gauge rewo
   var logbook = first_day()
   logbook.close_day([Reading { gauge: :ambodi, mm: 0 }, Reading { gauge: :jambhli, mm: 15 }], [])
   logbook.ask(0)
-  logbook.hear_answers([some(:damp)])
+  logbook.reach_noon(answers: [some(:damp)])
   logbook.close_day([Reading { gauge: :ambodi, mm: 0 }, Reading { gauge: :jambhli, mm: 0 }], [])
   expect Survey(logbook).estimate(0, 1).best == 39
   if each(false, true) {
     logbook.silence(:ambodi)
   } else {
-    logbook.hear_workers([
+    logbook.reach_noon(visits: [
       Visit { day: 2, village: :ambodi, water: [9, 9, 9], found: :mended(:clogged) },
     ])
   }

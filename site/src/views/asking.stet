@@ -18,7 +18,7 @@ pub view AskButton(field: Field, words: Str) {
 }
 
 pub fn allowance() -> Text {
-  if session.log.hour != calendar.dawn { return "Questions go only at 06:00" }
+  if session.log.is_noon() { return "Questions go only at 06:00" }
   "{session.log.questions.left().with_noun("question", "questions")} left today"
 }
 
@@ -47,7 +47,7 @@ pub view FieldQuestion(field: Field) {
         "Asked on {calendar.short_date(day)} · " <strong>{outcome(question, day)}</strong>
       </small>
     }
-    if not @is_asked_today and session.log.hour == calendar.dawn and not session.log.is_over() {
+    if not @is_asked_today and not session.log.is_noon() and not session.log.is_over() {
       <div class="row">
         <AskButton field={field} words="Ask about the soil"/>
         <small class="muted">{allowance()}</small>

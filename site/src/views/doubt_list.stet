@@ -1,6 +1,5 @@
 // The fields in doubt, and today's questions with their answers.
 import extra/data_table { Query, column }
-import ../rules/calendar
 import ../rules/district { Field }
 import ../rules/shortlist
 import ../session
@@ -90,10 +89,10 @@ pub view TodaysQuestions() {
     <h2>"Today's questions"</h2>
     if session.log.questions.asked.is_empty() {
       <p class="muted">
-        if session.log.hour == calendar.dawn {
-          "Ask a farmer how their soil is, here or from their field's card. Answers come at noon."
-        } else {
+        if session.log.is_noon() {
           "Nobody was asked."
+        } else {
+          "Ask a farmer how their soil is, here or from their field's card. Answers come at noon."
         }
       </p>
     }

@@ -90,7 +90,7 @@ view WorkerButton(village: Village) {
     "Recall worker"
   } else if @is_free {
     "Send worker"
-  } else if session.log.hour >= calendar.noon {
+  } else if session.log.is_noon() {
     "Too late today"
   } else {
     "No worker free"

@@ -69,10 +69,18 @@ pub fn of_village(layer: Layer, fields: [Situation], yesterday: Rain, spell: Dry
 
   driest = fields.min_by(field => field.days_left()) else panic("every village has fields")
   match layer {
-    :soil => of_days_left(driest.days_left(), "", marks.combined(fields.map(field => field.estimate.marks())))
+    :soil => of_days_left(
+      driest.days_left(),
+      "",
+      marks.combined(fields.map(field => field.estimate.marks())),
+    )
     :rain => of_rain(yesterday)
     :dry_spell => of_dry_spell(spell)
-    :forecast => Shade { tone: outlook_tone(driest.outlook), figure: driest.outlook.label, marks: unmarked }
+    :forecast => Shade {
+      tone: outlook_tone(driest.outlook),
+      figure: driest.outlook.label,
+      marks: unmarked,
+    }
     :power => of_power(power.shift(driest.field.village().feeder, driest.day))
   }
 }
@@ -95,7 +103,10 @@ pub fn of_rain(fell: Rain) -> Shade {
   claim if result.tone == :no_rain { fell.mm == 0 }
 
   // Assumed rain is given no number here, so there's none to mark.
-  if fell.source is :assumed { return Shade { tone: :unknown, figure: "Unknown", marks: unmarked } }
+  if fell.source is :assumed {
+    return Shade { tone: :unknown, figure: "Unknown", marks: unmarked }
+  }
+
   Shade { tone: rain_tone(fell.mm), figure: "{fell.mm} mm", marks: fell.marks() }
 }
 
@@ -107,7 +118,11 @@ fn of_dry_spell(spell: DrySpell) -> Shade {
   claim phrases.spell_line(spell)
     .starts_with("Dry spell: {result.label()}{if spell.is_assumed() { " " } else { ". " }}")
 
-  Shade { tone: spell_tone(spell.days), figure: spell.days.with_noun("day", "days"), marks: spell.marks() }
+  Shade {
+    tone: spell_tone(spell.days),
+    figure: spell.days.with_noun("day", "days"),
+    marks: spell.marks(),
+  }
 }
 
 pub fn of_power(shift: power.Shift?) -> Shade {

@@ -69,11 +69,11 @@ pub fn Season.play(edit self, monsoon: Monsoon, move: Move) {
 
 fn Season.reach_noon(edit self, monsoon: Monsoon) {
   day = @logbook.today()
-  @logbook.hear_workers(@logbook.workers_out.map(village => @inspect(monsoon, village)))
+  visits = @logbook.workers_out.map(village => @inspect(monsoon, village))
   answers = @logbook.questions.asked.map(
     question => @farms[question.field].answer(day, monsoon.luck[day][question.field])
   )
-  @logbook.hear_answers(answers)
+  @logbook.reach_noon(visits: visits, answers: answers)
 }
 
 fn Season.inspect(self, monsoon: Monsoon, village: Village) -> Visit {
@@ -121,11 +121,9 @@ pub fn Season.approve_until(edit self, monsoon: Monsoon, day: Int) -> List<Move>
       made.push(move)
     }
 
-    if @logbook.hour == calendar.noon {
-      survey = Survey(@logbook)
-    } else {
-      survey.catch_up(@logbook)
-    }
+    // Catching up only adds days. What's heard at noon changes this morning's estimates, and a
+    // gauge that's found wrong changes the last week's, so those have to be worked out again.
+    if @logbook.is_noon() { survey = Survey(@logbook) } else { survey.catch_up(@logbook) }
   }
 
   made

@@ -113,7 +113,7 @@ fn mending_season(monsoon: Monsoon) -> Logbook {
 fn with_other_gauges_at(mm: Size, log: Logbook, village: Village) -> Logbook {
   var changed = Logbook()
   for day, closed in log.past {
-    changed.hear_workers(log.visits.filter(visit => visit.day == day))
+    changed.reach_noon(visits: log.visits.filter(visit => visit.day == day))
     readings =
       closed.readings.map(said => if said.gauge == village { said } else { Reading { ..said, mm } })
     changed.close_day(readings, closed.replies)
