@@ -1,16 +1,17 @@
-// The fields in doubt: those that could be thirsty, and that nobody is about to water.
+// The shortlist of fields that could be thirsty, and that nobody is about to water. The page calls
+// them "Fields in doubt".
 import ./advice { Situation }
 import ./calendar
 import ./district { Field, FieldId }
 import ./logbook { Logbook }
 
-// The most doubtful comes first.
-pub fn in_doubt(situations: [Situation]) -> List<Situation> {
+// The one that could be furthest below its thirst line comes first.
+pub fn pick(situations: [Situation]) -> List<Situation> {
   claim is_permutation(result, situations.filter(situation => belongs(situation)))
   claim every i in 1..result.size { may_come_before(result[i - 1], result[i]) }
 
   situations
-    .filter(situation => is_in_doubt(situation))
+    .filter(situation => is_listed(situation))
     .sorted_by(situation => (-shortfall(situation), situation.field.farmer[..]))
 }
 
@@ -26,7 +27,7 @@ spec fn may_come_before(first: Situation, second: Situation) -> Bool {
   lead > 0 or (lead == 0 and first.field.farmer <= second.field.farmer)
 }
 
-fn is_in_doubt(situation: Situation) -> Bool {
+fn is_listed(situation: Situation) -> Bool {
   shortfall(situation) > 0
     and situation.draft()?.advice is not some(:irrigate(_))
     and situation.standing?.draft.advice is not some(:irrigate(_))

@@ -12,7 +12,7 @@ fn vague(id: FieldId, below_line: Int) -> Situation {
 }
 
 fn farmers(situations: [Situation]) -> List<Text> {
-  in_doubt(situations).map(situation => situation.field.farmer)
+  pick(situations).map(situation => situation.field.farmer)
 }
 
 fn told(situation: Situation, advice: Advice) -> Situation {
@@ -20,7 +20,7 @@ fn told(situation: Situation, advice: Advice) -> Situation {
   Situation { ..situation, standing: situation.preview(draft) }
 }
 
-test "a field is in doubt once its low end is under the thirst line, and not on it" {
+test "a field is listed once its low end is under the thirst line, and not on it" {
   expect farmers([]).is_empty() and farmers([vague(0, 0)]).is_empty()
   expect farmers([vague(0, 1)]) == ["Sunita Pawar"]
 }

@@ -5,8 +5,9 @@ import ../rules/district { Field }
 import ../rules/questions { Question }
 import ../rules/wording
 import ../session
+import ./labels { Farmer }
 
-pub view AskButton(field: Field, words: Str) {
+view AskButton(field: Field, words: Str) {
   <button
     class="small"
     aria-label="{words}: {field.farmer}"
@@ -23,7 +24,7 @@ pub fn allowance() -> Text {
 }
 
 // What came of a question that was asked on `day`.
-pub fn outcome(question: Question, day: Day) -> Text {
+fn outcome(question: Question, day: Day) -> Text {
   if question.answer is some(feel) { return "Says {feel.name}" }
   if day == session.today and session.log.awaits_noon() {
     "Answer due at noon"
@@ -54,4 +55,38 @@ pub view FieldQuestion(field: Field) {
       </div>
     }
   </div>
+}
+
+// The last cell of a row on the shortlist.
+pub view QuestionCell(field: Field) {
+  if session.log.questions.to(field.id) is not none {
+    <strong>"Asked"</strong>
+  } else if session.log.can_ask(field.id) {
+    <AskButton field={field} words="Ask"/>
+  } else {
+    <span class="muted">"Not asked"</span>
+  }
+}
+
+pub view TodaysQuestions() {
+  <section id="questions">
+    <h2>"Today's questions"</h2>
+    if session.log.questions.asked.is_empty() {
+      <p class="muted">
+        if session.log.is_noon() {
+          "Nobody was asked."
+        } else {
+          "Ask a farmer how their soil is, here or from their field's card. Answers come at noon."
+        }
+      </p>
+    }
+    <ul>
+      for question in session.log.questions.asked {
+        <li class.answered={question.answer is not none}>
+          <Farmer field={district.all_fields[question.field]}/>
+          <span class="outcome">{outcome(question, session.today)}</span>
+        </li>
+      }
+    </ul>
+  </section>
 }

@@ -3,10 +3,11 @@ import ../rules/district { Village }
 import ../rules/gauge_checks { Status }
 import ../rules/logbook
 import ../session
-import ./doubt_list { DoubtList, TodaysQuestions }
+import ./asking { TodaysQuestions }
 import ./gauge_parts { GaugeButtons }
 import ./labels { VillageLink }
 import ./phrases
+import ./shortlist { Shortlist }
 
 live doubts = district.gauged_villages
   .filter(
@@ -28,7 +29,7 @@ pub view Briefing() {
       }
     </section>
     <Workers/>
-    <DoubtList/>
+    <Shortlist/>
     <TodaysQuestions/>
     <Replies/>
   </div>

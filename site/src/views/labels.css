@@ -13,3 +13,5 @@
   white-space: nowrap;
 }
 .chip-figure small { color: inherit; font-size: 0.9em; font-weight: 400; }
+
+.farmer { display: flex; flex-wrap: wrap; align-items: baseline; gap: 0 0.5rem; }

@@ -1,6 +1,6 @@
 // Small pieces that several screens share.
 import ../rules/advice { Situation }
-import ../rules/district { Village }
+import ../rules/district { Field, Village }
 import ../session
 import ./shading
 
@@ -17,4 +17,10 @@ pub view Chip(situation: Situation) {
 
 pub view VillageLink(village: Village) {
   <button class="link" on.click={session.select(village)}>{village.label}</button>
+}
+
+pub view Farmer(field: Field) {
+  <div class="farmer">
+    <span>{field.farmer}</span>" "<small><VillageLink village={field.village()}/></small>
+  </div>
 }

@@ -48,15 +48,15 @@ pub fn FieldRow.figure(self, mm: Int) -> Text {
   phrases.marked("{mm}", @marks)
 }
 
-pub data DoubtRow { id: FieldId, farmer: Text, water: Text, range: Text }
-pub DoubtRow is fields.Fields
+pub data ShortlistRow { id: FieldId, farmer: Text, water: Text, range: Text }
+pub ShortlistRow is fields.Fields
 
-pub fn DoubtRow.new(situation: Situation) -> DoubtRow {
+pub fn ShortlistRow.new(situation: Situation) -> ShortlistRow {
   claim shows_marks(result.water, situation.estimate.marks())
   claim shows_marks(result.range, situation.estimate.marks())
 
   estimate = situation.estimate
-  DoubtRow {
+  ShortlistRow {
     id: situation.field.id,
     farmer: situation.field.farmer,
     water: phrases.marked("{estimate.best}", estimate.marks()),

@@ -1,21 +1,21 @@
-// The fields in doubt, and today's questions with their answers.
+// The shortlist as a table, which the page calls "Fields in doubt".
 import extra/data_table { Query, column }
-import ../rules/district { Field }
+import ../rules/district
 import ../rules/shortlist
 import ../session
-import ./asking { AskButton }
-import ./labels { VillageLink }
-import ./table_rows { DoubtRow }
+import ./asking { QuestionCell }
+import ./labels { Farmer }
+import ./table_rows { ShortlistRow }
 
 const folded_rows = 6
 
-live listed = shortlist.in_doubt(session.situations)
+live listed = shortlist.pick(session.situations)
 live top = shortlist.top(@listed, session.log)
 
-pub view DoubtList() {
+pub view Shortlist() {
   var is_unfolded = false
   live shown = if @is_unfolded { @listed.size } else { min(@listed.size, folded_rows) }
-  live rows = @listed[..@shown].map(situation => DoubtRow(situation))
+  live rows = @listed[..@shown].map(situation => ShortlistRow(situation))
 
   // It can't be sorted, since its order is the one that the questions are spent in.
   live columns = [
@@ -50,7 +50,7 @@ pub view DoubtList() {
         view cell(row, name) {
           match name {
             "farmer" => <Farmer field={district.all_fields[row.id]}/>
-            "question" => <Asked field={district.all_fields[row.id]}/>
+            "question" => <QuestionCell field={district.all_fields[row.id]}/>
             else => "{@table.cell_text(row, name)}"
           }
         }
@@ -65,44 +65,5 @@ pub view DoubtList() {
         if @is_unfolded { "Show the first {folded_rows}" } else { "Show all {@listed.size}" }
       </button>
     }
-  </section>
-}
-
-view Farmer(field: Field) {
-  <div class="farmer">
-    <span>{field.farmer}</span>" "<small><VillageLink village={field.village()}/></small>
-  </div>
-}
-
-view Asked(field: Field) {
-  if session.log.questions.to(field.id) is not none {
-    <strong>"Asked"</strong>
-  } else if session.log.can_ask(field.id) {
-    <AskButton field={field} words="Ask"/>
-  } else {
-    <span class="muted">"Not asked"</span>
-  }
-}
-
-pub view TodaysQuestions() {
-  <section id="questions">
-    <h2>"Today's questions"</h2>
-    if session.log.questions.asked.is_empty() {
-      <p class="muted">
-        if session.log.is_noon() {
-          "Nobody was asked."
-        } else {
-          "Ask a farmer how their soil is, here or from their field's card. Answers come at noon."
-        }
-      </p>
-    }
-    <ul>
-      for question in session.log.questions.asked {
-        <li class.answered={question.answer is not none}>
-          <Farmer field={district.all_fields[question.field]}/>
-          <span class="outcome">{asking.outcome(question, session.today)}</span>
-        </li>
-      }
-    </ul>
   </section>
 }
