@@ -99,5 +99,5 @@ main > .toolbar [role="tablist"] { flex: 1 0 auto; }
   .jumps button { flex: 1 0 auto; min-height: 2.5rem; padding-inline: 0.5rem; }
 
   /* A jump stops short of the masthead, which stays on the screen. */
-  #drafts, #doubts, #shortlist { scroll-margin-top: 6rem; }
+  #drafts, #gauges-to-check, #shortlist { scroll-margin-top: 6rem; }
 }

@@ -12,7 +12,7 @@ pub data Comparison { days: Int = 0, own_mm: Int = 0, neighbours_mm: Int = 0 }
 // A worker has vouched for the gauge, or found what was wrong, up to the day of the last visit.
 fn first_recent_day(log: Logbook, gauge: Village) -> Int {
   visited = log.visits.last_where(visit => visit.village == gauge)?.day else 0
-  max(visited, log.today() - logbook.doubted_days)
+  max(visited, log.today() - logbook.set_aside_days)
 }
 
 pub fn compare(log: Logbook, gauge: Village) -> Comparison {

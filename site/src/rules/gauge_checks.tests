@@ -13,7 +13,7 @@ fn after(days: [(Size?, Size)]) -> Logbook {
   log
 }
 
-test "a gauge is doubted when it's far from its neighbours, and not before" {
+test "a gauge is worrying when it's far from its neighbours, and not before" {
   expect status(after([(0, 10), (0, 4)]), :ambodi) == :reporting
   expect status(after([(0, 10), (0, 5)]), :ambodi) == :reads_zero
   expect status(after([(39, 10)]), :ambodi) == :reporting
@@ -30,7 +30,7 @@ test "silence is counted back to the last reading" {
   expect status(after([(none, 0), (3, 0), (none, 0), (none, 0)]), :ambodi) == :silent(2)
 }
 
-test "a worker's visit clears the doubt" {
+test "a worker's visit clears the worry" {
   var log = after([(0, 30)])
   log.reach_noon(visits: [Visit { day: 1, village: :ambodi, water: [], found: :sound }])
   expect status(log, :ambodi) == :reporting

@@ -10,7 +10,7 @@ import ./rain { Reading }
 pub const worker_count = 2
 
 // A bad gauge is noticed late, so distrusting it also sets aside this many days before.
-pub const doubted_days = 7
+pub const set_aside_days = 7
 
 pub type Report = watered(mm: Size) | did_not_water | soil_is(Feel)
 pub data Reply { key field: FieldId, report: Report }
@@ -163,12 +163,12 @@ pub fn Logbook.is_set_aside(self, gauge: Village, day: Int) -> Bool {
 
   is_in_silence = @silences.any(
     silence => silence.gauge == gauge
-      and silence.began - doubted_days <= day < (silence.ended else @today())
+      and silence.began - set_aside_days <= day < (silence.ended else @today())
   )
   was_found_wrong = @visits.any(
     visit => visit.village == gauge
       and visit.found.is_misreading()
-      and visit.day - doubted_days <= day < visit.day
+      and visit.day - set_aside_days <= day < visit.day
   )
   is_in_silence or was_found_wrong
 }

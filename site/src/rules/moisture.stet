@@ -55,7 +55,7 @@ pub fn Estimate.after(self, planting: Planting, day: Int, rain: Rain, pumped: Pu
   claim if (@is_borrowed() or pumped.is_borrowed) and not result.is_borrowed() { is_surely_full }
   claim if @is_assumed() and not result.is_assumed() { is_surely_full }
 
-  // No crop drinks exactly as the tables say, so doubt grows even in dry weather.
+  // No crop drinks exactly as the tables say, so the range widens even in dry weather.
   drift = if day % 2 == 0 { 0 } else { 1 }
   Estimate {
     low: planting.water_after(day, @low, rain.low + pumped.least - drift),

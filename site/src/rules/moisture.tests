@@ -10,7 +10,7 @@ test "borrowed rain widens the range to what the neighbours had" {
   expect measured(50).after(maize, 40, borrowed, Pumped {}).range() == (45, 55, 73)
 }
 
-test "doubt grows on every other day" {
+test "the range widens on every other day" {
   expect measured(50).after(maize, 41, own(0), Pumped {}).range() == (42, 43, 44)
 }
 

@@ -50,8 +50,8 @@ pub fn estimate(village: Village, readings: [Reading]) -> Rain {
 
   if readings.first_where(reading => reading.gauge == village) is some(own) {
     // A gauge stands in one spot, and the fields round it get a little more or less.
-    doubt = own.mm / 6
-    return Rain { mm: own.mm, low: own.mm - doubt, high: own.mm + doubt, source: :own_gauge }
+    spread = own.mm / 6
+    return Rain { mm: own.mm, low: own.mm - spread, high: own.mm + spread, source: :own_gauge }
   }
 
   borrow(village, readings) else Rain { mm: usual_mm, low: 0, high: wet_day_mm, source: :assumed }

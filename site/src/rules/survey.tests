@@ -149,7 +149,7 @@ test "an answer comes after last night's reply, and later days build on it" {
   logbook.reach_noon(answers: [some(:dry)])
   expect figures(logbook, 0) == (0, 13, 27)
   logbook.close_day([Reading { gauge: :ambodi, mm: 10 }], [])
-  expect figures(logbook, 0) == (5, 20, 36)  // The rain and the day each add 1 mm of doubt.
+  expect figures(logbook, 0) == (5, 20, 36)  // The rain and the day each widen it by 1 mm.
 }
 
 test "a worker's measurement outranks the same day's answer, but not the next day's" {

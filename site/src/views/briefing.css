@@ -3,9 +3,9 @@ section { display: grid; gap: 0.4rem; outline: none; }
 h2, p { margin: 0; }
 h2 { font-size: 1.15rem; }
 
-.doubt { display: flex; flex-wrap: wrap; align-items: center; justify-content: space-between; gap: 0.2rem 0.75rem; }
+.gauge-to-check { display: flex; flex-wrap: wrap; align-items: center; justify-content: space-between; gap: 0.2rem 0.75rem; }
 
-.doubt p { flex: 1 1 13rem; }
+.gauge-to-check p { flex: 1 1 13rem; }
 
 #replies { grid-column: 1 / -1; }
 ul { display: grid; grid-template-columns: repeat(auto-fill, minmax(11rem, 1fr)); gap: 0.4rem; margin: 0; padding: 0; }

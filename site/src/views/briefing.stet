@@ -1,4 +1,4 @@
-// What has come in since yesterday: doubtful gauges and fields, and word from workers and farmers.
+// What has come in since yesterday: gauges to check, the shortlist, and word from the villages.
 import ../rules/district { Village }
 import ../rules/gauge_checks { Status }
 import ../rules/logbook
@@ -9,7 +9,7 @@ import ./labels { VillageLink }
 import ./phrases
 import ./shortlist { Shortlist }
 
-live doubts = district.gauged_villages
+live gauges_to_check = district.gauged_villages
   .filter(
     gauge => session.log.is_silenced(gauge) or session.noon_calls.all(call => call.village != gauge)
   )
@@ -18,11 +18,11 @@ live doubts = district.gauged_villages
 
 pub view Briefing() {
   <div class="briefing">
-    <section id="doubts" tabindex="-1">
+    <section id="gauges-to-check" tabindex="-1">
       <h2>"Gauges to check"</h2>
-      if @doubts.is_empty() { <p class="muted">"None looks wrong today."</p> }
-      for (gauge, status) in @doubts key gauge {
-        <div class="doubt">
+      if @gauges_to_check.is_empty() { <p class="muted">"None looks wrong today."</p> }
+      for (gauge, status) in @gauges_to_check key gauge {
+        <div class="gauge-to-check">
           <p><VillageLink village={gauge}/>" {explain(gauge, status)}"</p>
           <GaugeButtons village={gauge}/>
         </div>
@@ -42,7 +42,7 @@ fn explain(gauge: Village, status: Status) -> Text {
   // With no readings to add up, a total of 0 mm would pass silence off as no rain.
   if totals.days == 0 { return "is silenced." }
   var figures = "has lately read {totals.own_mm} mm, against {totals.neighbours_mm} nearby"
-  if totals.days < logbook.doubted_days {
+  if totals.days < logbook.set_aside_days {
     figures.add(", on the {totals.days.with_noun("day", "days")} that can be compared")
   }
 

@@ -9,9 +9,9 @@ import ./helpers {
 with test_tabs
 
 // Vakodi's gauge is sound, and only looks high because its neighbour at Mogri is clogged.
-test "doubtful gauges are listed with their evidence, until a worker has been" {
+test "the gauges to check are listed with their evidence, until a worker has been" {
   tab = open_tab("/")
-  expect tab.texts(css("#doubts p")) == [
+  expect tab.texts(css("#gauges-to-check p")) == [
     "Palsodi has been silent for 2 days.",
     "Mogri has lately read 0 mm, against 20 nearby.",
     "Vakodi has lately read 27 mm, against 2 nearby.",
@@ -25,13 +25,14 @@ test "doubtful gauges are listed with their evidence, until a worker has been" {
     "Mogri: The fields were measured. The gauge was clogged, and read zero. It's mended now.",
   ]
   expect tab.count(css(".toast")) == 2
-  expect tab.texts(css("#doubts p")) == ["Palsodi has been silent for 2 days."]
+  expect tab.texts(css("#gauges-to-check p")) == ["Palsodi has been silent for 2 days."]
 }
 
 test "a silenced gauge stays on the list, so that it isn't forgotten" {
   tab = open_tab("/")
   tab.click("Silence gauge: Mogri")
-  expect tab.has_text(css("#doubts"), "Mogri is silenced.") and tab.is_visible("Trust gauge: Mogri")
+  expect tab.has_text(css("#gauges-to-check"), "Mogri is silenced.")
+    and tab.is_visible("Trust gauge: Mogri")
 }
 
 test "last night's replies are shown with their senders" {
@@ -45,7 +46,7 @@ test "a silenced gauge that has sent nothing isn't said to have read 0 mm" {
   tab = open_tab("/")
   tab.click("Silence gauge: Palsodi")
   skip_weeks(tab, 1)
-  expect tab.texts(css("#doubts p")).has("Palsodi is silenced.")
+  expect tab.texts(css("#gauges-to-check p")).has("Palsodi is silenced.")
 }
 
 test "a double click stops at noon, when a gauge with a new battery leaves the list" {
@@ -54,14 +55,14 @@ test "a double click stops at noon, when a gauge with a new battery leaves the l
   tab.click("Send worker: Palsodi")
   tab.double_click(css(".onward"))
   expect tab.is_visible("12:00 · day 1 of 70") and tab.count(css("dialog")) == 0
-  expect tab.count(css("#doubts p")) == 2
+  expect tab.count(css("#gauges-to-check p")) == 2
 }
 
 // In monsoon 2, Vakodi read 25 mm on day 44, when its neighbours were all silent.
 test "a gauge's total says so when it leaves out days that can't be compared" {
   moves = List.filled(37, Move.move_on) + [Move.silence(:vakodi)]
   tab = open_after(moves, seed: 2)
-  expect tab.texts(css("#doubts p", showing: "Vakodi")) == [
+  expect tab.texts(css("#gauges-to-check p", showing: "Vakodi")) == [
     "Vakodi is silenced. It has lately read 0 mm, against 50 nearby, on the 6 days that can be compared.",
   ]
 }
@@ -70,10 +71,10 @@ test "at noon it's too late to send a worker, and at dawn they can both be out" 
   tab = open_tab("/")
   ask_from_card(tab, :mogri, "Lata Rathod")
   go_on_to_noon(tab)
-  buttons = css("#doubts .buttons > :first-child")
+  buttons = css("#gauges-to-check .buttons > :first-child")
   expect tab.texts(buttons) == ["Too late today"; 3] and tab.is_visible("None went out today.")
   for gauge in ["Palsodi", "Mogri", "Vakodi"] {
-    expect tab.is_disabled(css("#doubts [aria-label='Too late today: {gauge}']"))
+    expect tab.is_disabled(css("#gauges-to-check [aria-label='Too late today: {gauge}']"))
   }
 
   go_on_to_tomorrow(tab)
@@ -164,10 +165,10 @@ test "a gauge that's silent for one day isn't one to check, and nor is one that'
   skip_weeks(tab, 1)
   expect tab.is_visible("Monday 12 July")
   expect gauge_statuses(tab).has("Kavthal: Silent for 1 day")
-  expect tab.texts(css("#doubts .link")) == ["Palsodi"]
+  expect tab.texts(css("#gauges-to-check .link")) == ["Palsodi"]
   for village in [Village.palsodi, :ranjni] { send_worker(tab, village) }
   go_on_to_noon(tab)
   expect tab.texts(css("#workers p"))[1]
     == "Ranjni: The fields were measured. The gauge was loose, and read too high. It's mended now."
-  expect tab.texts(css("#doubts p")) == ["None looks wrong today."]
+  expect tab.texts(css("#gauges-to-check p")) == ["None looks wrong today."]
 }

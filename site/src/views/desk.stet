@@ -32,7 +32,7 @@ view Jumps() {
 
   <nav class="jumps" aria-label="On the Desk">
     <button on.click={jump("drafts")}>"Drafts"</button>
-    <button on.click={jump("doubts")}>"Gauges to check"</button>
+    <button on.click={jump("gauges-to-check")}>"Gauges to check"</button>
     <button on.click={jump("shortlist")}>"Fields in doubt"</button>
   </nav>
 }

@@ -10,7 +10,7 @@ test "on a phone, the drafts, the gauges and the fields in doubt are each one ta
   for is_village_open in [false, true] {
     for (label, id) in [
       ("Fields in doubt", "shortlist"),
-      ("Gauges to check", "doubts"),
+      ("Gauges to check", "gauges-to-check"),
       ("Drafts", "drafts"),
     ] {
       tab.reload()

@@ -42,7 +42,7 @@ test "the Fields screen marks each figure of a borrowed or assumed estimate, and
   for page in 1..=5 {
     if page > 1 { tab.click("Next page") }
     for row in tab.texts(css("tbody tr > *")).chunks(7) {
-      [farmer, village, _, chip, water, doubt, basis] = row else panic("a row has seven cells")
+      [farmer, village, _, chip, water, width, basis] = row else panic("a row has seven cells")
       field =
         district.all_fields.first_where(it => it.farmer == farmer) else panic("no such farmer")
       estimate = survey.estimate(field.id, 30)
@@ -50,7 +50,7 @@ test "the Fields screen marks each figure of a borrowed or assumed estimate, and
       query = if basis.contains("assumed") { "?" } else { "" }
       expect village == field.village().label
       expect water == "{mark}{estimate.best}{query}"
-      expect doubt == "{mark}{estimate.high - estimate.low}{query}"
+      expect width == "{mark}{estimate.high - estimate.low}{query}"
       expect basis.contains("borrowed") == estimate.is_borrowed()
       expect basis.contains("assumed") == (estimate.basis.assumed_days > 0)
       expect_chip(chip, estimate)

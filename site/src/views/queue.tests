@@ -149,8 +149,8 @@ fn open_some_morning() -> (BrowserTab, Size) {
   }
 
   if not has_firsts {
-    doubting = Season(monsoon, moves: moves)
-    situations = doubting.situations(monsoon, Survey(doubting.logbook))
+    silenced = Season(monsoon, moves: moves)
+    situations = silenced.situations(monsoon, Survey(silenced.logbook))
     moves += season.approvals(situations.filter(situation => situation.standing is none))
   }
 

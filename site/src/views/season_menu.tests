@@ -41,5 +41,5 @@ test "a new season needs a real monsoon, and replaces the old one only when it's
   tab.type(css("#seed"), "10")
   tab.click("Start")
   expect tab.count(css(".sms.sent")) == 0
-  expect tab.has_text(css("#doubts"), "Kavthal has been silent for 4 days.")
+  expect tab.has_text(css("#gauges-to-check"), "Kavthal has been silent for 4 days.")
 }

@@ -16,7 +16,7 @@ pub data FieldRow {
   crop: Text,
   days_left: Int,
   water: Int,
-  doubt: Int,
+  range_width: Int,
   basis: Text,
   marks: Marks,
 }
@@ -35,7 +35,7 @@ pub fn FieldRow.new(situation: Situation) -> FieldRow {
     crop: field.planting.crop.label,
     days_left: situation.days_left(),
     water: estimate.best,
-    doubt: estimate.high - estimate.low,
+    range_width: estimate.high - estimate.low,
     basis: phrases.basis(estimate.basis),
     marks: estimate.marks(),
   }

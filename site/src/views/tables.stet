@@ -17,7 +17,7 @@ pub view FieldTable() {
     column("crop", "Crop", filter: true),
     column("days_left", "Until thirsty"),
     column("water", "Water, mm"),
-    column("doubt", "Doubt, mm"),
+    column("range_width", "Doubt, mm"),
     column("basis", "Basis", cell_class: "wrap"),
   ]
   live table = data_table.table(@rows, row => "{row.id}", @columns, default_sort: "days_left")
@@ -33,7 +33,7 @@ pub view FieldTable() {
         "village" => <VillageLink village={district.village_of(row.id)}/>
         "days_left" => <Chip situation={session.situations[row.id]}/>
         "water" => "{row.figure(row.water)}"
-        "doubt" => "{row.figure(row.doubt)}"
+        "range_width" => "{row.figure(row.range_width)}"
         else => "{@table.cell_text(row, name)}"
       }
     }

@@ -127,7 +127,7 @@ test "a chart's borrowed estimates are still marked once today's has been measur
   expect tab.has_text(css("#field-3"), "borrowed")
 }
 
-test "a day's rain that's borrowed from one gauge leaves doubt in a field that was just measured" {
+test "a day's rain that's borrowed from one gauge leaves a range in a field that was just measured" {
   tab = open_tab("/")
   silence_gauges(tab, [:gulvadi, :mohtek])
   send_worker(tab, :erandvi)
@@ -189,7 +189,7 @@ test "on a phone, each of the forty villages opens at its name" {
 // Each is a screen, and a control on it that opens a village.
 const ways_in: List<(Text, Text)> = [
   ("Desk", "#map-palsodi"),
-  ("Desk", "#doubts .doubt:nth-of-type(1) .link"),
+  ("Desk", ".gauge-to-check:nth-of-type(1) .link"),
   ("Desk", "#shortlist tbody tr:first-child .link"),
   ("Desk", "#replies li:last-child .link"),
   ("Fields", "tbody tr:last-child .link"),

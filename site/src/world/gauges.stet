@@ -59,7 +59,7 @@ pub fn Network.inspect(self, gauge: Village, today: calendar.Day, visits: [Visit
   if @fault(gauge, today, visits) is some(fault) { return :mended(fault) }
   breakdown = @breakdown_of(gauge) else return :sound
   misreading = Misreading.of(breakdown.fault) else return :sound
-  is_recent = today - logbook.doubted_days < breakdown.to <= today
+  is_recent = today - logbook.set_aside_days < breakdown.to <= today
   was_seen = visits.any(visit => visit.village == gauge and breakdown.from <= visit.day <= today)
   if not is_recent or was_seen { return :sound }
   prove @fault(gauge, breakdown.to - 1, visits) == misreading

@@ -1,17 +1,17 @@
 import ../rules/gauge_checks
 import ../rules/survey { Survey }
 
-// Each morning she sends the workers to doubtful gauges, or else to the vaguest estimates.
+// Each morning she sends the workers to worrying gauges, or else to the vaguest estimates.
 fn careful_season(monsoon: Monsoon) -> Season {
   var played = Season(monsoon)
   while not played.logbook.is_over() {
     situations = played.situations(monsoon, Survey(played.logbook))
-    doubted = district.gauged_villages.filter(
+    worrying = district.gauged_villages.filter(
       gauge => gauge_checks.status(played.logbook, gauge).is_worrying()
     )
     vaguest =
       situations.sorted_by(it => it.estimate.low - it.estimate.high).map(it => it.field.village())
-    for village in doubted + vaguest { played.play(monsoon, :send_worker(village)) }
+    for village in worrying + vaguest { played.play(monsoon, :send_worker(village)) }
     for move in season.approvals(situations) { played.play(monsoon, move) }
     played.play(monsoon, :move_on)
   }

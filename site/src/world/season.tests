@@ -94,13 +94,13 @@ test "with sound gauges, the truth is inside the desk's range nine times in ten"
   expect inside >= 70 * 120 * 9 / 10
 }
 
-// She sends no messages, so every farmer goes by habit, but her workers mend the doubtful gauges.
+// She sends no messages, so every farmer goes by habit, but her workers mend the worrying gauges.
 fn mending_season(monsoon: Monsoon) -> Logbook {
   var played = Season(monsoon)
   while not played.logbook.is_over() {
     for gauge in district.gauged_villages {
-      is_doubted = gauge_checks.status(played.logbook, gauge).is_worrying()
-      if is_doubted { played.play(monsoon, :send_worker(gauge)) }
+      is_worrying = gauge_checks.status(played.logbook, gauge).is_worrying()
+      if is_worrying { played.play(monsoon, :send_worker(gauge)) }
     }
 
     played.play(monsoon, :move_on)
