@@ -15,16 +15,26 @@ pub const set_aside_days = 7
 pub type Report = watered(mm: Size) | did_not_water | soil_is(Feel)
 pub data Reply { key field: FieldId, report: Report }
 
-// A clogged gauge reports 0 mm whatever falls, and a jumpy one reports far too much.
-pub type Fault = flat_battery | clogged | jumpy
+// A clogged gauge reports 0 mm whatever falls, and a loose one reports far too much. `misreads`
+// says that the fault leaves false readings in the logbook.
+pub table Fault | misreads: Bool {
+  flat_battery  | false
+  clogged       | true
+  loose         | true
+}
 
-// A fault that leaves false readings in the logbook.
-pub type Misreading = Fault where it != :flat_battery
+pub type Misreading = Fault where it.misreads
 
 // What a worker makes of a gauge. One that came right by itself had misread in the last week.
 pub type Finding = sound | mended(Fault) | came_right(Misreading)
 
-pub fn Finding.is_misreading(self) -> Bool { self is :mended(:clogged | :jumpy) | :came_right(_) }
+pub fn Finding.is_misreading(self) -> Bool {
+  match self {
+    :sound => false
+    :mended(fault) => fault.misreads
+    :came_right(fault) => fault.misreads
+  }
+}
 
 // `water` has what was measured in each of the village's fields.
 pub data Visit { day: Day, village: Village, water: List<Size>, found: Finding }
@@ -155,7 +165,7 @@ pub fn Logbook.is_set_aside(self, gauge: Village, day: Int) -> Bool {
   // A gauge that a worker finds misreading loses the seven days before, even if it's sound by then.
   claim every visit in @visits {
     if visit.village == gauge
-        and visit.found is :mended(:clogged | :jumpy) | :came_right(_)
+        and visit.found is :mended(:clogged | :loose) | :came_right(_)
         and 1 <= visit.day - day <= 7 {
       result
     }

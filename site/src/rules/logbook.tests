@@ -37,7 +37,7 @@ test "a gauge that's found misreading loses its last week, but one with a flat b
     Visit { day: 9, village: :ambodi, water: [], found: :mended(:flat_battery) },
   ])
   expect logbook.days_set_aside().is_empty()
-  fault = Misreading(each(Fault.clogged, Fault.jumpy))
+  fault = Misreading(each(Fault.clogged, Fault.loose))
   found = each(Finding.mended(fault), Finding.came_right(fault))
   logbook.reach_noon(visits: [Visit { day: 9, village: :ambodi, water: [], found }])
   logbook.pass_days(1)

@@ -2,7 +2,7 @@
 import ../rules/calendar
 import ../rules/district { Village }
 import ../rules/dry_spell { DrySpell }
-import ../rules/logbook { Fault, Misreading, Report, Visit }
+import ../rules/logbook { Fault, Report, Visit }
 import ../rules/marks { Marks }
 import ../rules/moisture { Basis }
 import ../rules/rain { Rain, Reading }
@@ -107,17 +107,12 @@ pub fn reply(report: Report) -> Text {
   }
 }
 
-pub table fault(found: Fault) -> Str {
-  :flat_battery => "had a flat battery"
-  :clogged      => "was clogged, and read zero"
-  :jumpy        => "was loose, and read too high"
-}
-
-fn past_fault(found: Misreading) -> Str {
-  if found == :clogged {
-    "had been clogged, and read zero"
-  } else {
-    "had been loose, and read too high"
+// `was` gives the tense, which is "had been" for a gauge that has come right by itself.
+pub fn fault(found: Fault, was: Str = "was") -> Text {
+  match found {
+    :flat_battery => "had a flat battery"
+    :clogged => "{was} clogged, and read zero"
+    :loose => "{was} loose, and read too high"
   }
 }
 
@@ -127,7 +122,7 @@ pub fn finding(visit: Visit) -> Text {
     :sound => "The fields were measured, and the gauge was sound."
     :mended(found) => "The fields were measured. The gauge {fault(found)}. It's mended now."
     :came_right(found) =>
-      "The fields were measured. The gauge {past_fault(found)}, but is sound now."
+      "The fields were measured. The gauge {fault(found, was: "had been")}, but is sound now."
   }
 }
 

@@ -12,7 +12,7 @@ pub data Breakdown { key gauge: Village, fault: Fault, from: Int, to: Int } wher
 pub data Network { breakdowns: List<Breakdown>, dropped: List<List<Village>> }
 
 const faults: List<Fault> = [
-  :clogged, :flat_battery, :jumpy, :clogged, :jumpy, :flat_battery, :clogged, :jumpy, :flat_battery,
+  :clogged, :flat_battery, :loose, :clogged, :loose, :flat_battery, :clogged, :loose, :flat_battery,
   :clogged,
 ]
 
@@ -69,7 +69,7 @@ pub fn Network.inspect(self, gauge: Village, today: calendar.Day, visits: [Visit
 // It's misreading today, or was on one of the last seven days, and no worker has called since.
 pub spec fn Network.has_misread_unseen(self, gauge: Village, today: Int, visits: [Visit]) -> Bool {
   any day in today - 7..=today {
-    @fault(gauge, day, visits) is some(:clogged | :jumpy)
+    @fault(gauge, day, visits) is some(:clogged | :loose)
       and every visit in visits { visit.village != gauge or not (day < visit.day <= today) }
   }
 }
@@ -101,6 +101,6 @@ fn misread(mm: Size, fault: Fault?, day: Int) -> Size? {
     some(:flat_battery) => none
     some(:clogged) => 0
     // The wind tips a loose bucket even on a dry day.
-    some(:jumpy) => 2 * mm + [9, 0, 16, 4, 0, 21][day % 6]
+    some(:loose) => 2 * mm + [9, 0, 16, 4, 0, 21][day % 6]
   }
 }

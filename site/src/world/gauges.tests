@@ -11,7 +11,7 @@ fn sent(fault: Fault, visits: [Visit] = []) -> List<Size?> {
 test "each fault shows in its own way, and a lost reading is no reading" {
   expect sent(:flat_battery) == [10, none, none, 10, none]
   expect sent(:clogged) == [10, 0, 0, 10, none]
-  expect sent(:jumpy) == [10, 20, 36, 10, none]
+  expect sent(:loose) == [10, 20, 36, 10, none]
 }
 
 test "a visit mends a fault, but doesn't prevent a later one" {
