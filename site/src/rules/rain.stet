@@ -81,30 +81,23 @@ pub fn borrow(village: Village, readings: [Reading]) -> Rain? {
   var lenders = readings.filter(reading => is_neighbour(village, reading.gauge))
   lenders.sort_by(lender => village.squared_distance(lender.gauge))
   lenders.truncate(most_lenders)
-  low = (try lenders.min_by(lender => lender.mm)).mm
-  high = (try lenders.max_by(lender => lender.mm)).mm
-  mm = weighted_mean(village, lenders, low, high)
-
-  // One gauge has no other to disagree with, which doesn't make it right.
-  if lenders.size == 1 {
-    return Rain { mm, low: mm / 2, high: mm * 2, source: :borrowed(lenders) }
-  }
-
-  Rain { mm, low, high, source: :borrowed(lenders) }
+  (low, high) = try likely_range(lenders)
+  Rain { mm: weighted_mean(village, lenders), low, high, source: :borrowed(lenders) }
 }
 
-// A lone reading is never surer of a neighbour's rain than of its own village's, and if it's of
-// any rain at all, it's never taken as exact.
-pub proof fn a_lone_reading_is_less_sure_elsewhere(village: Village, said: Reading) {
-  require is_neighbour(village, said.gauge)
-  claim if estimate(village, [said]) returns away and estimate(said.gauge, [said]) returns home {
-    away.low <= home.low and away.high >= home.high and (said.mm == 0 or away.low < away.high)
-  }
+fn likely_range(lenders: [Reading]) -> (Int, Int)? {
+  least = (try lenders.min_by(lender => lender.mm)).mm
+  greatest = (try lenders.max_by(lender => lender.mm)).mm
+
+  // One gauge has no other to disagree with, which doesn't make it right.
+  if lenders.size == 1 { (least / 2, greatest * 2) } else { (least, greatest) }
 }
 
 // A gauge at half the distance counts four times as much.
-fn weighted_mean(village: Village, lenders: [Reading], low: Int, high: Int) -> Int {
-  require not lenders.is_empty() and every lender in lenders { low <= lender.mm <= high }
+fn weighted_mean(village: Village, lenders: [Reading]) -> Int {
+  require not lenders.is_empty()
+  spec low = lenders.min_by(lender => lender.mm)?.mm else 0
+  spec high = lenders.max_by(lender => lender.mm)?.mm else 0
   claim low <= result <= high
 
   var total = 0, weights = 0
@@ -117,4 +110,13 @@ fn weighted_mean(village: Village, lenders: [Reading], low: Int, high: Int) -> I
   }
 
   (total + weights / 2) / weights
+}
+
+// A lone reading is never surer of a neighbour's rain than of its own village's, and if it's of
+// any rain at all, it's never taken as exact.
+pub proof fn a_lone_reading_is_less_sure_elsewhere(village: Village, said: Reading) {
+  require is_neighbour(village, said.gauge)
+  claim if estimate(village, [said]) returns away and estimate(said.gauge, [said]) returns home {
+    away.low <= home.low and away.high >= home.high and (said.mm == 0 or away.low < away.high)
+  }
 }
