@@ -1,7 +1,33 @@
 import test_tabs { css, open_tab, role }
-import ./views/helpers { skip_to_review }
+import ./views/helpers { card_estimate, click_village, skip_to_review }
 
 with test_tabs
+
+test "the day in README.md runs as it's shown" {
+  tab = open_tab("/")
+  expect tab.is_visible("Monday 5 July") and tab.is_visible("5 to irrigate · 18 to wait · 0 sent")
+  tab.click("Approve all")
+
+  expect tab.is_visible("Mogri has lately read 0 mm, against 20 nearby.")
+  click_village(tab, :mogri)
+  expect card_estimate(tab, 75) == "34 of 60 mm, but could be 7 to 37"
+  expect tab.texts(css("#field-75 .sms.sent")) == [
+    "Lata Rathod: irrigate today, 22:00–00:00, while the power is on. Your field is running dry.",
+  ]
+
+  tab.click(css("#village button", text: "Send worker"))
+  tab.click("Wait for noon")
+  expect tab.texts(css("#workers p"))
+    == ["Mogri: The fields were measured. The gauge was clogged, and read zero. It's mended now."]
+  expect tab.texts(css("#field-75 .estimate")) == ["54 of 60 mm. Measured this morning."]
+  expect tab.texts(css("#field-75 .sms:not(.sent)")) == [
+    "CORRECTION to today's last message. Lata Rathod: wait, don't irrigate today. Your soil has enough water for now.",
+  ]
+
+  tab.click(css("#field-75 button", text: "Approve"))
+  tab.click("End the day")
+  expect tab.is_visible("Tuesday 6 July")
+}
 
 test "a day can be played from the keyboard, and the welcome lasts just that day" {
   tab = open_tab("/")
